@@ -35,26 +35,88 @@ pub spec fn is_complete_set(request: Request, visit: Visit, set: [Measurement]) 
     }
 }
 
+spec fn is_among(set: [Measurement], measurements: [Measurement]) -> Bool {
+  every measurement in set { measurements.has(measurement) }
+}
+
 // Returns a complete set for each visit that has one. If it has several, that's the one that was
 // finished first.
 pub fn complete_sets(
   request: Request,
   measurements: [Measurement],
 ) -> Map<Visit, List<Measurement>> {
-  var sets = Map<Visit, List<Measurement>>()
+  // Nothing but a complete set of these measurements fills a window.
+  claim every visit, set in result {
+    is_complete_set(request, visit, set) and is_among(set, measurements)
+  }
 
-  // If a measurement finishes any set, it finishes the one made of the latest in each filter.
-  var latest = Map<(Int, Filter), Measurement>()
-  for measurement in in_time_order(measurements) {
+  // No complete set is overlooked.
+  claim every visit: Visit {
+    every set: List<Measurement> {
+      if is_complete_set(request, visit, set) and is_among(set, measurements) { result.has(visit) }
+    }
+  }
+
+  sweep(request, in_time_order(measurements))
+}
+
+// Ties are settled by every other field, so the order that they came in leaves no trace.
+fn in_time_order(measurements: [Measurement]) -> List<Measurement> {
+  claim is_permutation(result, measurements)
+  claim is_in_time_order(result)
+
+  measurements.sorted_by(it => {
+    (it.taken_at, it.observer_id, Int(it.filter), it.uncertainty, it.magnitude)
+  })
+}
+
+spec fn is_in_time_order(measurements: [Measurement]) -> Bool {
+  every later in 0..measurements.size {
+    every earlier in 0..later {
+      measurements[earlier].taken_at <= measurements[later].taken_at
+    }
+  }
+}
+
+// Each observer's latest measurement in each filter, of those that are precise enough.
+type Latest = Map<(Int, Filter), Measurement>
+
+// If a measurement finishes any set, it finishes the one made of the latest in each filter. So one
+// pass finds them all.
+fn sweep(request: Request, measurements: [Measurement]) -> Map<Visit, List<Measurement>> {
+  proved require is_in_time_order(measurements)
+  claim every visit, set in result {
+    is_complete_set(request, visit, set) and is_among(set, measurements)
+  }
+
+  claim every visit: Visit {
+    every set: List<Measurement> {
+      if is_complete_set(request, visit, set) and is_among(set, measurements) { result.has(visit) }
+    }
+  }
+
+  var sets = Map<Visit, List<Measurement>>(), latest = Latest()
+  for at, measurement in measurements {
+    invariant holds_latest(request, latest, measurements[..at])
+    invariant every visit, set in sets {
+      is_complete_set(request, visit, set) and is_among(set, measurements)
+    }
+
+    invariant every visit: Visit {
+      every set: List<Measurement> {
+        if is_complete_set(request, visit, set) and is_among(set, measurements[..at]) {
+          sets.has(visit)
+        }
+      }
+    }
+
     if measurement.uncertainty > request.max_uncertainty { continue }
     latest[(measurement.observer_id, measurement.filter)] = measurement
     window = request.schedule.window_at(measurement.taken_at) else continue
     visit = Visit { window, observer_id: measurement.observer_id }
     if sets.has(visit) { continue }
-
-    since =
-      max(request.schedule.opens_at(window), measurement.taken_at - 1s * request.max_spread_seconds)
-    if latest_set(latest, visit.observer_id, request.filters, since) is some(set) {
+    if latest_set(request, latest, visit, measurement.taken_at, proof_only(measurements[..at + 1]))
+        is some(set) {
       sets[visit] = set
     }
   }
@@ -62,26 +124,83 @@ pub fn complete_sets(
   sets
 }
 
-// Ties are settled by every other field, so the order that they came in leaves no trace.
-fn in_time_order(measurements: [Measurement]) -> List<Measurement> {
-  measurements.sorted_by(
-    it => (it.taken_at, it.observer_id, Int(it.filter), it.uncertainty, it.magnitude)
-  )
+spec fn holds_latest(request: Request, latest: Latest, seen: [Measurement]) -> Bool {
+  (every key, held in latest {
+    key == (held.observer_id, held.filter)
+      and held.uncertainty <= request.max_uncertainty
+      and seen.has(held)
+  })
+    and every it in seen {
+      it.uncertainty > request.max_uncertainty
+        or (latest.get((it.observer_id, it.filter)) is some(held) and held.taken_at >= it.taken_at)
+    }
 }
 
-// Returns the observer's latest measurement in each filter, unless one is missing or too old.
+// Returns the observer's latest measurement in each filter, unless one is missing or too old to
+// share a set with one taken at `time`.
 fn latest_set(
-  latest: Map<(Int, Filter), Measurement>,
-  observer_id: Int,
-  filters: [Filter],
-  since: Moment,
+  request: Request,
+  latest: Latest,
+  visit: Visit,
+  time: Moment,
+  seen: ProofOnly<[Measurement]>,
 ) -> List<Measurement>? {
+  proved require holds_latest(request, latest, seen), every it in seen { it.taken_at <= time }
+  proved require is_in_window(request.schedule, visit.window, time)
+  claim if result is some(set) { is_complete_set(request, visit, set) and is_among(set, seen) }
+  claim every set: List<Measurement> {
+    if is_complete_set(request, visit, set)
+        and is_among(set, seen)
+        and set.any(it => it.taken_at == time) {
+      result is not none
+    }
+  }
+
+  since = max(request.schedule.opens_at(visit.window), time - 1s * request.max_spread_seconds)
   var set = List<Measurement>()
-  for filter in filters {
-    measurement = try latest.get((observer_id, filter))
+  for at, filter in request.filters {
+    invariant set.size == at and every done in 0..at {
+      latest.get((visit.observer_id, request.filters[done])) == set[done]
+        and set[done].taken_at >= since
+    }
+
+    measurement = try latest.get((visit.observer_id, filter))
     if measurement.taken_at < since { return none }
     set.push(measurement)
   }
 
   set
+}
+
+// The order of the measurements changes nothing, not even which set is shown.
+pub proof fn order_is_ignored(request: Request, a: [Measurement], b: [Measurement]) {
+  require is_permutation(a, b)
+  claim identical(complete_sets(request, a), complete_sets(request, b))
+}
+
+// No measurement serves two of a campaign's windows.
+pub proof fn serves_one_window(
+  request: Request,
+  measurements: [Measurement],
+  one: Visit,
+  other: Visit,
+  measurement: Measurement,
+) {
+  claim if complete_sets(request, measurements).get(one) is some(a)
+      and complete_sets(request, measurements).get(other) is some(b)
+      and a.has(measurement)
+      and b.has(measurement) {
+    one == other
+  }
+}
+
+// An upload never takes a window or its credit from anyone, and a withdrawal never fills one.
+pub proof fn more_never_reopens(
+  request: Request,
+  fewer: [Measurement],
+  more: [Measurement],
+  visit: Visit,
+) {
+  require is_among(fewer, more)
+  claim if complete_sets(request, fewer).has(visit) { complete_sets(request, more).has(visit) }
 }
