@@ -6,7 +6,9 @@ import keys
 import sql { Row }
 import server/auth
 import server/http { SignedIn, Staff }
+import server/row_ids
 import server/tables
+import server/verbs
 
 // ## Callers
 
@@ -17,6 +19,7 @@ pub Role is Row
 
 // Anyone who has an account.
 pub type Member = SignedIn<Text>
+pub type Researcher = verbs.HasRole<Text, 1>  // or a coordinator
 pub type Coordinator = Staff<Text>
 
 // The first migration adds this account, which is a coordinator.
@@ -51,4 +54,23 @@ Accounts is tables.OfMember {
 
 pub fn all_accounts(coordinator: Coordinator) -> sql.Writable<Accounts, sql.Everyone> {
   Accounts.whole().for_staff(coordinator)
+}
+
+pub type Campaigns {}
+
+Campaigns is tables.OfMember {
+  name = "campaign"
+  member_column = "researcher_id"
+}
+
+pub Campaigns is row_ids.Table {
+  Key = Int
+  fn column() -> row_ids.Column { Campaigns.whole().ids_in("id") }
+}
+
+// Every member may read every campaign.
+pub fn campaigns() -> sql.Rows<Campaigns> { Campaigns.whole().shared().read_only() }
+
+pub fn own_campaigns(researcher: Researcher) -> sql.Writable<Campaigns> {
+  Campaigns.writable(researcher.caller.owner())
 }

@@ -21,5 +21,24 @@ pub Migrations is db.Schema {
         insert into account (name, role) values ('admin', 'coordinator')
         """,
     ),
+    db.step(
+      "create_campaign",
+      """
+        create table campaign (
+          id bigserial primary key,
+          researcher_id bigint not null references account,
+          title text not null,
+          star text not null,
+          star_key text not null,
+          starts_at timestamptz not null,
+          interval_minutes bigint not null,
+          window_minutes bigint not null check (window_minutes between 1 and interval_minutes),
+          window_count bigint not null check (window_count >= 0),
+          filters text[] not null,
+          max_uncertainty numeric(8, 6) not null,
+          max_spread_seconds bigint not null);
+        create index campaign_by_star on campaign (star_key, id)
+        """,
+    ),
   ]
 }

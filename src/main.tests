@@ -41,3 +41,54 @@ test "only coordinators hand out tokens, and a new token ends the last one" {
     expect rae.post("/accounts/2/token", "").status() == 401
   })
 }
+
+// ## Campaigns
+// A scene starts at 09:00 UTC on 2027-03-01. This campaign has a window from 20:00 to 04:00 on ten
+// nights. The first five are over by then, and the sixth opens that evening.
+const ss_cyg: Str = `
+  {"title":"Outburst watch","star":"SS Cyg","request":{
+    "schedule":{"starts_at":"2027-02-24T20:00:00Z","interval_minutes":1440,"window_minutes":480,
+      "window_count":10},
+    "filters":["B","V"],"max_uncertainty":0.02,"max_spread_seconds":600}}
+  `
+
+fn add_campaign(body: Str = ss_cyg) -> Int { admin().post("/campaigns", body).int_at("id") }
+
+test "researchers ask for campaigns, and every member can read them" {
+  with_server(() => {
+    (rae, ann) = (add_member("rae", :researcher), add_member("ann"))
+    expect ann.post("/campaigns", ss_cyg).status() == 403
+    added = rae.post("/campaigns", ss_cyg)
+    expect added.status() == 201 and added.int_at("researcher_id") == 2
+    expect added.json_at("request.filters") == `["B","V"]`
+    _ = add_campaign(ss_cyg.replace("SS Cyg", "Z Cam"))
+
+    expect ann.get("/campaigns/1").body == added.body
+    expect ann.get("/campaigns").int_at("items.size") == 2
+    expect ann.get("/campaigns?star=sscyg").json_at("items") == "[{added.body}]"
+    expect ann.get("/campaigns/3").status() == 404
+    expect anonymous().get("/campaigns").status() == 401
+  })
+}
+
+test "a campaign that makes no sense is refused" {
+  with_server(() => {
+    for (good, bad) in [
+      (`"window_minutes":480`, `"window_minutes":1441`),
+      (`"window_count":10`, `"window_count":0`),
+      (`"window_count":10`, `"window_count":10001`),
+      (`"interval_minutes":1440`, `"interval_minutes":6000000`),
+      (`["B","V"]`, `[]`),
+      (`["B","V"]`, `["V","V"]`),
+      (`["B","V"]`, `["Q"]`),
+      ("0.02", "0"),
+      ("600", "-1"),
+      ("2027", "9999"),
+      ("SS Cyg", " "),
+    ] {
+      expect admin().post("/campaigns", ss_cyg.replace(good, bad)).status() == 400
+    }
+
+    expect admin().get("/campaigns").int_at("items.size") == 0
+  })
+}

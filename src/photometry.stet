@@ -1,17 +1,56 @@
 // What an observer measures.
 import json { Json }
 import sql { Row }
+import unicode
 import ./schedule { Time }
+
+pub type Star = Text
+  where it.char_count() <= 100 and it.chars.any(char => not char.is_space()),
+    "must be a name of 1 to 100 characters"
+
+// Two names are of the same star if they have the same key.
+pub fn star_key(name: Str) -> Text {
+  var key = ""
+  for char in unicode.name_key(name).chars {
+    if not char.is_space() { key.push_char(char) }
+  }
+
+  key
+}
 
 // The filters, by the codes that the AAVSO uses for them. The list is closed, so that a misspelled
 // code is refused and doesn't just fail to match.
 pub type Filter =
-  u | b | v | r | i | j | h | k  // Johnson-Cousins and near infrared
-  | su | sg | sr | si | sz  // Sloan
-  | stu | stv | stb | sty  // Strömgren
-  | tb | tg | tr  // a color camera's channels
-  | cv | cr  // unfiltered, with a V or an R zero point
-  | ha | vis  // hydrogen alpha, and estimates by eye
+  // Johnson-Cousins and near infrared
+  | u
+  | b
+  | v
+  | r
+  | i
+  | j
+  | h
+  | k
+  // Sloan
+  | su
+  | sg
+  | sr
+  | si
+  | sz
+  // Strömgren
+  | stu
+  | stv
+  | stb
+  | sty
+  // a color camera's channels
+  | tb
+  | tg
+  | tr
+  // unfiltered, with a V or an R zero point
+  | cv
+  | cr
+  // hydrogen alpha, and estimates by eye
+  | ha
+  | vis
 
 pub Filter is Json { casing = :upper }
 pub Filter is Row { casing = :upper }
