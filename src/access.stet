@@ -5,7 +5,7 @@ import json { Json }
 import keys
 import sql { Row }
 import server/auth
-import server/http { SignedIn, Staff }
+import server/http { MaybeStaff, SignedIn, Staff }
 import server/row_ids
 import server/tables
 import server/verbs
@@ -21,6 +21,7 @@ pub Role is Row
 pub type Member = SignedIn<Text>
 pub type Researcher = verbs.HasRole<Text, 1>  // or a coordinator
 pub type Coordinator = Staff<Text>
+pub type MemberOrCoordinator = MaybeStaff<Text>
 
 // The first migration adds this account, which is a coordinator.
 const admin_id: Str = "1"
@@ -56,6 +57,11 @@ pub fn all_accounts(coordinator: Coordinator) -> sql.Writable<Accounts, sql.Ever
   Accounts.whole().for_staff(coordinator)
 }
 
+// Adds to the number of measurements that the member has uploaded, and returns the new total.
+pub fn count_upload(member: Member, size: Int) -> sql.Statement<sql.Returning<Int>> {
+  "update {Accounts.writable(member.owner())} set uploaded = uploaded + {size} returning uploaded"
+}
+
 pub type Campaigns {}
 
 Campaigns is tables.OfMember {
@@ -73,4 +79,34 @@ pub fn campaigns() -> sql.Rows<Campaigns> { Campaigns.whole().shared().read_only
 
 pub fn own_campaigns(researcher: Researcher) -> sql.Writable<Campaigns> {
   Campaigns.writable(researcher.caller.owner())
+}
+
+pub type Batches {}
+
+Batches is tables.OfMember {
+  name = "batch"
+  member_column = "observer_id"
+}
+
+pub fn own_batches(member: Member) -> sql.Writable<Batches> { Batches.writable(member.owner()) }
+
+pub fn visible_batches(user: MemberOrCoordinator) -> sql.Rows<Batches> {
+  if user.staff is some(staff) { return Batches.whole().for_staff(staff).read_only() }
+  Batches.readable(user.caller.owner())
+}
+
+pub type Measurements {}
+
+Measurements is tables.OfMember {
+  name = "measurement"
+  member_column = "observer_id"
+}
+
+pub fn own_measurements(member: Member) -> sql.Writable<Measurements> {
+  Measurements.writable(member.owner())
+}
+
+pub fn visible_measurements(user: MemberOrCoordinator) -> sql.Rows<Measurements> {
+  if user.staff is some(staff) { return Measurements.whole().for_staff(staff).read_only() }
+  Measurements.readable(user.caller.owner())
 }

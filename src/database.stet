@@ -40,5 +40,31 @@ pub Migrations is db.Schema {
         create index campaign_by_star on campaign (star_key, id)
         """,
     ),
+    db.step(
+      "create_measurement",
+      """
+        alter table account add column uploaded bigint not null default 0;
+        create table batch (
+          id bigserial primary key,
+          observer_id bigint not null references account,
+          uploaded_at timestamptz not null default now(),
+          size bigint not null,
+          unique (observer_id, id));
+        create table measurement (
+          id bigserial primary key,
+          batch_id bigint not null,
+          observer_id bigint not null,
+          star text not null,
+          star_key text not null,
+          filter text not null,
+          taken_at timestamptz not null,
+          magnitude numeric(8, 6) not null,
+          uncertainty numeric(8, 6) not null check (uncertainty > 0),
+          foreign key (observer_id, batch_id) references batch (observer_id, id));
+        create index measurement_by_batch on measurement (batch_id, id);
+        create index measurement_by_observer on measurement (observer_id, id);
+        create index measurement_by_star on measurement (star_key, taken_at, observer_id)
+        """,
+    ),
   ]
 }

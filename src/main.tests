@@ -1,8 +1,11 @@
 // These tests run the real server beside an empty database, on a simulated network and clock.
 import json
 import keys { FakeKeys }
+import sql
+import tasks
+import time
 import server/db { Schema }
-import server/scenarios { TestClient, anonymous, as_user }
+import server/scenarios { Reply, TestClient, anonymous, as_user }
 import server/test_db
 
 with scenarios
@@ -90,5 +93,72 @@ test "a campaign that makes no sense is refused" {
     }
 
     expect admin().get("/campaigns").int_at("items.size") == 0
+  })
+}
+
+// ## Uploads
+
+// A measurement of SS Cyg, some minutes after one of its windows opens.
+fn taken(filter: Str, window: Int, minutes: Int = 0) -> Text {
+  first_opening = time.parse("2027-02-24T20:00:00Z") else panic("that's a time")
+  taken_at = first_opening + 24h * (window - 1) + 1m * minutes
+  `{"star":"SS Cyg","magnitude":11.9,"uncertainty":0.02,`
+    + "\"filter\":\"{filter}\",\"taken_at\":\"{taken_at}\"}"
+}
+
+fn upload(observer: TestClient, measurements: [Text]) -> Reply {
+  observer.post("/batches", `{"measurements":[` + measurements.join(",") + "]}")
+}
+
+test "uploads are listed for their observer and for coordinators" {
+  with_server(() => {
+    (ann, bo) = (add_member("ann"), add_member("bo"))
+    added = upload(ann, [taken("B", 1), taken("V", 1).replace("SS Cyg", "Z Cam")])
+    expect added.status() == 201 and added.int_at("size") == 2
+    _ = upload(bo, [taken("V", 2)])
+
+    expect ann.get("/batches").json_at("items") == "[{added.body}]"
+    expect ann.get("/measurements").int_at("items.size") == 2
+    expect ann.get("/measurements?star=zcam").text_at("items.0.filter") == "V"
+    expect bo.get("/measurements?batch_id=1").int_at("items.size") == 0
+    expect admin().get("/measurements").int_at("items.size") == 3
+    expect admin().get("/measurements?observer_id=3").int_at("items.size") == 1
+    expect admin().get("/batches?observer_id=3").int_at("items.size") == 1
+  })
+}
+
+test "one bad measurement refuses its whole batch, and is named" {
+  with_server(() => {
+    ann = add_member("ann")
+    for (bad, field) in [
+      (taken("V", 6), "taken_at"),
+      (taken("Q", 1), "filter"),
+      (taken("V", 1).replace("0.02", "0"), "uncertainty"),
+      (taken("V", 1).replace("11.9", "99.999"), "magnitude"),
+    ] {
+      refused = upload(ann, [taken("B", 1), bad])
+      expect refused.status() == 400 and refused.text_at("field") == "measurements[1].{field}"
+    }
+
+    expect upload(ann, []).status() == 400
+    expect ann.get("/measurements").int_at("items.size") == 0
+  })
+}
+
+test "a retry doesn't upload twice, even if a reply is lost" {
+  with_server(() => {
+    ann = add_member("ann").with_header("idempotency-key", "k")
+    _ = simulate(only: [:lost_reply], () => upload(ann, [taken("B", 1)]))
+    expect upload(ann, [taken("B", 1)]).status() == 201
+    expect ann.get("/measurements").int_at("items.size") == 1
+  })
+}
+
+test "two uploads at once can't both take the last of a quota" {
+  nearly_full: Sql = "update account set uploaded = 999999"
+  test_db.run(main, database.Migrations.steps, inserts: [nearly_full], () => {
+    statuses = tasks.map_index(2, i => upload(admin(), [taken("B", i + 1)]).status())
+    expect statuses.sorted() == [201, 409]
+    expect admin().get("/measurements").int_at("items.size") == 1
   })
 }

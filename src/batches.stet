@@ -1,0 +1,109 @@
+// Observers upload batches of measurements. A measurement belongs to a star and not to a campaign,
+// so it serves every campaign that it suits, even one that's asked for later.
+import error
+import json { Json }
+import sql { Row }
+import server/db { Page, Tx }
+import server/http { Created }
+import server/owned
+import server/row
+import server/verbs { Verbs }
+import ./access { Member, MemberOrCoordinator }
+import ./photometry { Filter, Magnitude, Star, Uncertainty, star_key }
+import ./schedule { Time }
+
+const max_batch_size = 10_000
+
+// This also bounds the memory that matching needs, since it reads one observer at a time.
+const max_uploaded = 1_000_000
+
+pub fn add_routes(edit router: http.Router<Text>) {
+  router.with(http.Options { max_body: 4 << 20, cpu: 2s }, group => {
+    group.change("POST /batches", upload)
+  })
+
+  router.read("GET /batches", list_batches)
+  router.read("GET /measurements", list_measurements)
+}
+
+data Sent is Json, Row {
+  star: Star,
+  filter: Filter,
+  taken_at: Time,
+  magnitude: Magnitude,
+  uncertainty: Uncertainty,
+}
+
+type SentList = List<Sent> where 1 <= it.size <= max_batch_size
+data NewBatch is Json { measurements: SentList }
+data Batch is Json, Row { id: Int, observer_id: Int, uploaded_at: Moment, size: Int }
+data NewRow is Row { batch_id: Int, star_key: Text, sent: Sent }
+
+// A measurement that's been sent before is kept again. Otherwise, withdrawing one of two batches
+// that share it would have a different effect depending on which came first.
+fn upload(observer: Member, edit tx: Tx, new: NewBatch) -> Created<Batch> {
+  now = Clock.now()
+  if new.measurements.find_where(sent => sent.taken_at > now) is some(at) {
+    fail error.with_field(error.bad_request("is in the future"), "measurements[{at}].taken_at")
+  }
+
+  size = new.measurements.size
+  uploaded = row.required(tx.execute_one<Int>(access.count_upload(observer, size)))
+  if uploaded > max_uploaded {
+    fail error.conflict("an account may upload {max_uploaded} measurements", code: "quota")
+  }
+
+  batch = row.required(
+    tx.execute_one<Batch>(
+      "insert into {access.own_batches(observer)} (size) values ({size}) returning *"
+    )
+  )
+
+  rows = new.measurements.map(sent => {
+    NewRow { batch_id: batch.id, star_key: star_key(sent.star), sent }
+  })
+
+  _ = tx.insert_all(access.own_measurements(observer), rows)
+  Created(batch)
+}
+
+data BatchSearch is http.Query { observer_id: Int? = none }
+
+fn list_batches(
+  user: MemberOrCoordinator,
+  search: BatchSearch,
+  paging: owned.Wanted<100>,
+) -> Page<Batch> {
+  var rows = access.visible_batches(user)
+  if search.observer_id is some(id) { rows = rows.where("observer_id = {id}") }
+  db.page<Batch>(rows, "id", paging.page())
+}
+
+data Stored is Json, Row {
+  id: Int,
+  batch_id: Int,
+  observer_id: Int,
+  star: Text,
+  filter: Filter,
+  taken_at: Moment,
+  magnitude: Magnitude,
+  uncertainty: Uncertainty,
+}
+
+data MeasurementSearch is http.Query {
+  batch_id: Int? = none,
+  observer_id: Int? = none,
+  star: Star? = none,
+}
+
+fn list_measurements(
+  user: MemberOrCoordinator,
+  search: MeasurementSearch,
+  paging: owned.Wanted<1000>,
+) -> Page<Stored> {
+  var rows = access.visible_measurements(user)
+  if search.batch_id is some(id) { rows = rows.where("batch_id = {id}") }
+  if search.observer_id is some(id) { rows = rows.where("observer_id = {id}") }
+  if search.star is some(star) { rows = rows.where("star_key = {star_key(star)}") }
+  db.page<Stored>(rows, "id", paging.page())
+}
