@@ -110,3 +110,8 @@ pub fn visible_measurements(user: MemberOrCoordinator) -> sql.Rows<Measurements>
   if user.staff is some(staff) { return Measurements.whole().for_staff(staff).read_only() }
   Measurements.readable(user.caller.owner())
 }
+
+// Everyone's, whoever is calling. package.stet lets only coverage.stet call this.
+pub fn measurements_for_matching() -> sql.Rows<Measurements> {
+  Measurements.whole().shared().read_only()
+}

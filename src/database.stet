@@ -66,5 +66,9 @@ pub Migrations is db.Schema {
         create index measurement_by_star on measurement (star_key, taken_at, observer_id)
         """,
     ),
+    db.step(
+      "index_for_matching",
+      "create index measurement_for_matching on measurement (star_key, observer_id, taken_at)",
+    ),
   ]
 }

@@ -13,11 +13,13 @@ import ./accounts
 import ./batches
 import ./campaigns
 import ./database
+import ./windows
 
 fn add_routes(edit router: http.Router<Text>) {
   accounts.add_routes(edit router)
   campaigns.add_routes(edit router)
   batches.add_routes(edit router)
+  windows.add_routes(edit router)
   router.health("/healthz", () => true)
 }
 

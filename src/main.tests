@@ -162,3 +162,97 @@ test "two uploads at once can't both take the last of a quota" {
     expect admin().get("/measurements").int_at("items.size") == 1
   })
 }
+
+// ## Windows
+
+fn full_set(window: Int) -> List<Text> { [taken("B", window), taken("V", window, 10)] }
+
+// Returns a letter for each window: f if it's filled, m if it's missed and w if it's wanted.
+fn states(campaign: Int = 1) -> Text {
+  page = admin().get("/campaigns/{campaign}/windows")
+  var letters = ""
+  for at in 0..page.int_at("items.size") { letters.add(page.text_at("items.{at}.state")[..1]) }
+
+  letters
+}
+
+test "a window is filled by one observer's set, even if it comes in two batches" {
+  with_server(() => {
+    (ann, bo, _) = (add_member("ann"), add_member("bo"), add_campaign())
+    _ = upload(ann, [taken("B", 2)])
+    _ = upload(bo, [taken("V", 2, 5)])
+    expect states() == "mmmmmwwwww"
+
+    _ = upload(ann, [taken("V", 2, 10)])
+    expect states() == "mfmmmwwwww"
+    page = bo.get("/campaigns/1/windows?after=1&limit=1")
+    expect page.text_at("items.0.opens_at") == "2027-02-25T20:00:00.000Z"
+    expect page.int_at("items.0.sets.size") == 1 and page.int_at("items.0.sets.0.observer_id") == 2
+    expect page.text_at("items.0.sets.0.measurements.1.taken_at") == "2027-02-25T20:10:00.000Z"
+    expect page.text_at("next") == "2"
+    expect bo.get("/campaigns/1/windows?after=10").body == `{"items":[]}`
+  })
+}
+
+test "only the right star counts, precisely and close enough together, inside a window" {
+  with_server(() => {
+    _ = add_campaign()
+    _ = upload(admin(), [
+      taken("B", 1),
+      taken("V", 1).replace("SS Cyg", "ss cyg"),
+      taken("B", 2),
+      taken("V", 2).replace("SS Cyg", "RS Cyg"),
+      taken("B", 3),
+      taken("V", 3).replace("0.02", "0.021"),
+      taken("B", 4),
+      taken("V", 4, 11),
+      taken("B", 5, 479),
+      taken("V", 5, 480),
+    ])
+    expect states() == "fmmmmwwwww"
+  })
+}
+
+test "a measurement serves several campaigns, even one that's asked for later" {
+  with_server(() => {
+    before = add_campaign()
+    _ = upload(admin(), full_set(1) + [taken("V", 3)])
+    after = add_campaign(ss_cyg.replace(`["B","V"]`, `["V"]`))
+    expect states(before) == "fmmmmwwwww" and states(after) == "fmfmmwwwww"
+  })
+}
+
+test "batches give the same windows in any order, and when they're sent at once" {
+  with_server(() => {
+    observers = [add_member("ann"), add_member("bo")]
+    batches: List<(Int, List<Text>)> = [
+      (0, [taken("B", 1, 4), taken("V", 2)]),
+      (0, [taken("V", 1, 8), taken("B", 1, 4).replace("11.9", "12.1")]),
+      (1, full_set(1)),
+    ]
+
+    // Each way has a star and a campaign of its own.
+    for star in ["forward", "backward", "at once"] {
+      _ = add_campaign(ss_cyg.replace("SS Cyg", star))
+    }
+
+    for (who, batch) in batches { _ = upload(observers[who], of_star("forward", batch)) }
+    for (who, batch) in batches.reversed() {
+      _ = upload(observers[who], of_star("backward", batch))
+    }
+
+    _ = tasks.map_index(
+      3,
+      i => upload(observers[batches[i].0], of_star("at once", batches[i].1)).status(),
+    )
+
+    forward = admin().get("/campaigns/1/windows")
+    expect forward.int_at("items.0.sets.size") == 2
+    expect admin().get("/campaigns/2/windows").body == forward.body
+    expect admin().get("/campaigns/3/windows").body == forward.body
+  })
+}
+
+fn of_star(star: Str, measurements: [Text]) -> List<Text> {
+  measurements.map(it => it.replace("SS Cyg", star))
+}
