@@ -97,18 +97,34 @@ pub fn visible_batches(user: MemberOrCoordinator) -> sql.Rows<Batches> {
 
 pub type Measurements {}
 
+// A withdrawn measurement stays on record, but is left out of every statement that doesn't ask for
+// hidden rows.
 Measurements is tables.OfMember {
   name = "measurement"
   member_column = "observer_id"
+  shown_if = "withdrawn_at is null"
 }
 
 pub fn own_measurements(member: Member) -> sql.Writable<Measurements> {
   Measurements.writable(member.owner())
 }
 
+// These include the withdrawn ones.
 pub fn visible_measurements(user: MemberOrCoordinator) -> sql.Rows<Measurements> {
-  if user.staff is some(staff) { return Measurements.whole().for_staff(staff).read_only() }
-  Measurements.readable(user.caller.owner())
+  if user.staff is some(staff) {
+    return Measurements.whole(hidden: :included).for_staff(staff).read_only()
+  }
+
+  Measurements.readable(user.caller.owner(), hidden: :included)
+}
+
+// A coordinator can withdraw anyone's measurements, and other members only their own.
+pub fn withdraw(user: MemberOrCoordinator, chosen: sql.Where<Measurements>) -> sql.Statement {
+  if user.staff is some(staff) {
+    return "update {Measurements.whole().for_staff(staff).where(chosen)} set withdrawn_at = now()"
+  }
+
+  "update {own_measurements(user.caller).where(chosen)} set withdrawn_at = now()"
 }
 
 // Everyone's, whoever is calling. package.stet lets only coverage.stet call this.

@@ -1,5 +1,5 @@
-// Observers upload batches of measurements. A measurement belongs to a star and not to a campaign,
-// so it serves every campaign that it suits, even one that's asked for later.
+// Observers upload batches of measurements, and may withdraw them. A measurement belongs to a star
+// and not to a campaign, so it serves every campaign that it suits, even one asked for later.
 import error
 import json { Json }
 import sql { Row }
@@ -23,7 +23,9 @@ pub fn add_routes(edit router: http.Router<Text>) {
   })
 
   router.read("GET /batches", list_batches)
+  router.change("DELETE /batches/:id", withdraw_batch)
   router.read("GET /measurements", list_measurements)
+  router.change("DELETE /measurements/:id", withdraw_measurement)
 }
 
 data Sent is Json, Row {
@@ -88,6 +90,7 @@ data Stored is Json, Row {
   taken_at: Moment,
   magnitude: Magnitude,
   uncertainty: Uncertainty,
+  withdrawn_at: Moment?,
 }
 
 data MeasurementSearch is http.Query {
@@ -106,4 +109,20 @@ fn list_measurements(
   if search.observer_id is some(id) { rows = rows.where("observer_id = {id}") }
   if search.star is some(star) { rows = rows.where("star_key = {star_key(star)}") }
   db.page<Stored>(rows, "id", paging.page())
+}
+
+// What another batch also has still stands, so an observer can send a corrected file and then
+// withdraw the first one.
+fn withdraw_batch(user: MemberOrCoordinator, edit tx: Tx, id: Int) {
+  batch = error.found(tx.find<Batch>(access.visible_batches(user), id))
+  tx.execute(access.withdraw(user, "batch_id = {batch.id}"))
+}
+
+// Its copies go with it, or a measurement that was sent twice would go on filling its windows.
+fn withdraw_measurement(user: MemberOrCoordinator, edit tx: Tx, id: Int) {
+  it = error.found(tx.find<Stored>(access.visible_measurements(user), id))
+  tx.execute(access.withdraw(user, """
+    observer_id = {it.observer_id} and star_key = {star_key(it.star)} and "filter" = {it.filter}
+    and taken_at = {it.taken_at} and magnitude = {it.magnitude} and uncertainty = {it.uncertainty}
+    """))
 }

@@ -70,5 +70,6 @@ pub Migrations is db.Schema {
       "index_for_matching",
       "create index measurement_for_matching on measurement (star_key, observer_id, taken_at)",
     ),
+    db.step("add_withdrawal", "alter table measurement add column withdrawn_at timestamptz"),
   ]
 }

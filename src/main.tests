@@ -256,3 +256,54 @@ test "batches give the same windows in any order, and when they're sent at once"
 fn of_star(star: Str, measurements: [Text]) -> List<Text> {
   measurements.map(it => it.replace("SS Cyg", star))
 }
+
+// ## Withdrawals
+
+test "withdrawing half of a set reopens its window in every campaign that needed it" {
+  with_server(() => {
+    ann = add_member("ann")
+    (both, v_only) = (add_campaign(), add_campaign(ss_cyg.replace(`["B","V"]`, `["V"]`)))
+    _ = upload(ann, full_set(1) + full_set(2))
+    expect ann.delete("/measurements/1").status() == 204  // B in the first window
+    expect ann.delete("/measurements/4").status() == 204  // V in the second
+    expect states(both) == "mmmmmwwwww" and states(v_only) == "fmmmmwwwww"
+
+    expect ann.delete("/measurements/1").status() == 204
+    expect ann.get("/measurements").text_at("items.0.withdrawn_at").starts_with("2027-03-01")
+  })
+}
+
+test "a window stays filled until its last set is withdrawn" {
+  with_server(() => {
+    (ann, bo, _) = (add_member("ann"), add_member("bo"), add_campaign())
+    for observer in [ann, bo] { _ = upload(observer, full_set(1)) }
+
+    expect admin().delete("/measurements/1").status() == 204
+    expect bo.get("/campaigns/1/windows").int_at("items.0.sets.0.observer_id") == 3
+    expect admin().delete("/batches/2").status() == 204
+    expect states() == "mmmmmwwwww"
+  })
+}
+
+test "a withdrawn measurement takes its copies along, but a withdrawn batch doesn't" {
+  with_server(() => {
+    (ann, _) = (add_member("ann"), add_campaign())
+    _ = upload(ann, full_set(1) + full_set(2) + full_set(3))
+    _ = upload(ann, full_set(1) + full_set(2))
+    expect ann.delete("/measurements/1").status() == 204
+    expect states() == "mffmmwwwww"
+    expect ann.delete("/batches/1").status() == 204
+    expect states() == "mfmmmwwwww"
+  })
+}
+
+test "nobody but a coordinator can withdraw another's data" {
+  with_server(() => {
+    (ann, rae) = (add_member("ann"), add_member("rae", :researcher))
+    _ = rae.post("/campaigns", ss_cyg)
+    _ = upload(ann, full_set(1))
+    expect rae.delete("/batches/1").status() == 404
+      and rae.delete("/measurements/1").status() == 404
+    expect states() == "fmmmmwwwww"
+  })
+}
