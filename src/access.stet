@@ -131,3 +131,21 @@ pub fn withdraw(user: MemberOrCoordinator, chosen: sql.Where<Measurements>) -> s
 pub fn measurements_for_matching() -> sql.Rows<Measurements> {
   Measurements.whole().shared().read_only()
 }
+
+pub type Pledges {}
+
+Pledges is tables.OfMember {
+  name = "pledge"
+  member_column = "observer_id"
+  may_cross = ["campaign_id"]
+}
+
+pub fn own_pledges(member: Member) -> sql.Writable<Pledges> {
+  tables.any_owner_references<Pledges>()  // Anyone may pledge to any researcher's campaign.
+  Pledges.writable(member.owner())
+}
+
+pub fn visible_pledges(user: MemberOrCoordinator) -> sql.Rows<Pledges> {
+  if user.staff is some(staff) { return Pledges.whole().for_staff(staff).read_only() }
+  Pledges.readable(user.caller.owner())
+}

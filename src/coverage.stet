@@ -33,6 +33,11 @@ pub fn sets_of(
   matching.complete_sets(campaign.request, measurements)
 }
 
+// Returns those of these windows in which the observer has a complete set.
+pub fn windows_of(edit tx: Tx, campaign: Campaign, windows: Run, observer_id: Int) -> Set<Int> {
+  Set.of(sets_of(edit tx, campaign, windows, observer_id).map((visit, _) => visit.window))
+}
+
 fn candidates(campaign: Campaign, windows: Run) -> sql.Rows<access.Measurements> {
   request = campaign.request
   access.measurements_for_matching().where("""

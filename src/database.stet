@@ -1,5 +1,6 @@
 // The tables.
 import server/db
+import server/db_rules
 import server/idempotency_sql
 
 pub type Migrations {}
@@ -71,5 +72,33 @@ pub Migrations is db.Schema {
       "create index measurement_for_matching on measurement (star_key, observer_id, taken_at)",
     ),
     db.step("add_withdrawal", "alter table measurement add column withdrawn_at timestamptz"),
+    db.step(
+      "create_pledge",
+      """
+        create table pledge (
+          id bigserial primary key,
+          campaign_id bigint not null references campaign,
+          observer_id bigint not null references account,
+          first_window bigint not null,
+          last_window bigint not null,
+          check (first_window between 1 and last_window));
+        create index pledge_by_campaign on pledge (campaign_id, observer_id);
+        create index pledge_by_observer on pledge (observer_id, id)
+        """,
+    ),
+
+    // A pledge only ever shrinks, so checking new ones is enough.
+    db_rules.on_insert(
+      "pledged_once",
+      "pledge",
+      """
+        not exists (
+          select 1 from pledge other
+          where other.campaign_id = new.campaign_id and other.observer_id = new.observer_id
+            and other.id <> new.id
+            and other.first_window <= new.last_window and new.first_window <= other.last_window)
+        """,
+      message: "you have already pledged some of those windows",
+    ),
   ]
 }

@@ -13,6 +13,7 @@ import ./accounts
 import ./batches
 import ./campaigns
 import ./database
+import ./pledges
 import ./windows
 
 fn add_routes(edit router: http.Router<Text>) {
@@ -20,6 +21,7 @@ fn add_routes(edit router: http.Router<Text>) {
   campaigns.add_routes(edit router)
   batches.add_routes(edit router)
   windows.add_routes(edit router)
+  pledges.add_routes(edit router)
   router.health("/healthz", () => true)
 }
 
