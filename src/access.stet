@@ -6,7 +6,7 @@ import keys
 import sql { Row }
 import server/auth
 import server/http { MaybeStaff, SignedIn, Staff }
-import server/row_ids
+import server/row_ids { Id }
 import server/tables
 import server/verbs
 
@@ -148,4 +148,11 @@ pub fn own_pledges(member: Member) -> sql.Writable<Pledges> {
 pub fn visible_pledges(user: MemberOrCoordinator) -> sql.Rows<Pledges> {
   if user.staff is some(staff) { return Pledges.whole().for_staff(staff).read_only() }
   Pledges.readable(user.caller.owner())
+}
+
+pub data PledgedRun is Row { first_window: Int, last_window: Int }
+
+// Every member may see which windows are pledged, but not by whom.
+pub fn pledged_runs(campaign_id: Id<Campaigns>) -> sql.Rows<PledgedRun> {
+  Pledges.whole().any_owner_read<PledgedRun>("campaign_id = {campaign_id}")
 }

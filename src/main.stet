@@ -14,6 +14,7 @@ import ./batches
 import ./campaigns
 import ./database
 import ./pledges
+import ./wanted
 import ./windows
 
 fn add_routes(edit router: http.Router<Text>) {
@@ -22,6 +23,7 @@ fn add_routes(edit router: http.Router<Text>) {
   batches.add_routes(edit router)
   windows.add_routes(edit router)
   pledges.add_routes(edit router)
+  wanted.add_routes(edit router)
   router.health("/healthz", () => true)
 }
 

@@ -379,3 +379,74 @@ test "canceling gives up the windows that are left, and can't erase a missed one
     expect pledge(ann, 8, 10).status() == 201
   })
 }
+
+// ## What's wanted
+
+// Returns each wanted night's day of the month and its windows, as in "1:6 2:7,8".
+fn wanted_nights(query: Str = "") -> Text {
+  reply = admin().get("/campaigns/1/wanted{query}")
+  var listed = List<Text>()
+  for night in json.parse(reply.body).at("nights").items() {
+    var numbers = List<Text>()
+    for window in night.at("windows").items() { numbers.push("{window.at("number").int()}") }
+
+    listed.push("{night.at("night").text()[8..]}:{numbers.join(",")}")
+  }
+
+  listed.join(" ")
+}
+
+test "a night is wanted until its window is filled or closes, and again after a withdrawal" {
+  with_server(() => {
+    (ann, _) = (add_member("ann"), add_campaign())
+    expect wanted_nights() == "01:6 02:7 03:8 04:9 05:10"
+
+    skip(36h)  // It's now an hour into the seventh window.
+    _ = upload(ann, [taken("B", 7)])
+    expect wanted_nights() == "02:7 03:8 04:9 05:10"
+    expect ann.get("/campaigns/1/wanted").json_at("filters") == `["B","V"]`
+
+    _ = upload(ann, [taken("V", 7, 5)])
+    expect wanted_nights() == "03:8 04:9 05:10"
+    expect ann.get("/nights/2027-03-02").int_at("items.size") == 0
+
+    _ = ann.delete("/batches/1")
+    expect wanted_nights() == "02:7 03:8 04:9 05:10"
+    expect ann.get("/nights/2027-03-02").int_at("items.0.windows.0.number") == 7
+
+    skip(day * 4)
+    expect wanted_nights() == ""
+  })
+}
+
+test "a long window is listed under each night that's left, by the observer's clock" {
+  with_server(() => {
+    _ = add_campaign(ss_cyg.replace("1440", "4320").replace("480", "4320").replace(":10}", ":3}"))
+    expect wanted_nights() == "28:2 01:2 02:2,3 03:3 04:3 05:3"
+    expect wanted_nights("?utc_offset_minutes=-480") == "28:2 01:2 02:3 03:3 04:3"
+    expect admin().get("/campaigns/1/wanted?utc_offset_minutes=900").status() == 400
+  })
+}
+
+test "a night shows what each campaign wants, and how many have pledged it" {
+  with_server(() => {
+    (ann, bo) = (add_member("ann"), add_member("bo"))
+    _ = add_campaign()
+    _ = add_campaign(ss_cyg.replace("SS Cyg", "Z Cam").replace("1440", "2880"))
+    _ = (pledge(ann, 6, 7), pledge(bo, 7, 8), pledge(bo, 5, 10, campaign: 2))
+
+    tonight = ann.get("/nights/2027-03-01")
+    expect tonight.int_at("items.size") == 1 and tonight.int_at("items.0.windows.0.pledges") == 1
+
+    tomorrow = ann.get("/nights/2027-03-02?limit=1")
+    expect tomorrow.int_at("items.0.windows.size") == 1
+    expect tomorrow.int_at("items.0.windows.0.pledges") == 2
+    rest = ann.get("/nights/2027-03-02?after={tomorrow.text_at("next")}")
+    expect rest.text_at("items.0.campaign.star") == "Z Cam"
+    expect rest.int_at("items.0.windows.0.pledges") == 0
+
+    for night in ["0000-01-01", "2027-02-27", "2027-04-01", "9999-12-31"] {
+      expect ann.get("/nights/{night}").body == `{"items":[]}`
+    }
+  })
+}
