@@ -146,8 +146,12 @@ pub fn own_pledges(member: Member) -> sql.Writable<Pledges> {
 }
 
 pub fn visible_pledges(user: MemberOrCoordinator) -> sql.Rows<Pledges> {
-  if user.staff is some(staff) { return Pledges.whole().for_staff(staff).read_only() }
+  if user.staff is some(staff) { return all_pledges(staff).read_only() }
   Pledges.readable(user.caller.owner())
+}
+
+pub fn all_pledges(coordinator: Coordinator) -> sql.Writable<Pledges, sql.Everyone> {
+  Pledges.whole().for_staff(coordinator)
 }
 
 pub data PledgedRun is Row { first_window: Int, last_window: Int }

@@ -2,14 +2,16 @@
 import json { Json }
 import sql { Row }
 import server/auth
-import server/db { Tx }
+import server/db { Page, Tx }
 import server/http { Created }
+import server/owned
 import server/row
 import server/verbs { Verbs }
 import ./access { Coordinator, Role }
 
 pub fn add_routes(edit router: http.Router<Text>) {
   router.change("POST /accounts", add_account)
+  router.read("GET /accounts", list_accounts)
 
   // A token is never stored, so a retry can't be sent the same one. It gets a new one.
   router.change("POST /accounts/:id/token", replace_token, key: :ignored)
@@ -34,4 +36,17 @@ fn replace_token(coordinator: Coordinator, edit tx: Tx, id: Int) -> http.Respons
     "update {access.all_accounts(coordinator)} set token_hash = {token.hash} where id = {id}"
   )
   http.json_with_token(201, "token", token)
+}
+
+data Account is Json, Row { id: Int, name: Text, role: Role }
+
+fn list_accounts(coordinator: Coordinator, paging: owned.Wanted<100>) -> Page<Account> {
+  db.page<Account>(access.all_accounts(coordinator), "id", paging.page())
+}
+
+pub fn names(coordinator: Coordinator, edit tx: Tx, ids: [Int]) -> Map<Int, Text> {
+  found = tx.all<Account>(
+    "select id, name, role from {access.all_accounts(coordinator)} where id = any({ids})"
+  )
+  Map.of(found, account => (account.id, account.name))
 }

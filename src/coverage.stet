@@ -38,6 +38,25 @@ pub fn windows_of(edit tx: Tx, campaign: Campaign, windows: Run, observer_id: In
   Set.of(sets_of(edit tx, campaign, windows, observer_id).map((visit, _) => visit.window))
 }
 
+// The same, for everyone who has a complete set in any of these windows.
+pub fn windows_by_observer(edit tx: Tx, campaign: Campaign, windows: Run) -> Map<Int, Set<Int>> {
+  var completed = Map<Int, Set<Int>>()
+  for observer_id in observers(edit tx, campaign, windows) {
+    theirs = windows_of(edit tx, campaign, windows, observer_id)
+    if not theirs.is_empty() { completed[observer_id] = theirs }
+  }
+
+  completed
+}
+
+// Returns the windows that at least one observer has completed.
+pub fn filled(completed: Map<Int, Set<Int>>) -> Set<Int> {
+  var all = Set<Int>()
+  for _, windows in completed { all.add_all(windows) }
+
+  all
+}
+
 fn candidates(campaign: Campaign, windows: Run) -> sql.Rows<access.Measurements> {
   request = campaign.request
   access.measurements_for_matching().where("""

@@ -41,3 +41,8 @@ pub fn missed(times: Schedule, now: Moment, windows: Run, covered: Set<Int>) -> 
 
   runs
 }
+
+// Returns at most `count` of the runs, the longest first. Runs of one length keep their order.
+pub fn longest(runs: [Run], count: Size) -> List<Run> {
+  runs.sorted_by(run => -run.size()).first_items(count)
+}

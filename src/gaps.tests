@@ -23,3 +23,9 @@ test "a window isn't missed until it has closed" {
   expect missed_after(90m, 1, 10, []) == [(1, 2)]
   expect missed_after(90m, 5, 10, []).is_empty()
 }
+
+test "the longest come first, and then the earliest" {
+  runs = [(1, 1), (3, 4), (6, 8), (10, 11)].map(((first, last)) => Run { first, last })
+  expect longest(runs, 3).map(run => run.first) == [6, 3, 10]
+  expect longest(runs, 10).size == 4
+}

@@ -14,6 +14,7 @@ import ./batches
 import ./campaigns
 import ./database
 import ./pledges
+import ./report
 import ./wanted
 import ./windows
 
@@ -24,6 +25,7 @@ fn add_routes(edit router: http.Router<Text>) {
   windows.add_routes(edit router)
   pledges.add_routes(edit router)
   wanted.add_routes(edit router)
+  report.add_routes(edit router)
   router.health("/healthz", () => true)
 }
 

@@ -450,3 +450,50 @@ test "a night shows what each campaign wants, and how many have pledged it" {
     }
   })
 }
+
+// ## The report
+
+test "the report has the unmet pledges, the longest gaps and whom to credit" {
+  with_server(() => {
+    (ann, bo, cy) = (add_member("ann"), add_member("bo"), add_member("cy"))
+    _ = add_campaign()
+    _ = (pledge(ann, 6, 7), pledge(bo, 7, 7), pledge(cy, 8, 10))
+    skip(day * 3)  // Eight windows have closed.
+    _ = upload(ann, full_set(2))
+    _ = upload(bo, full_set(2) + full_set(7))
+    _ = upload(cy, [taken("V", 8)])
+
+    reply = admin().get("/campaigns/1/report")
+    expect reply.int_at("windows_filled") == 2 and reply.int_at("windows_missed") == 6
+    expect reply.int_at("unmet_pledges.size") == 2
+    expect reply.text_at("unmet_pledges.0.name") == "ann"
+    expect reply.json_at("unmet_pledges.0.missed") == `[{"first":6,"last":7}]`
+    expect reply.json_at("unmet_pledges.1.missed") == `[{"first":8,"last":8}]`
+
+    expect [0, 1, 2].map(at => reply.int_at("longest_gaps.{at}.first")) == [3, 1, 8]
+    expect reply.int_at("longest_gaps.0.windows") == 4
+    expect reply.text_at("longest_gaps.0.from") == "2027-02-26T20:00:00.000Z"
+    expect reply.text_at("longest_gaps.0.until") == "2027-03-02T04:00:00.000Z"
+
+    expect reply.int_at("credits.size") == 2
+    expect reply.json_at("credits.0")
+      == `{"observer_id":3,"name":"bo","windows":2,"sole_windows":1}`
+    expect reply.json_at("credits.1")
+      == `{"observer_id":2,"name":"ann","windows":1,"sole_windows":0}`
+
+    _ = bo.delete("/batches/2")
+    after = admin().get("/campaigns/1/report")
+    expect after.int_at("unmet_pledges.size") == 3 and after.int_at("longest_gaps.0.windows") == 6
+    expect after.int_at("credits.size") == 1 and after.int_at("credits.0.sole_windows") == 1
+  })
+}
+
+test "only coordinators see a report or the accounts" {
+  with_server(() => {
+    rae = add_member("rae", :researcher)
+    _ = rae.post("/campaigns", ss_cyg)
+    expect rae.get("/campaigns/1/report").status() == 403 and rae.get("/accounts").status() == 403
+    expect admin().get("/accounts").json_at("items.1")
+      == `{"id":2,"name":"rae","role":"researcher"}`
+  })
+}

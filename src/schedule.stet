@@ -27,6 +27,8 @@ pub Schedule is Json, Row
 // The windows from `first` to `last`, inclusive. There are none if `last` is the lower.
 pub data Run is Json { first: Int, last: Int }
 
+pub fn Run.size(self) -> Int { max(@last - @first + 1, 0) }
+
 // The claims' own definitions, in exact microseconds.
 pub spec fn opening(schedule: Schedule, window: Int) -> Int {
   schedule.starts_at.micros() + (window - 1) * schedule.interval_minutes * 60_000_000

@@ -24,14 +24,10 @@ data Window { number: Int, opens_at: Moment, closes_at: Moment, pledges: Int }
 
 // Returns those of these windows that nobody has filled.
 fn unfilled(edit tx: Tx, campaign: Campaign, windows: Run) -> List<Window> {
-  if windows.last < windows.first { return [] }
+  if windows.size() == 0 { return [] }
 
-  var filled = Set<Int>()
-  for observer_id in coverage.observers(edit tx, campaign, windows) {
-    filled.add_all(coverage.windows_of(edit tx, campaign, windows, observer_id))
-  }
-
-  var pledges = List.filled(windows.last - windows.first + 1, 0)
+  filled = coverage.filled(coverage.windows_by_observer(edit tx, campaign, windows))
+  var pledges = List.filled(windows.size(), 0)
   for pledged in tx.all<PledgedRun>("select * from {access.pledged_runs(campaign.id)}") {
     for number in max(pledged.first_window, windows.first)..=min(
       pledged.last_window, windows.last,
