@@ -1,10 +1,12 @@
 // Who is calling, and which rows they may reach. A statement takes each table from one of these
 // functions, and the library adds the owner's condition, so a handler can't forget it.
 
+import error
 import json { Json }
 import keys
 import sql { Row }
 import server/auth
+import server/db { Tx }
 import server/http { MaybeStaff, SignedIn, Staff }
 import server/row_ids { Id }
 import server/tables
@@ -159,4 +161,19 @@ pub data PledgedRun is Row { first_window: Int, last_window: Int }
 // Every member may see which windows are pledged, but not by whom.
 pub fn pledged_runs(campaign_id: Id<Campaigns>) -> sql.Rows<PledgedRun> {
   Pledges.whole().any_owner_read<PledgedRun>("campaign_id = {campaign_id}")
+}
+
+// Drops a campaign's windows after `last`, and the pledges of them. Only its researcher or a
+// coordinator may, and it's the one way to change another's pledge.
+pub fn drop_windows(user: MemberOrCoordinator, edit tx: Tx, id: Int, last: Int) {
+  if user.staff is none
+      and tx.one<Int>("select id from {Campaigns.readable(user.caller.owner())} where id = {id}")
+        is none {
+    fail error.forbidden()
+  }
+
+  tx.must_change("update {Campaigns.whole().shared()} set window_count = {last} where id = {id}")
+  pledges = Pledges.whole().shared().where("campaign_id = {id}")
+  tx.execute("delete from {pledges} where first_window > {last}")
+  tx.execute("update {pledges} set last_window = {last} where last_window > {last}")
 }

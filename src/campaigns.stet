@@ -8,7 +8,7 @@ import server/owned
 import server/row
 import server/row_ids { Id }
 import server/verbs { Verbs }
-import ./access { Campaigns, Member, Researcher }
+import ./access { Campaigns, Member, MemberOrCoordinator, Researcher }
 import ./matching { Request }
 import ./photometry { Star, star_key }
 
@@ -16,6 +16,7 @@ pub fn add_routes(edit router: http.Router<Text>) {
   router.change("POST /campaigns", add_campaign)
   router.read("GET /campaigns", list_campaigns)
   router.query("GET /campaigns/:id", show_campaign)
+  router.change("POST /campaigns/:id/end", end_campaign)
 }
 
 pub data Campaign is Json, Row {
@@ -61,3 +62,10 @@ fn list_campaigns(_: Member, search: Search, paging: owned.Wanted<100>) -> Page<
 }
 
 fn show_campaign(_: Member, edit tx: Tx, id: Int) -> Campaign { find(edit tx, id) }
+
+// Stops asking for the windows that haven't opened. The others can still be filled.
+fn end_campaign(user: MemberOrCoordinator, edit tx: Tx, id: Int) -> Campaign {
+  opened = find(edit tx, id).request.schedule.opened_by(Clock.now())
+  access.drop_windows(user, edit tx, id, opened)
+  find(edit tx, id)
+}

@@ -497,3 +497,41 @@ test "only coordinators see a report or the accounts" {
       == `{"id":2,"name":"rae","role":"researcher"}`
   })
 }
+
+// ## Ending a campaign
+
+test "its researcher can end a campaign, and nobody is held to the windows that it drops" {
+  with_server(() => {
+    (rae, sam, ann) =
+      (add_member("rae", :researcher), add_member("sam", :researcher), add_member("ann"))
+    _ = (rae.post("/campaigns", ss_cyg), add_campaign())
+    _ = (pledge(ann, 6, 8), pledge(ann, 9, 10), pledge(ann, 6, 10, campaign: 2))
+    skip(36h)
+    expect sam.post("/campaigns/1/end", "").status() == 403
+    expect rae.post("/campaigns/1/end", "").int_at("request.schedule.window_count") == 7
+
+    _ = upload(ann, full_set(6))
+    expect states() == "mmmmmfw"
+    expect ann.get("/pledges/1").int_at("pledge.last_window") == 7
+    expect ann.get("/pledges/2").status() == 404
+    expect ann.get("/pledges/3").int_at("pledge.last_window") == 10
+  })
+}
+
+test "a campaign that's ended before it starts has nothing left, even a pledge sent at that moment" {
+  with_server(() => {
+    (rae, ann) = (add_member("rae", :researcher), add_member("ann"))
+    _ = rae.post("/campaigns", ss_cyg.replace("2027", "2028"))
+    statuses = tasks.map_index(2, i => {
+      if i == 0 {
+        pledge(ann, 1, 3).status()
+      } else {
+        admin().post("/campaigns/1/end", "").status()
+      }
+    })
+
+    expect statuses[1] == 200 and ann.get("/pledges").int_at("items.size") == 0
+    expect states() == "" and wanted_nights() == ""
+    expect admin().get("/campaigns/1/report").int_at("windows_missed") == 0
+  })
+}
