@@ -1,0 +1,122 @@
+#!/usr/bin/env python3
+# Runs the built server on the largest campaign and the largest batches, sent by several observers
+# at once, and then on all that one account may upload. It needs the program's path in PROGRAM, a
+# free port in PORT and an empty database in DATABASE_URL.
+import http.client
+import json
+import os
+import socket
+import subprocess
+import time
+from concurrent.futures import ThreadPoolExecutor
+from datetime import datetime, timedelta, timezone
+
+PORT = int(os.environ["PORT"])
+ADMIN = "the-admin-token-for-tests"
+START = datetime(2020, 1, 1, tzinfo=timezone.utc)
+STAR = "V" * 100
+
+
+def start():
+    server = subprocess.Popen([os.environ["PROGRAM"]], env={**os.environ, "ADMIN_TOKEN": ADMIN})
+    while server.poll() is None:
+        try:
+            socket.create_connection(("127.0.0.1", PORT)).close()
+            return server
+        except ConnectionRefusedError:
+            time.sleep(0.05)
+    raise AssertionError("the server didn't start")
+
+
+def call(token, method, path, body=None, status=200):
+    headers = {"Content-Type": "application/json", "Authorization": f"Bearer {token}"}
+    connection = http.client.HTTPConnection("127.0.0.1", PORT, timeout=60)
+    sent = None if body is None else json.dumps(body)
+    began = time.monotonic()
+    connection.request(method, path, sent, headers)
+    response = connection.getresponse()
+    text = response.read()
+    connection.close()
+    print(f"{time.monotonic() - began:6.2f} s  {response.status} {method} {path}")
+    assert response.status == status, text[:300]
+    return json.loads(text) if text else None
+
+
+def add_volunteer(name):
+    account = call(ADMIN, "POST", "/accounts", {"name": name, "role": "volunteer"}, 201)
+    return call(ADMIN, "POST", f"/accounts/{account['id']}/token", status=201)["token"]
+
+
+def add_campaign(starts_at, minutes):
+    schedule = {"starts_at": starts_at.isoformat(), "interval_minutes": minutes,
+                "window_minutes": minutes, "window_count": 10_000}
+    request = {"schedule": schedule, "filters": ["B", "V"], "max_uncertainty": 0.02,
+               "max_spread_seconds": 60}
+    body = {"title": "Largest", "star": STAR, "request": request}
+    return f"/campaigns/{call(ADMIN, 'POST', '/campaigns', body, 201)['id']}"
+
+
+def upload(token, hours, second=0, status=201):
+    """Uploads a B and a V from each of these hours."""
+    measurements = [
+        {"star": STAR, "filter": code, "magnitude": 11.123456, "uncertainty": 0.012345,
+         "taken_at": (START + timedelta(hours=hour, seconds=second)).isoformat()}
+        for hour in hours for code in "BV"]
+    return call(token, "POST", "/batches", {"measurements": measurements}, status)
+
+
+def fill_from_several_observers(hourly, tokens):
+    """The last of them completes every other window after 5,000, and the rest those up to it."""
+    hours = [range(5_000)] * (len(tokens) - 1) + [range(5_000, 10_000, 2)]
+    with ThreadPoolExecutor(len(tokens)) as pool:
+        batches = list(pool.map(upload, tokens, hours))
+    upload(tokens[0], range(5_001), status=400)
+
+    report = call(ADMIN, "GET", f"{hourly}/report")
+    assert (report["windows_filled"], report["windows_missed"]) == (7_500, 2_500), report
+    assert [credit["sole_windows"] for credit in report["credits"]] == [0] * 7 + [2_500], report
+    assert [gap["first"] for gap in report["longest_gaps"]] == list(range(5_002, 5_022, 2)), report
+    assert len(call(tokens[0], "GET", f"{hourly}/windows")["items"][99]["sets"]) == 7
+    call(tokens[-1], "DELETE", f"/batches/{batches[-1]['id']}", status=204)
+
+
+def want_a_century(token):
+    tomorrow = datetime.now(timezone.utc) + timedelta(days=1)
+    century = add_campaign(tomorrow, 5_259)
+    call(token, "POST", f"{century}/pledges", {"first_window": 1, "last_window": 10_000}, 201)
+    assert len(call(token, "GET", f"{century}/wanted")["nights"]) > 36_500
+
+    for _ in range(50):
+        add_campaign(tomorrow, 1)
+    night = call(token, "GET", f"/nights/{(tomorrow + timedelta(days=2)).date()}")
+    assert [len(target["windows"]) for target in night["items"][1:]] == [1_441] * 49
+
+
+def use_up_quota(hourly):
+    token = add_volunteer("prolific")
+    for batch in range(100):
+        upload(token, range(batch % 2, 10_000, 2), second=batch)
+    upload(token, [0], status=409)
+    assert call(ADMIN, "GET", f"{hourly}/report")["windows_filled"] == 10_000
+
+    # Here nearly all of the measurements are behind one page of windows.
+    long_windows = add_campaign(START, 5_259)
+    assert call(token, "GET", f"{long_windows}/windows")["items"][99]["state"] == "filled"
+
+
+server = start()
+try:
+    hourly = add_campaign(START, 60)
+    tokens = [add_volunteer(f"observer {number}") for number in range(8)]
+    fill_from_several_observers(hourly, tokens)
+
+    server.kill()
+    server.wait()
+    server = start()
+    assert call(ADMIN, "GET", f"{hourly}/report")["longest_gaps"][0]["windows"] == 5_000
+
+    want_a_century(tokens[0])
+    use_up_quota(hourly)
+finally:
+    server.kill()
+    server.wait()
