@@ -14,3 +14,19 @@
 5. Withdrawn data counts for nothing: a window that depended on it is open again.
 6. Nobody uploads or pledges in another's name, and only a coordinator can withdraw another's data.
 7. Coordinators see every pledged window that was missed, and a volunteer can't erase one.
+
+## Other rules
+- A window includes the moment that it opens, but not the moment that it closes. Halves of a set on either side of that moment fill nothing.
+- A measurement that's exactly at a campaign's limit of uncertainty or spread counts.
+- No pledge is needed to fill a window or be credited, and a pledge doesn't stop a window from being wanted.
+- Measurements count whenever they're uploaded, whether before the campaign was asked for or after it's over. One that's dated in the future is refused.
+- Times are RFC 3339, in the years 1800 to 2999. Magnitudes run from -30 to 40 and uncertainties from above 0 to 10, with at most six decimal places.
+- Star names match whatever their case and spacing, and no aliases are known. Stars whose names differ only in case need another designation, such as 68 Her for u Her.
+- If an observer has several sets in a window, the one that was finished first is shown.
+- An unfilled window is wanted in all of its filters, even if someone has part of a set.
+- A night runs from noon to noon on the caller's clock, which is UTC unless they say otherwise, and goes by its evening's date. Nothing checks that the star is up or the sky is dark.
+- Withdrawing a measurement also withdraws that observer's identical copies of it. Withdrawing a batch leaves the copies in other batches. Uploading a withdrawn measurement again makes it count again.
+- A pledge can't include a window that has closed, or one that the same volunteer has already pledged.
+- A gap is a run of closed, unfilled windows. Of equally long ones, the earliest comes first.
+- A campaign has at most 10,000 windows, and lasts at most a hundred years. It can be ended, but not edited.
+- A batch has at most 10,000 measurements and 4 MiB. An account may upload a million measurements in all, counting withdrawn ones.
