@@ -27,6 +27,8 @@ pub fn missed(times: Schedule, now: Moment, windows: Run, covered: Set<Int>) -> 
   var runs = List<Run>()
   for number in windows.first..min(windows.last, times.closed_by(now)) + 1 {
     invariant are_apart(runs) and every run in runs { run.last < number }
+
+    // The runs so far hold exactly the uncovered windows before this one.
     invariant every window: Int {
       is_in_any(runs, window) == (windows.first <= window < number and not covered.has(window))
     }
