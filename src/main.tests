@@ -298,6 +298,40 @@ test "a withdrawn measurement takes its copies along, but a withdrawn batch does
   })
 }
 
+// Returns the ids of the measurements that have been withdrawn.
+fn withdrawn() -> List<Int> {
+  var ids = List<Int>()
+  for item in json.parse(admin().get("/measurements").body).at("items").items() {
+    if item.at("withdrawn_at").opt_text() is not none { ids.push(item.at("id").int()) }
+  }
+
+  ids
+}
+
+test "a measurement that differs in any one way isn't a copy, and stays" {
+  with_server(() => {
+    (ann, bo) = (add_member("ann"), add_member("bo"))
+    original = taken("B", 1)
+    _ = upload(ann, [
+      original,
+      original.replace("SS Cyg", "sscyg").replace("11.9", "11.900"),  // only written another way
+      original.replace("SS Cyg", "Z Cam"),
+      original.replace("11.9", "11.900001"),
+      original.replace("0.02", "0.019999"),
+      original.replace("00.000Z", "00.000001Z"),
+      taken("V", 1),
+    ])
+    _ = upload(bo, [original])
+
+    // A coordinator can reach Bo's too, so here only the test for a copy protects it.
+    expect each(ann, admin()).delete("/measurements/1").status() == 204
+    expect withdrawn() == [1, 2]
+
+    expect ann.delete("/measurements/6").status() == 204
+    expect withdrawn() == [1, 2, 6]
+  })
+}
+
 test "nobody but a coordinator can withdraw another's data" {
   with_server(() => {
     (ann, rae) = (add_member("ann"), add_member("rae", :researcher))
@@ -383,15 +417,19 @@ test "canceling gives up the windows that are left, and can't erase a missed one
 
 // ## What's wanted
 
+fn numbers_of(windows: json.Node) -> Text {
+  var numbers = List<Text>()
+  for window in windows.items() { numbers.push("{window.at("number").int()}") }
+
+  numbers.join(",")
+}
+
 // Returns each wanted night's day of the month and its windows, as in "1:6 2:7,8".
 fn wanted_nights(query: Str = "") -> Text {
   reply = admin().get("/campaigns/1/wanted{query}")
   var listed = List<Text>()
   for night in json.parse(reply.body).at("nights").items() {
-    var numbers = List<Text>()
-    for window in night.at("windows").items() { numbers.push("{window.at("number").int()}") }
-
-    listed.push("{night.at("night").text()[8..]}:{numbers.join(",")}")
+    listed.push("{night.at("night").text()[8..]}:{numbers_of(night.at("windows"))}")
   }
 
   listed.join(" ")
@@ -452,6 +490,29 @@ test "a night shows what each campaign wants, and how many have pledged it" {
   })
 }
 
+test "a night runs from noon to noon on the caller's clock" {
+  with_server(() => {
+    _ = add_campaign()
+
+    // Eight hours east of Greenwich a window closes just at noon, and eight hours west one opens.
+    for (offset, expected) in [
+      (840, "6,7"),
+      (481, "6,7"),
+      (480, "7"),
+      (-480, "7"),
+      (-481, "7,8"),
+      (-720, "7,8"),
+    ] {
+      night = json.parse(admin().get("/nights/2027-03-02?utc_offset_minutes={offset}").body)
+      expect numbers_of(night.at("items").item(0).at("windows")) == expected
+      expect wanted_nights("?utc_offset_minutes={offset}").contains(" 02:{expected} ")
+    }
+
+    expect admin().get("/nights/2027-03-02?utc_offset_minutes=841").status() == 400
+    expect admin().get("/nights/2027-03-02?utc_offset_minutes=-721").status() == 400
+  })
+}
+
 // ## The report
 
 test "the report has the unmet pledges, the longest gaps and whom to credit" {
@@ -486,6 +547,23 @@ test "the report has the unmet pledges, the longest gaps and whom to credit" {
     after = admin().get("/campaigns/1/report")
     expect after.int_at("unmet_pledges.size") == 3 and after.int_at("longest_gaps.0.windows") == 6
     expect after.int_at("credits.size") == 1 and after.int_at("credits.0.sole_windows") == 1
+  })
+}
+
+test "a report has only its own campaign's pledges" {
+  with_server(() => {
+    ann = add_member("ann")
+    for campaign in 1..=3 {
+      _ = add_campaign()
+      _ = pledge(ann, 6, 7, campaign)
+    }
+
+    skip(day)
+    for campaign in 1..=3 {
+      reply = admin().get("/campaigns/{campaign}/report")
+      expect reply.int_at("unmet_pledges.size") == 1
+      expect reply.int_at("unmet_pledges.0.pledge.campaign_id") == campaign
+    }
   })
 }
 
