@@ -39,6 +39,26 @@ spec fn is_among(set: [Measurement], measurements: [Measurement]) -> Bool {
   every measurement in set { measurements.has(measurement) }
 }
 
+// The other set wasn't finished before this one was.
+spec fn ends_no_later(set: [Measurement], other: [Measurement]) -> Bool {
+  every it in set { other.any(theirs => it.taken_at <= theirs.taken_at) }
+}
+
+// No set of the same visit was finished before the one that was chosen.
+spec fn are_first(
+  request: Request,
+  sets: Map<Visit, List<Measurement>>,
+  measurements: [Measurement],
+) -> Bool {
+  every visit, set in sets {
+    every other: List<Measurement> {
+      if is_complete_set(request, visit, other) and is_among(other, measurements) {
+        ends_no_later(set, other)
+      }
+    }
+  }
+}
+
 // Returns a complete set for each visit that has one. If it has several, that's the one that was
 // finished first.
 pub fn complete_sets(
@@ -56,6 +76,8 @@ pub fn complete_sets(
       if is_complete_set(request, visit, set) and is_among(set, measurements) { result.has(visit) }
     }
   }
+
+  claim are_first(request, result, measurements)
 
   sweep(request, in_time_order(measurements))
 }
@@ -95,6 +117,8 @@ fn sweep(request: Request, measurements: [Measurement]) -> Map<Visit, List<Measu
     }
   }
 
+  claim are_first(request, result, measurements)
+
   var sets = Map<Visit, List<Measurement>>(), latest = Latest()
   for at, measurement in measurements {
     invariant holds_latest(request, latest, measurements[..at])
@@ -109,6 +133,8 @@ fn sweep(request: Request, measurements: [Measurement]) -> Map<Visit, List<Measu
         }
       }
     }
+
+    invariant are_first(request, sets, measurements)
 
     if measurement.uncertainty > request.max_uncertainty { continue }
     latest[(measurement.observer_id, measurement.filter)] = measurement

@@ -51,6 +51,13 @@ test "an early or imprecise measurement doesn't hide a good set" {
   expect sets.values() == [copy set[..]]
 }
 
+test "of an observer's several sets in a window, the one that was finished first is chosen" {
+  (first, second) = ([taken(:b, 5m), taken(:v, 1m)], [taken(:b, 5m), taken(:v, 6m)])
+  third = [taken(:b, 40m), taken(:v, 41m)]
+  sets = complete_sets(hourly, [third[0], third[1], second[1], first[0], first[1]])
+  expect sets.values() == [copy first[..]]
+}
+
 test "the spread is from the first to the last, and not between neighbors" {
   three = Request { ..hourly, filters: [:b, :v, :r] }
   expect complete_sets(three, [taken(:b, 0m), taken(:v, 8m), taken(:r, 16m)]).is_empty()
