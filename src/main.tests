@@ -8,6 +8,8 @@ import server/access_test { Customer }
 import server/db { Schema }
 import server/scenarios { Reply, TestClient, anonymous, as_user, day, kill, start, wait }
 import server/test_db
+import ./model
+import ./model_run
 
 with scenarios
 
@@ -712,6 +714,22 @@ test "windows, credits and unmet pledges agree with a plain list of what stands"
       expect_to_match(rows)
     }
   })
+}
+
+// ## Long runs against a model of the whole service
+
+fn play_against_model(seed: u32, steps: Int) {
+  with_server(() => {
+    members = [(2, Role.researcher), (3, Role.volunteer), (4, Role.volunteer)].map(
+      ((id, role)) => add_member(model.name_of(id), role)
+    )
+    model_run.run([admin()] + members, seed, steps)
+  })
+}
+
+test "several campaigns, stars and observers agree with the model" (seed: u32) {
+  set_time_limit(5m)
+  play_against_model(seed, steps: 50)
 }
 
 // ## Access

@@ -1,0 +1,176 @@
+// A slow, plain version of the service, written from SPEC.md and NOTES.md. It imports none of the
+// program, so that one slip can't be in both. model_run.tests compares the two.
+import json { Json }
+
+pub type Magnitudes = Decimal(6)
+
+// The admin's account, which is the only coordinator here.
+pub const coordinator_id = 1
+
+pub data Schedule is Json {
+  starts_at: Moment,
+  interval_minutes: Int,
+  window_minutes: Int,
+  window_count: Int,
+}
+
+pub data Request is Json {
+  schedule: Schedule,
+  filters: List<Text>,
+  max_uncertainty: Magnitudes,
+  max_spread_seconds: Int,
+}
+
+pub data Campaign is Json { id: Int, researcher_id: Int, star: Text, request: Request }
+
+pub fn Campaign.numbers(self) -> List<Int> {
+  List.filled_by(@request.schedule.window_count, at => at + 1)
+}
+
+pub fn Campaign.opens_at(self, window: Int) -> Moment {
+  @request.schedule.starts_at + 1m * @request.schedule.interval_minutes * (window - 1)
+}
+
+pub fn Campaign.closes_at(self, window: Int) -> Moment {
+  @opens_at(window) + 1m * @request.schedule.window_minutes
+}
+
+pub data Reading is Json {
+  filter: Text,
+  taken_at: Moment,
+  magnitude: Magnitudes,
+  uncertainty: Magnitudes,
+}
+
+pub data Upload { observer_id: Int, batch_id: Int, star: Text, reading: Reading, stands: Bool }
+
+// Campaigns and uploads are in order of id, from 1.
+pub data Model {
+  now: Moment,
+  account_ids: List<Int>,
+  campaigns: List<Campaign> = [],
+  uploads: List<Upload> = [],
+}
+
+fn is_same_star(a: Str, b: Str) -> Bool {
+  a.replace(" ", "").lower_ascii() == b.replace(" ", "").lower_ascii()
+}
+
+// ## Changes
+// Each returns the status that the server should reply with.
+
+pub fn Model.upload(edit self, caller: Int, sent: [(Text, Reading)]) -> Int {
+  if sent.any(((_, reading)) => reading.taken_at > @now) { return 400 }
+  batch_id = (@uploads.last()?.batch_id else 0) + 1
+  for (star, reading) in sent {
+    @uploads.push(Upload { observer_id: caller, batch_id, star, reading, stands: true })
+  }
+
+  201
+}
+
+pub fn Model.withdraw_batch(edit self, caller: Int, id: Int) -> Int {
+  chosen = @uploads.first_where(it => it.batch_id == id) else return 404
+  if caller != chosen.observer_id and caller != coordinator_id { return 404 }
+  for edit it in @uploads {
+    if it.batch_id == id { it.stands = false }
+  }
+
+  204
+}
+
+pub fn Model.withdraw_measurement(edit self, caller: Int, id: Int) -> Int {
+  chosen = @uploads.get(id - 1) else return 404
+  if caller != chosen.observer_id and caller != coordinator_id { return 404 }
+  for edit it in @uploads {
+    if it.observer_id == chosen.observer_id
+        and is_same_star(it.star, chosen.star)
+        and it.reading == chosen.reading {
+      it.stands = false
+    }
+  }
+
+  204
+}
+
+// ## Windows
+
+// Returns all of the observer's complete sets in the window, by trying every combination.
+pub fn Model.sets(self, campaign: Campaign, window: Int, observer_id: Int) -> List<List<Reading>> {
+  usable = @uploads
+    .filter(it => it.stands and it.observer_id == observer_id)
+    .filter(it => is_same_star(it.star, campaign.star))
+    .map(it => it.reading)
+    .filter(it => campaign.opens_at(window) <= it.taken_at < campaign.closes_at(window))
+    .filter(it => it.uncertainty <= campaign.request.max_uncertainty)
+
+  var sets: List<List<Reading>> = [[]]
+  for filter in campaign.request.filters {
+    sets = sets.flat_map(set => usable.filter(it => it.filter == filter).map(it => set + [it]))
+  }
+
+  spread = 1s * campaign.request.max_spread_seconds
+  sets.filter(set => set.all(a => set.all(b => a.taken_at - b.taken_at <= spread)))
+}
+
+pub fn Model.completers(self, campaign: Campaign, window: Int) -> List<Int> {
+  @account_ids.filter(id => not @sets(campaign, window, id).is_empty())
+}
+
+pub fn Model.state(self, campaign: Campaign, window: Int) -> Str {
+  if not @completers(campaign, window).is_empty() { return "filled" }
+  if campaign.closes_at(window) <= @now { "missed" } else { "wanted" }
+}
+
+fn Model.windows_in(self, campaign: Campaign, state: Str) -> List<Int> {
+  campaign.numbers().filter(window => @state(campaign, window) == state)
+}
+
+// ## The report
+
+pub data Run is Json { first: Int, last: Int }
+pub data Gap { first: Int, last: Int, windows: Int, from: Moment, until: Moment }
+pub data Credit { observer_id: Int, name: Text, windows: Int, sole_windows: Int }
+
+pub data Report is Json {
+  windows_filled: Int,
+  windows_missed: Int,
+  longest_gaps: List<Gap>,
+  credits: List<Credit>,
+}
+
+pub fn name_of(id: Int) -> Text {
+  if id == coordinator_id { "admin" } else { "member {id}" }
+}
+
+fn runs_of(windows: [Int]) -> List<Run> {
+  firsts = windows.filter(window => not windows.has(window - 1))
+  lasts = windows.filter(window => not windows.has(window + 1))
+  List.filled_by(firsts.size, at => Run { first: firsts[at], last: lasts[at] })
+}
+
+pub fn Model.report(self, campaign: Campaign) -> Report {
+  missed = @windows_in(campaign, "missed")
+  gaps = runs_of(missed).map(run => Gap {
+    first: run.first,
+    last: run.last,
+    windows: run.last - run.first + 1,
+    from: campaign.opens_at(run.first),
+    until: campaign.closes_at(run.last),
+  })
+
+  completers = campaign.numbers().map(window => @completers(campaign, window))
+  credits = @account_ids.map(id => Credit {
+    observer_id: id,
+    name: name_of(id),
+    windows: completers.count(ids => ids.has(id)),
+    sole_windows: completers.count(ids => ids == [id]),
+  })
+
+  Report {
+    windows_filled: @windows_in(campaign, "filled").size,
+    windows_missed: missed.size,
+    longest_gaps: gaps.sorted_by(gap => (-gap.windows, gap.first)).first_items(10),
+    credits: credits.filter(it => it.windows > 0).sorted_by(it => (-it.windows, it.observer_id)),
+  }
+}

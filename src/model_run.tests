@@ -1,0 +1,209 @@
+// Takes the same random steps in the server and in model.tests, and compares them after each one.
+// The steps are drawn from few values, and from what's already there, so that they often collide.
+import format
+import json { Json }
+import random
+import time
+import server/scenarios { TestClient, kill, start, wait }
+import ./model { Campaign, Magnitudes, Model, Reading, Request, Schedule }
+
+// The first two are one star.
+const stars: List<Text> = ["SS Cyg", "ss  cyg", "Z Cam"]
+const uncertainties: List<Magnitudes> = [0.01, 0.02, 0.02, 0.03]
+
+// `clients` are in order of id: the coordinator, a researcher, and then volunteers.
+type Play { clients: List<TestClient>, model: Model, rng: random.Rng }
+
+pub fn run(clients: [TestClient], seed: u32, steps: Int) {
+  // The server's clock stays under a minute ahead of this one, and all times are whole minutes.
+  now = time.parse("2027-03-01T09:00:00Z") else panic("that's a time")
+  account_ids = List.filled_by(clients.size, at => at + 1)
+  var play = Play { clients, model: Model { now, account_ids }, rng: random.new(seed) }
+  for _ in 0..3 { play.add_campaign() }
+
+  for _ in 0..steps {
+    play.step()
+    play.compare()
+  }
+}
+
+fn Play.client(self, id: Int) -> TestClient { @clients[id - 1] }
+
+fn pick<T: Copy>(edit rng: random.Rng, choices: [T]) -> T {
+  rng.choice(choices) else panic("there's a choice")
+}
+
+fn Play.anyone(edit self) -> Int { pick(edit @rng, @model.account_ids) }
+
+// Usually returns the owner, but sometimes someone who may be refused.
+fn Play.usually(edit self, owner: Int) -> Int {
+  if @rng.below(3) > 0 { owner } else { @anyone() }
+}
+
+// ## Steps
+
+fn Play.step(edit self) {
+  match @rng.below(13) {
+    0..=5 => @upload_set()
+    6..=7 => @upload_near_copy()
+    8 => @withdraw_batch()
+    9..=10 => @withdraw_measurement()
+    else => @pass_time()
+  }
+}
+
+fn Play.add_campaign(edit self) {
+  interval_minutes = 60 * pick(edit @rng, [4, 6, 30])
+  filters: List<List<Text>> = [["V"], ["B", "V"], ["V", "B"], ["R", "B", "V"]]
+  request = Request {
+    schedule: Schedule {
+      starts_at: @model.now + 1h * pick(edit @rng, [-13, -6, -6, 0, 3]),
+      interval_minutes,
+      window_minutes: pick(edit @rng, [120, interval_minutes]),
+      window_count: 4 + @rng.below(6),
+    },
+    filters: pick(edit @rng, filters),
+    max_uncertainty: pick(edit @rng, uncertainties[1..]),
+    max_spread_seconds: pick(edit @rng, [0, 600, 1200]),
+  }
+
+  (researcher_id, star) = (1 + @rng.below(2), pick(edit @rng, stars))
+  body = json.object().put("title", "A watch").put("star", star).put("request", request).finish()
+  id = @client(researcher_id).post("/campaigns", body).int_at("id")
+  @model.campaigns.push(Campaign { id, researcher_id, star, request })
+}
+
+// Most of these are a complete set, or just miss being one, at an edge of a recent window.
+fn Play.upload_set(edit self) {
+  campaign = pick(edit @rng, @model.campaigns)
+  opened = campaign.numbers().count(window => campaign.opens_at(window) <= @model.now)
+  window = opened - pick(edit @rng, [0, 0, 1, 2, 3])
+  near = pick(edit @rng, [campaign.opens_at(window), campaign.closes_at(window) - 20m])
+
+  var sent = List<(Text, Reading)>()
+  for filter in campaign.request.filters {
+    if not sent.is_empty() and @rng.below(8) == 0 { continue }
+    sent.push(
+      (
+        campaign.star,
+        Reading {
+          filter,
+          taken_at: near + 1m * pick(edit @rng, [-1, 0, 0, 0, 0, 0, 10, 10, 19, 20]),
+          magnitude: 11.9,
+          uncertainty: pick(edit @rng, uncertainties),
+        },
+      )
+    )
+  }
+
+  @upload(@anyone(), sent)
+}
+
+// Sends an earlier measurement again, with at most one field changed.
+fn Play.upload_near_copy(edit self) {
+  earlier = @rng.choice(@model.uploads) else return
+  var star = copy earlier.star, reading = copy earlier.reading
+  match @rng.below(6) {
+    0 => star = pick(edit @rng, stars)
+    1 => reading.filter = pick(edit @rng, ["B", "V", "R"])
+    2 => reading.taken_at -= 1m
+    3 => reading.magnitude = 12.1
+    4 => reading.uncertainty = pick(edit @rng, uncertainties)
+    else => {}
+  }
+
+  @upload(@usually(earlier.observer_id), [(star, reading)])
+}
+
+data Sent is Json { star: Text, reading: format.Flat<Reading> }
+
+fn Play.upload(edit self, caller: Int, sent: [(Text, Reading)]) {
+  measurements = sent.map(((star, reading)) => Sent { star, reading: format.Flat(reading) })
+  reply = @client(caller).post("/batches", json.object().put("measurements", measurements).finish())
+  expect reply.status() == @model.upload(caller, sent)
+}
+
+fn Play.withdraw_batch(edit self) {
+  chosen = @rng.choice(@model.uploads) else return
+  (caller, id) = (@usually(chosen.observer_id), chosen.batch_id)
+  expect @client(caller).delete("/batches/{id}").status() == @model.withdraw_batch(caller, id)
+}
+
+fn Play.withdraw_measurement(edit self) {
+  if @model.uploads.is_empty() { return }
+  id = 1 + @rng.below(@model.uploads.size)
+  caller = @usually(@model.uploads[id - 1].observer_id)
+  expect @client(caller).delete("/measurements/{id}").status()
+    == @model.withdraw_measurement(caller, id)
+}
+
+// The server is off meanwhile, so this also shows that it keeps nothing in memory.
+fn Play.pass_time(edit self) {
+  passed = 1h * pick(edit @rng, [1, 2, 3, 7])
+  kill()
+  wait(passed)
+  start([])
+  @model.now += passed
+}
+
+// ## Comparing
+
+data Page<T> { items: List<T>, next: Text? = none }
+
+Page<T: Json> is Json
+
+// Reads a list in pages of a random size. `path` has to end where a query's next field can go.
+fn Play.list<T: Json + Owned>(edit self, caller: Int, path: Str) -> List<T> {
+  limit = pick(edit @rng, [2, 5, 50, 50])
+  var items = List<T>(), after = ""
+  loop {
+    page = json.decode<Page<T>>(@client(caller).get("{path}limit={limit}{after}").body)
+    items.append(page.items)
+    after = "&after={page.next else return items}"
+  }
+}
+
+data Stored is Json { observer_id: Int, withdrawn_at: Moment? = none }
+
+fn Play.compare(edit self) {
+  reader = @anyone()
+  stored = @list<Stored>(reader, "/measurements?")
+  expect stored.map(it => (it.observer_id, it.withdrawn_at is none))
+    == @model.uploads
+      .filter(it => reader == it.observer_id or reader == model.coordinator_id)
+      .map(it => (it.observer_id, it.stands))
+
+  for campaign in copy @model.campaigns {
+    @compare_windows(reader, campaign)
+    report = @client(model.coordinator_id).get("/campaigns/{campaign.id}/report")
+    expect json.decode<model.Report>(report.body) == @model.report(campaign)
+  }
+}
+
+data CompleteSet { observer_id: Int, measurements: List<Reading> }
+
+data Window is Json {
+  number: Int,
+  opens_at: Moment,
+  closes_at: Moment,
+  state: Text,
+  sets: List<CompleteSet>,
+}
+
+fn finished_at(set: [Reading]) -> Moment? { set.map(it => it.taken_at).max() }
+
+fn Play.compare_windows(edit self, reader: Int, campaign: Campaign) {
+  windows = @list<Window>(reader, "/campaigns/{campaign.id}/windows?")
+  expect windows.map(it => it.number) == campaign.numbers()
+  for window in windows {
+    expect window.opens_at == campaign.opens_at(window.number)
+    expect window.closes_at == campaign.closes_at(window.number)
+    expect window.state == @model.state(campaign, window.number)
+    expect window.sets.map(it => it.observer_id) == @model.completers(campaign, window.number)
+    for shown in window.sets {
+      sets = @model.sets(campaign, window.number, shown.observer_id)
+      expect sets.has(shown.measurements)
+      expect finished_at(shown.measurements) == sets.filter_map(finished_at).min()
+    }
+  }
+}
