@@ -729,7 +729,7 @@ fn play_against_model(seed: u32, steps: Int) {
 
 test "several campaigns, stars and observers agree with the model" (seed: u32) {
   set_time_limit(5m)
-  play_against_model(seed, steps: 50)
+  play_against_model(seed, steps: 70)
 }
 
 // ## Access

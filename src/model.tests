@@ -44,12 +44,16 @@ pub data Reading is Json {
 
 pub data Upload { observer_id: Int, batch_id: Int, star: Text, reading: Reading, stands: Bool }
 
+// A pledge that has no windows left no longer exists.
+pub data Promise { id: Int, campaign_id: Int, observer_id: Int, windows: List<Int> }
+
 // Campaigns and uploads are in order of id, from 1.
 pub data Model {
   now: Moment,
   account_ids: List<Int>,
   campaigns: List<Campaign> = [],
   uploads: List<Upload> = [],
+  promises: List<Promise> = [],
 }
 
 fn is_same_star(a: Str, b: Str) -> Bool {
@@ -93,6 +97,36 @@ pub fn Model.withdraw_measurement(edit self, caller: Int, id: Int) -> Int {
   204
 }
 
+// `id` is the one that the server gave it.
+pub fn Model.pledge(edit self, caller: Int, campaign: Campaign, run: Run, id: Int) -> Int {
+  windows = campaign.numbers().filter(window => run.first <= window <= run.last)
+  if not windows.has(run.first) or not windows.has(run.last) { return 400 }
+  if windows.any(window => campaign.closes_at(window) <= @now) { return 409 }
+  if windows.any(window => @pledgers(campaign, window).has(caller)) { return 409 }
+  @promises.push(Promise { id, campaign_id: campaign.id, observer_id: caller, windows })
+  201
+}
+
+pub fn Model.cancel(edit self, caller: Int, id: Int) -> Int {
+  at = @promises.find_where(it => it.id == id and it.observer_id == caller) else return 404
+  (campaign, now) = (@campaigns[@promises[at].campaign_id - 1], @now)
+  @promises[at].windows.retain(window => campaign.closes_at(window) <= now)
+  @promises.retain(it => not it.windows.is_empty())
+  204
+}
+
+pub fn Model.end(edit self, caller: Int, campaign: Campaign) -> Int {
+  if caller != campaign.researcher_id and caller != coordinator_id { return 403 }
+  opened = campaign.numbers().filter(window => campaign.opens_at(window) <= @now)
+  @campaigns[campaign.id - 1].request.schedule.window_count = opened.size
+  for edit it in @promises {
+    if it.campaign_id == campaign.id { it.windows.retain(window => opened.has(window)) }
+  }
+
+  @promises.retain(it => not it.windows.is_empty())
+  200
+}
+
 // ## Windows
 
 // Returns all of the observer's complete sets in the window, by trying every combination.
@@ -126,15 +160,49 @@ fn Model.windows_in(self, campaign: Campaign, state: Str) -> List<Int> {
   campaign.numbers().filter(window => @state(campaign, window) == state)
 }
 
-// ## The report
+// ## Pledges
 
 pub data Run is Json { first: Int, last: Int }
+
+pub data Pledge is Json {
+  id: Int,
+  campaign_id: Int,
+  observer_id: Int,
+  first_window: Int,
+  last_window: Int,
+}
+
+pub data Progress is Json { pledge: Pledge, windows_kept: Int, missed: List<Run> }
+
+fn Model.pledgers(self, campaign: Campaign, window: Int) -> List<Int> {
+  @promises
+    .filter(it => it.campaign_id == campaign.id and it.windows.has(window))
+    .map(it => it.observer_id)
+}
+
+pub fn Model.progress(self, promise: Promise) -> Progress {
+  Promise { id, campaign_id, observer_id, windows } = promise
+  campaign = @campaigns[campaign_id - 1]
+  kept = windows.filter(window => @completers(campaign, window).has(observer_id))
+  missed = windows.filter(window => campaign.closes_at(window) <= @now and not kept.has(window))
+  (first_window, last_window) = (windows[0], windows[windows.size - 1])
+  Progress {
+    pledge: Pledge { id, campaign_id, observer_id, first_window, last_window },
+    windows_kept: kept.size,
+    missed: runs_of(missed),
+  }
+}
+
+// ## The report
+
+pub data Unmet { pledge: Pledge, name: Text, missed: List<Run> }
 pub data Gap { first: Int, last: Int, windows: Int, from: Moment, until: Moment }
 pub data Credit { observer_id: Int, name: Text, windows: Int, sole_windows: Int }
 
 pub data Report is Json {
   windows_filled: Int,
   windows_missed: Int,
+  unmet_pledges: List<Unmet>,
   longest_gaps: List<Gap>,
   credits: List<Credit>,
 }
@@ -159,6 +227,12 @@ pub fn Model.report(self, campaign: Campaign) -> Report {
     until: campaign.closes_at(run.last),
   })
 
+  unmet_pledges = @promises
+    .filter(it => it.campaign_id == campaign.id)
+    .map(it => @progress(it))
+    .filter(it => not it.missed.is_empty())
+    .map(it => Unmet { pledge: it.pledge, name: name_of(it.pledge.observer_id), missed: it.missed })
+
   completers = campaign.numbers().map(window => @completers(campaign, window))
   credits = @account_ids.map(id => Credit {
     observer_id: id,
@@ -170,6 +244,7 @@ pub fn Model.report(self, campaign: Campaign) -> Report {
   Report {
     windows_filled: @windows_in(campaign, "filled").size,
     windows_missed: missed.size,
+    unmet_pledges,
     longest_gaps: gaps.sorted_by(gap => (-gap.windows, gap.first)).first_items(10),
     credits: credits.filter(it => it.windows > 0).sorted_by(it => (-it.windows, it.observer_id)),
   }

@@ -43,11 +43,14 @@ fn Play.usually(edit self, owner: Int) -> Int {
 // ## Steps
 
 fn Play.step(edit self) {
-  match @rng.below(13) {
+  match @rng.below(24) {
     0..=5 => @upload_set()
     6..=7 => @upload_near_copy()
     8 => @withdraw_batch()
     9..=10 => @withdraw_measurement()
+    11..=17 => @pledge()
+    18..=19 => @cancel()
+    20 => @end_campaign()
     else => @pass_time()
   }
 }
@@ -137,6 +140,33 @@ fn Play.withdraw_measurement(edit self) {
     == @model.withdraw_measurement(caller, id)
 }
 
+// Some of these begin too early, end too late or have no windows.
+fn Play.pledge(edit self) {
+  (caller, campaign) = (@anyone(), pick(edit @rng, @model.campaigns))
+  closed = campaign.numbers().count(window => campaign.closes_at(window) <= @model.now)
+  first = closed + pick(edit @rng, [0, 1, 1, 1, 2, 3])
+  last = first + pick(edit @rng, [-1, 0, 0, 1, 1, 2, 3])
+  body = json.object().put("first_window", first).put("last_window", last).finish()
+  reply = @client(caller).post("/campaigns/{campaign.id}/pledges", body)
+  id = if reply.status() == 201 { reply.int_at("id") } else { 0 }
+  expect reply.status() == @model.pledge(caller, campaign, model.Run { first, last }, id)
+}
+
+fn Play.cancel(edit self) {
+  chosen = @rng.choice(@model.promises) else return
+  (caller, id) = (@usually(chosen.observer_id), chosen.id)
+  expect @client(caller).post("/pledges/{id}/cancel", "").status() == @model.cancel(caller, id)
+}
+
+// Another campaign may be asked for in its place, so that there's still something to pledge.
+fn Play.end_campaign(edit self) {
+  campaign = pick(edit @rng, @model.campaigns)
+  caller = @usually(campaign.researcher_id)
+  expect @client(caller).post("/campaigns/{campaign.id}/end", "").status()
+    == @model.end(caller, campaign)
+  if @model.campaigns.size < 5 { @add_campaign() }
+}
+
 // The server is off meanwhile, so this also shows that it keeps nothing in memory.
 fn Play.pass_time(edit self) {
   passed = 1h * pick(edit @rng, [1, 2, 3, 7])
@@ -173,10 +203,23 @@ fn Play.compare(edit self) {
       .filter(it => reader == it.observer_id or reader == model.coordinator_id)
       .map(it => (it.observer_id, it.stands))
 
+  @compare_pledges(reader)
+  expect @list<Campaign>(reader, "/campaigns?") == @model.campaigns
   for campaign in copy @model.campaigns {
     @compare_windows(reader, campaign)
     report = @client(model.coordinator_id).get("/campaigns/{campaign.id}/report")
     expect json.decode<model.Report>(report.body) == @model.report(campaign)
+  }
+}
+
+fn Play.compare_pledges(edit self, reader: Int) {
+  visible = @model.promises
+    .filter(it => reader == it.observer_id or reader == model.coordinator_id)
+    .map(it => @model.progress(it))
+  expect @list<model.Pledge>(reader, "/pledges?") == visible.map(it => it.pledge)
+  for progress in visible {
+    reply = @client(reader).get("/pledges/{progress.pledge.id}")
+    expect json.decode<model.Progress>(reply.body) == progress
   }
 }
 
