@@ -718,18 +718,16 @@ test "windows, credits and unmet pledges agree with a plain list of what stands"
 
 // ## Long runs against a model of the whole service
 
-fn play_against_model(seed: u32, steps: Int) {
-  with_server(() => {
-    members = [(2, Role.researcher), (3, Role.volunteer), (4, Role.volunteer)].map(
-      ((id, role)) => add_member(model.name_of(id), role)
-    )
-    model_run.run([admin()] + members, seed, steps)
-  })
-}
+// A run takes about three seconds. For a longer search, widen this.
+type Seed = u32 where it < 40
 
-test "several campaigns, stars and observers agree with the model" (seed: u32) {
+test "several campaigns, stars and observers agree with the model" (seed: Seed) {
   set_time_limit(5m)
-  play_against_model(seed, steps: 70)
+  with_server(() => {
+    researcher = add_member(model.name_of(2), :researcher)
+    volunteers = [add_member(model.name_of(3)), add_member(model.name_of(4))]
+    model_run.run([admin(), researcher, volunteers[0], volunteers[1]], seed, steps: 70)
+  })
 }
 
 // ## Access

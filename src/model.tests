@@ -1,6 +1,7 @@
 // A slow, plain version of the service, written from SPEC.md and NOTES.md. It imports none of the
 // program, so that one slip can't be in both. model_run.tests compares the two.
 import json { Json }
+import time { Date }
 
 pub type Magnitudes = Decimal(6)
 
@@ -191,6 +192,45 @@ pub fn Model.progress(self, promise: Promise) -> Progress {
     windows_kept: kept.size,
     missed: runs_of(missed),
   }
+}
+
+// ## What's wanted
+
+pub data WantedWindow { number: Int, opens_at: Moment, closes_at: Moment, pledges: Int }
+pub data Night { night: Date, windows: List<WantedWindow> }
+pub data Wanted is Json { filters: List<Text>, nights: List<Night> }
+pub data Target is Json { campaign: Campaign, windows: List<WantedWindow> }
+
+// The wanted windows in which there's still time to observe on this night, by a clock that's
+// `offset` ahead of UTC.
+fn Model.wanted_in(self, campaign: Campaign, night: Date, offset: Duration) -> List<WantedWindow> {
+  noon = night.start_of_day() + 12h - offset
+  campaign.numbers()
+    .map(number => WantedWindow {
+      number,
+      opens_at: campaign.opens_at(number),
+      closes_at: campaign.closes_at(number),
+      pledges: @pledgers(campaign, number).size,
+    })
+    .filter(it => max(max(it.opens_at, noon), @now) < min(it.closes_at, noon + 24h))
+    .filter(it => @state(campaign, it.number) == "wanted")
+}
+
+pub fn Model.wanted(self, campaign: Campaign, offset: Duration) -> Wanted {
+  end = campaign.closes_at(campaign.request.schedule.window_count)
+  nights = time.date(@now - 48h)
+    .through(time.date(end + 48h))
+    .map(night => Night { night, windows: @wanted_in(campaign, night, offset) })
+  Wanted {
+    filters: campaign.request.filters,
+    nights: nights.filter(it => not it.windows.is_empty()),
+  }
+}
+
+pub fn Model.targets(self, night: Date, offset: Duration) -> List<Target> {
+  @campaigns
+    .map(campaign => Target { campaign, windows: @wanted_in(campaign, night, offset) })
+    .filter(it => not it.windows.is_empty())
 }
 
 // ## The report

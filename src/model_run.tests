@@ -204,6 +204,7 @@ fn Play.compare(edit self) {
       .map(it => (it.observer_id, it.stands))
 
   @compare_pledges(reader)
+  @compare_wanted(reader)
   expect @list<Campaign>(reader, "/campaigns?") == @model.campaigns
   for campaign in copy @model.campaigns {
     @compare_windows(reader, campaign)
@@ -221,6 +222,19 @@ fn Play.compare_pledges(edit self, reader: Int) {
     reply = @client(reader).get("/pledges/{progress.pledge.id}")
     expect json.decode<model.Progress>(reply.body) == progress
   }
+}
+
+// With a whole number of hours, noon is often just when a window opens or closes.
+fn Play.compare_wanted(edit self, reader: Int) {
+  minutes = pick(edit @rng, [60 * (@rng.below(27) - 12), @rng.below(1561) - 720])
+  (site, offset) = ("utc_offset_minutes={minutes}", 1m * minutes)
+  for campaign in @model.campaigns {
+    reply = @client(reader).get("/campaigns/{campaign.id}/wanted?{site}")
+    expect json.decode<model.Wanted>(reply.body) == @model.wanted(campaign, offset)
+  }
+
+  night = time.date(@model.now + 24h * (@rng.below(5) - 2))
+  expect @list<model.Target>(reader, "/nights/{night}?{site}&") == @model.targets(night, offset)
 }
 
 data CompleteSet { observer_id: Int, measurements: List<Reading> }
