@@ -6,7 +6,7 @@ import sql
 import server/db { Tx }
 import server/http
 import ./campaigns { Campaign }
-import ./matching { Visit }
+import ./matching { Request, Visit }
 import ./photometry { Measurement, star_key }
 import ./schedule { Run }
 import ./access
@@ -20,6 +20,49 @@ pub fn observers(edit tx: Tx, campaign: Campaign, windows: Run) -> List<Int> {
   tx.all<Int>("select distinct observer_id from {candidates(campaign, windows)} order by 1")
 }
 
+// What `read_candidates` is meant to return, of a star's measurements that stand. Proofs can't see
+// into SQL, so only tests show that it does.
+spec fn is_candidate(request: Request, windows: Run, observer_id: Int, it: Measurement) -> Bool {
+  (from, until) = request.schedule.span(windows)
+  it.observer_id == observer_id and request.filters.has(it.filter) and from <= it.taken_at < until
+}
+
+// Matching just those finds all of the observer's sets in these windows, and no others.
+pub proof fn candidates_are_enough(
+  request: Request,
+  windows: Run,
+  observer_id: Int,
+  all: [Measurement],
+  fetched: [Measurement],
+  visit: Visit,
+) {
+  require 1 <= windows.first <= windows.last <= request.schedule.window_count
+  require every it in fetched {
+    all.has(it) and is_candidate(request, windows, observer_id, it)
+  }
+
+  require every it in all {
+    if is_candidate(request, windows, observer_id, it) { fetched.has(it) }
+  }
+
+  claim matching.complete_sets(request, fetched).has(visit)
+    == (matching.complete_sets(request, all).has(visit)
+      and visit.observer_id == observer_id
+      and windows.first <= visit.window <= windows.last)
+}
+
+fn read_candidates(
+  edit tx: Tx,
+  campaign: Campaign,
+  windows: Run,
+  observer_id: Int,
+) -> List<Measurement> {
+  tx.all<Measurement>("""
+    select observer_id, "filter", taken_at, magnitude, uncertainty
+    from {candidates(campaign, windows)} where observer_id = {observer_id}
+    """)
+}
+
 // Returns the observer's complete sets in these windows.
 pub fn sets_of(
   edit tx: Tx,
@@ -27,22 +70,64 @@ pub fn sets_of(
   windows: Run,
   observer_id: Int,
 ) -> Map<Visit, List<Measurement>> {
-  measurements = tx.all<Measurement>("""
-    select observer_id, "filter", taken_at, magnitude, uncertainty
-    from {candidates(campaign, windows)} where observer_id = {observer_id}
-    """)
-  matching.complete_sets(campaign.request, measurements)
+  claim if succeeds {
+    any read_candidates(_, asked, run, who) returned rows {
+      identical(asked, campaign)
+        and run == windows
+        and who == observer_id
+        and identical(result, matching.complete_sets(campaign.request, rows))
+    }
+  }
+
+  matching.complete_sets(campaign.request, read_candidates(edit tx, campaign, windows, observer_id))
 }
 
 // Returns those of these windows in which the observer has a complete set.
 pub fn windows_of(edit tx: Tx, campaign: Campaign, windows: Run, observer_id: Int) -> Set<Int> {
+  claim if succeeds {
+    any sets_of(_, asked, run, who) returned sets {
+      identical(asked, campaign) and run == windows and who == observer_id and every window: Int {
+        result.has(window) == any visit, _ in sets { visit.window == window }
+      }
+    }
+  }
+
   Set.of(sets_of(edit tx, campaign, windows, observer_id).map((visit, _) => visit.window))
 }
 
 // The same, for everyone who has a complete set in any of these windows.
 pub fn windows_by_observer(edit tx: Tx, campaign: Campaign, windows: Run) -> Map<Int, Set<Int>> {
+  claim before observers(_, asked, run) { identical(asked, campaign) and run == windows }
+  claim before windows_of(_, asked, run, _) { identical(asked, campaign) and run == windows }
+
+  // Nobody is left out, unless they have no set.
+  claim if succeeds {
+    any observers returned ids {
+      every id in ids {
+        any windows_of(observer_id: who) returned theirs {
+          who == id and (theirs.is_empty() or result.has(id))
+        }
+      }
+    }
+  }
+
+  claim if succeeds {
+    every id, completed in result {
+      not completed.is_empty() and any windows_of(observer_id: who) returned theirs {
+        who == id and identical(theirs, completed)
+      }
+    }
+  }
+
   var completed = Map<Int, Set<Int>>()
-  for observer_id in observers(edit tx, campaign, windows) {
+  observer_ids = observers(edit tx, campaign, windows)
+  for at, observer_id in observer_ids {
+    invariant every id in observer_ids[..at] {
+      any windows_of(observer_id: who) returned found {
+        who == id and (found.is_empty() or completed.has(id))
+      }
+    }
+
     theirs = windows_of(edit tx, campaign, windows, observer_id)
     if not theirs.is_empty() { completed[observer_id] = theirs }
   }
@@ -52,6 +137,10 @@ pub fn windows_by_observer(edit tx: Tx, campaign: Campaign, windows: Run) -> Map
 
 // Returns the windows that at least one observer has completed.
 pub fn filled(completed: Map<Int, Set<Int>>) -> Set<Int> {
+  claim every window: Int {
+    result.has(window) == any _, windows in completed { windows.has(window) }
+  }
+
   var all = Set<Int>()
   for _, windows in completed { all.add_all(windows) }
 
@@ -60,9 +149,9 @@ pub fn filled(completed: Map<Int, Set<Int>>) -> Set<Int> {
 
 fn candidates(campaign: Campaign, windows: Run) -> sql.Rows<access.Measurements> {
   request = campaign.request
+  (from, until) = request.schedule.span(windows)
   access.measurements_for_matching().where("""
     star_key = {star_key(campaign.star)} and "filter" = any({request.filters}::text[])
-    and taken_at >= {request.schedule.opens_at(windows.first)}
-    and taken_at < {request.schedule.closes_at(windows.last)}
+    and taken_at >= {from} and taken_at < {until}
     """)
 }

@@ -55,6 +55,22 @@ pub fn Schedule.closes_at(self, window: Int) -> Moment {
   @opens_at(window) + 1m * @window_minutes
 }
 
+// Returns the time from when the first of these windows opens until the last one closes.
+pub fn Schedule.span(self, windows: Run) -> (Moment, Moment) {
+  // It has all of each of these windows, and nothing of any other.
+  claim if 1 <= windows.first <= windows.last <= @window_count {
+    every window: Int {
+      every time: Moment {
+        if is_in_window(self, window, time) {
+          (result.0 <= time < result.1) == (windows.first <= window <= windows.last)
+        }
+      }
+    }
+  }
+
+  (@opens_at(windows.first), @closes_at(windows.last))
+}
+
 // Returns how many windows have opened by this time, including those that have closed again.
 pub fn Schedule.opened_by(self, time: Moment) -> WindowCount {
   claim every window in 1..=@window_count {
