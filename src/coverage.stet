@@ -82,6 +82,43 @@ pub fn sets_of(
   matching.complete_sets(campaign.request, read_candidates(edit tx, campaign, windows, observer_id))
 }
 
+// The same for everyone, in order of id.
+pub fn all_sets(edit tx: Tx, campaign: Campaign, windows: Run) -> Map<Visit, List<Measurement>> {
+  claim before observers(_, asked, run) { identical(asked, campaign) and run == windows }
+  claim before sets_of(_, asked, run, _) { identical(asked, campaign) and run == windows }
+
+  // No observer's set is left out, and none is made up.
+  claim if succeeds {
+    any observers returned ids {
+      every id in ids {
+        any sets_of(observer_id: who) returned theirs {
+          who == id and every visit, _ in theirs { result.has(visit) }
+        }
+      }
+    }
+  }
+
+  claim if succeeds {
+    every visit, set in result {
+      any sets_of returned theirs { theirs.get(visit) == set }
+    }
+  }
+
+  var sets = Map<Visit, List<Measurement>>()
+  observer_ids = observers(edit tx, campaign, windows)
+  for at, observer_id in observer_ids {
+    invariant every id in observer_ids[..at] {
+      any sets_of(observer_id: who) returned theirs {
+        who == id and every visit, _ in theirs { sets.has(visit) }
+      }
+    }
+
+    for visit, set in sets_of(edit tx, campaign, windows, observer_id) { sets[visit] = set }
+  }
+
+  sets
+}
+
 // Returns those of these windows in which the observer has a complete set.
 pub fn windows_of(edit tx: Tx, campaign: Campaign, windows: Run, observer_id: Int) -> Set<Int> {
   claim if succeeds {
