@@ -2,12 +2,12 @@
 // pledge they're what the volunteer missed.
 import ./schedule { Run, Schedule, closing }
 
-spec fn is_in_any(runs: [Run], window: Int) -> Bool {
+pub spec fn is_in_any(runs: [Run], window: Int) -> Bool {
   any run in runs { run.first <= window <= run.last }
 }
 
 // The runs are in order, none is empty, and no two could be joined.
-spec fn are_apart(runs: [Run]) -> Bool {
+pub spec fn are_apart(runs: [Run]) -> Bool {
   (every run in runs { run.first <= run.last })
     and every at in 1..runs.size { runs[at - 1].last + 1 < runs[at].first }
 }
@@ -44,7 +44,18 @@ pub fn missed(times: Schedule, now: Moment, windows: Run, covered: Set<Int>) -> 
   runs
 }
 
+spec fn length(run: Run) -> Int { max(run.last - run.first + 1, 0) }
+
 // Returns at most `count` of the runs, the longest first. Runs of one length keep their order.
 pub fn longest(runs: [Run], count: Size) -> List<Run> {
+  claim result.size == min(count, runs.size)
+  claim every run in result { runs.has(run) }
+  claim every at in 1..result.size { length(result[at - 1]) >= length(result[at]) }
+
+  // A run is only left out if all that are shown are at least as long.
+  claim every run in runs {
+    result.has(run) or every shown in result { length(shown) >= length(run) }
+  }
+
   runs.sorted_by(run => -run.size()).first_items(count)
 }

@@ -7,9 +7,9 @@ import ./access { Coordinator }
 import ./accounts
 import ./campaigns
 import ./coverage
-import ./gaps
+import ./gaps { is_in_any }
 import ./pledges { Pledge }
-import ./schedule { Run, Schedule }
+import ./schedule { Run, Schedule, closing, opening }
 
 const gaps_shown = 10
 
@@ -53,6 +53,19 @@ fn report(coordinator: Coordinator, edit tx: Tx, id: Int) -> Report {
   }
 }
 
+// The window was pledged, and has closed without a set from that volunteer.
+spec fn was_missed(
+  times: Schedule,
+  now: Moment,
+  completed: Map<Int, Set<Int>>,
+  pledge: Pledge,
+  window: Int,
+) -> Bool {
+  pledge.first_window <= window <= pledge.last_window
+    and closing(times, window) <= now.micros()
+    and not (completed.get(pledge.observer_id) is some(theirs) and theirs.has(window))
+}
+
 fn unmet(
   times: Schedule,
   now: Moment,
@@ -60,6 +73,25 @@ fn unmet(
   completed: Map<Int, Set<Int>>,
   names: Map<Int, Text>,
 ) -> List<UnmetPledge> {
+  // Coordinators see every pledged window that was missed.
+  claim every pledge in pledged {
+    every window: Int {
+      if was_missed(times, now, completed, pledge, window) {
+        any it in result { it.pledge == pledge and is_in_any(it.missed, window) }
+      }
+    }
+  }
+
+  // Nobody is blamed for a window that they didn't pledge, have completed or still have time for.
+  claim every it in result {
+    pledged.has(it.pledge)
+      and names.get(it.pledge.observer_id) == it.name
+      and not it.missed.is_empty()
+      and every window: Int {
+        is_in_any(it.missed, window) == was_missed(times, now, completed, it.pledge, window)
+      }
+  }
+
   nothing = Set<Int>()
   var found = List<UnmetPledge>()
   for pledge in pledged {
@@ -83,13 +115,28 @@ fn describe_gap(times: Schedule, run: Run) -> Gap {
   }
 }
 
+spec fn observer_count(completed: Map<Int, Set<Int>>, window: Int) -> Int {
+  completed.keys().count(id => completed.get(id) is some(theirs) and theirs.has(window))
+}
+
 // Whoever completed the most windows comes first.
 fn credits(completed: Map<Int, Set<Int>>, names: Map<Int, Text>) -> List<Credit> {
-  var observer_counts = Map<Int, Int>()
-  for _, windows in completed {
-    for window in windows { observer_counts.increment(window) }
+  // Everyone who completed a window is credited, once and under their own name, and nobody else is.
+  claim result.size == completed.size
+  claim every observer_id, _ in completed {
+    any it in result { it.observer_id == observer_id }
   }
 
+  claim every it in result {
+    completed.get(it.observer_id) is some(theirs)
+      and names.get(it.observer_id) == it.name
+      and it.windows == theirs.size
+      and it.sole_windows == theirs.count(window => observer_count(completed, window) == 1)
+  }
+
+  claim every at in 1..result.size { result[at - 1].windows >= result[at].windows }
+
+  observer_counts = count_observers(completed)
   completed
     .map((observer_id, windows) => Credit {
       observer_id,
@@ -98,4 +145,33 @@ fn credits(completed: Map<Int, Set<Int>>, names: Map<Int, Text>) -> List<Credit>
       sole_windows: windows.count(window => observer_counts[window] == 1),
     })
     .sorted_by(credit => (-credit.windows, credit.observer_id))
+}
+
+// Returns how many observers have completed each window.
+fn count_observers(completed: Map<Int, Set<Int>>) -> Map<Int, Int> {
+  claim every window: Int {
+    (result.get(window) else 0) == observer_count(completed, window)
+  }
+
+  var counts = Map<Int, Int>()
+  ids = completed.keys()
+  for at, observer_id in ids {
+    invariant every window: Int {
+      (counts.get(window) else 0)
+        == ids[..at].count(id => completed.get(id) is some(theirs) and theirs.has(window))
+    }
+
+    windows = completed[observer_id]
+    for next in windows {
+      invariant every window: Int {
+        (counts.get(window) else 0)
+          == ids[..at].count(id => completed.get(id) is some(theirs) and theirs.has(window))
+            + Int(windows.has(window) and not _rest.has(window))
+      }
+
+      counts.increment(next)
+    }
+  }
+
+  counts
 }
