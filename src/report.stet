@@ -41,9 +41,53 @@ fn report(coordinator: Coordinator, edit tx: Tx, id: Int) -> Report {
     "select * from {access.all_pledges(coordinator)} where campaign_id = {id} order by id"
   )
   names = accounts.names(coordinator, edit tx, completed.keys() + pledged.map(it => it.observer_id))
+  summarize(times, now, pledged, completed, names)
+}
+
+// The window has closed, and nobody has a set in it.
+spec fn is_in_gap(
+  times: Schedule,
+  now: Moment,
+  completed: Map<Int, Set<Int>>,
+  window: Int,
+) -> Bool {
+  1 <= window <= times.window_count
+    and closing(times, window) <= now.micros()
+    and every _, theirs in completed { not theirs.has(window) }
+}
+
+fn summarize(
+  times: Schedule,
+  now: Moment,
+  pledged: [Pledge],
+  completed: Map<Int, Set<Int>>,
+  names: Map<Int, Text>,
+) -> Report {
+  claim result.unmet_pledges == unmet(times, now, pledged, completed, names)
+  claim result.credits == credits(completed, names)
+
+  // A gap has only missed windows, and can't be made longer at either end.
+  claim every gap in result.longest_gaps {
+    (every window in gap.first..=gap.last { is_in_gap(times, now, completed, window) })
+      and not is_in_gap(times, now, completed, gap.first - 1)
+      and not is_in_gap(times, now, completed, gap.last + 1)
+  }
+
+  claim every gap in result.longest_gaps {
+    gap.windows == gap.last - gap.first + 1
+      and gap.from.micros() == opening(times, gap.first)
+      and gap.until.micros() == closing(times, gap.last)
+  }
+
+  // A missed window is only left out if ten gaps are shown.
+  claim every window: Int {
+    if is_in_gap(times, now, completed, window) and result.longest_gaps.size != 10 {
+      any gap in result.longest_gaps { gap.first <= window <= gap.last }
+    }
+  }
 
   filled = coverage.filled(completed)
-  missed = gaps.missed(times, now, whole, filled)
+  missed = gaps.missed(times, now, Run { first: 1, last: times.window_count }, filled)
   Report {
     windows_filled: filled.size,
     windows_missed: missed.sum(run => run.size()),
