@@ -11,6 +11,7 @@ import server/verbs { Verbs }
 import ./access { Campaigns, Member, MemberOrCoordinator, Researcher }
 import ./matching { Request }
 import ./photometry { Star, star_key }
+import ./schedule { opening }
 
 pub fn add_routes(edit router: http.Router<Text>) {
   router.change("POST /campaigns", add_campaign)
@@ -65,6 +66,18 @@ fn show_campaign(_: Member, edit tx: Tx, id: Int) -> Campaign { find(edit tx, id
 
 // Stops asking for the windows that haven't opened. The others can still be filled.
 fn end_campaign(user: MemberOrCoordinator, edit tx: Tx, id: Int) -> Campaign {
+  // It keeps every window that has opened, so it can't erase one that was filled or missed.
+  claim before access.drop_windows(_, _, dropped_from, last) {
+    dropped_from == id and any find(_, asked) returned campaign {
+      asked == id
+        and any Clock.now returned now {
+          every window in 1..=campaign.request.schedule.window_count {
+            (window <= last) == (opening(campaign.request.schedule, window) <= now.micros())
+          }
+        }
+    }
+  }
+
   opened = find(edit tx, id).request.schedule.opened_by(Clock.now())
   access.drop_windows(user, edit tx, id, opened)
   find(edit tx, id)

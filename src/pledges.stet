@@ -11,8 +11,8 @@ import server/verbs { Verbs }
 import ./access { Member, MemberOrCoordinator }
 import ./campaigns
 import ./coverage
-import ./gaps
-import ./schedule { Run }
+import ./gaps { is_in_any }
+import ./schedule { Run, Schedule, closing }
 
 pub fn add_routes(edit router: http.Router<Text>) {
   router.change("POST /campaigns/:id/pledges", add_pledge)
@@ -73,14 +73,41 @@ fn show_pledge(user: MemberOrCoordinator, edit tx: Tx, id: Int) -> Progress {
   Progress { pledge, windows_kept: kept.size, missed }
 }
 
-// Only the windows that haven't closed are given up, so that a missed one can't be erased.
 fn cancel(volunteer: Member, edit tx: Tx, id: Int) {
   pledges = access.own_pledges(volunteer)
   pledge = error.found(tx.find<Pledge>(pledges, id))
-  closed = campaigns.find(edit tx, pledge.campaign_id).request.schedule.closed_by(Clock.now())
-  if closed < pledge.first_window {
-    tx.delete(pledges, pledge)
-  } else {
-    tx.save(pledges, pledge, Pledge { ..pledge, last_window: min(pledge.last_window, closed) })
+  times = campaigns.find(edit tx, pledge.campaign_id).request.schedule
+  match pledge.canceled(times, Clock.now()) {
+    some(left) => tx.save(pledges, pledge, left)
+    none => tx.delete(pledges, pledge)
   }
+}
+
+// Returns what's left of the pledge, if anything is. Only the windows that haven't closed are given
+// up, so that a missed one can't be erased.
+fn Pledge.canceled(self, times: Schedule, now: Moment) -> Pledge? {
+  claim if result is some(left) { left == Pledge { ..self, last_window: left.last_window } }
+  claim every window in 1..=times.window_count {
+    (result is some(left) and left.first_window <= window <= left.last_window)
+      == (@first_window <= window <= @last_window and closing(times, window) <= now.micros())
+  }
+
+  closed = times.closed_by(now)
+  if closed < @first_window { return none }
+  Pledge { ..self, last_window: min(@last_window, closed) }
+}
+
+// Canceling never erases a missed window, and nothing more can be missed afterward.
+pub proof fn canceling_keeps_the_record(
+  pledge: Pledge,
+  times: Schedule,
+  now: Moment,
+  later: Moment,
+  kept: Set<Int>,
+  window: Int,
+) {
+  require pledge.first_window >= 1, pledge.last_window <= times.window_count, later >= now
+  claim is_in_any(gaps.missed(times, now, pledge.windows(), kept), window)
+    == (pledge.canceled(times, now) is some(left)
+      and is_in_any(gaps.missed(times, later, left.windows(), kept), window))
 }
