@@ -27,6 +27,7 @@
 - A night runs from noon to noon on the caller's clock, which is UTC unless they say otherwise, and goes by its evening's date. Nothing checks that the star is up or the sky is dark.
 - Withdrawing a measurement also withdraws that observer's identical copies of it. Withdrawing a batch leaves the copies in other batches. Uploading a withdrawn measurement again makes it count again.
 - A pledge can't include a window that has closed, or one that the same volunteer has already pledged.
+- Canceling or ending is refused with 409, and can be tried again, if by the database's clock it would drop the pledge of a window that has closed, or a window that has opened. That takes a server whose clock is behind.
 - A gap is a run of closed, unfilled windows. Of equally long ones, the earliest comes first.
 - A campaign has at most 10,000 windows, and lasts at most a hundred years. It can be ended, but not edited.
 - A batch has at most 10,000 measurements and 4 MiB. An account may upload a million measurements in all, counting withdrawn ones.

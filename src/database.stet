@@ -100,5 +100,62 @@ pub Migrations is db.Schema {
         """,
       message: "you have already pledged some of those windows",
     ),
+    db_rules.on_update(
+      "pledge_only_shrinks",
+      "pledge",
+      """
+        new.campaign_id = old.campaign_id and new.observer_id = old.observer_id
+        and new.first_window = old.first_window and new.last_window <= old.last_window
+        """,
+    ),
+    db_rules.always(
+      "pledge_is_in_campaign",
+      "pledge",
+      "last_window <= (select window_count from campaign where campaign.id = pledge.campaign_id)",
+    ),
+    db_rules.on_update(
+      "campaign_only_shrinks",
+      "campaign",
+      """
+        new.star_key = old.star_key and new.starts_at = old.starts_at
+        and new.interval_minutes = old.interval_minutes and new.window_minutes = old.window_minutes
+        and new.filters = old.filters and new.max_uncertainty = old.max_uncertainty
+        and new.max_spread_seconds = old.max_spread_seconds and new.window_count <= old.window_count
+        """,
+    ),
+
+    // These three keep a missed window on record, whichever route asks. They have messages, since
+    // an honest request breaks one if its server's clock is behind the database's.
+    db_rules.on_update(
+      "closed_window_stays_pledged",
+      "pledge",
+      """
+        new.last_window = old.last_window or exists (
+          select 1 from campaign
+          where campaign.id = old.campaign_id and now() < starts_at
+            + (new.last_window * interval_minutes + window_minutes) * interval '1 minute')
+        """,
+      message: "one of those windows has just closed, so try again",
+    ),
+    db_rules.on_delete(
+      "closed_pledge_stays",
+      "pledge",
+      """
+        exists (
+          select 1 from campaign
+          where campaign.id = old.campaign_id and now() < starts_at
+            + ((old.first_window - 1) * interval_minutes + window_minutes) * interval '1 minute')
+        """,
+      message: "one of those windows has just closed, so try again",
+    ),
+    db_rules.on_update(
+      "opened_window_stays",
+      "campaign",
+      """
+        new.window_count = old.window_count
+        or now() < old.starts_at + new.window_count * old.interval_minutes * interval '1 minute'
+        """,
+      message: "one of those windows has just opened, so try again",
+    ),
   ]
 }

@@ -617,6 +617,70 @@ test "a campaign that's ended before it starts has nothing left, even a pledge s
   })
 }
 
+// ## The database's own rules
+
+// Sends a statement as a faulty route might, and returns the status that its caller would get.
+fn status_of(statement: sql.Statement) -> Int {
+  with db.Pool = db.new_pool(), Db = test_db.of_scene() {
+    db.transaction(tx => tx.execute(statement)) catch e { return e.status }
+  }
+
+  204
+}
+
+test "no statement can erase a window that has opened, or the pledge of one that has closed" {
+  with_server(() => {
+    (ann, bo, _, _) = (add_member("ann"), add_member("bo"), add_campaign(), add_campaign())
+    _ = (pledge(ann, 6, 8), pledge(ann, 9, 9), pledge(bo, 7, 7))
+    skip(35h)  // The seventh window has just opened.
+    expect status_of("update campaign set window_count = 6 where id = 2") == 409
+    expect status_of("update campaign set window_count = 7 where id = 2") == 204
+
+    skip(8h)  // It has just closed.
+    expect status_of("update pledge set last_window = 6 where id = 1") == 409
+    expect status_of("update pledge set last_window = 7 where id = 1") == 204
+    expect status_of("delete from pledge where id = 3") == 409
+    expect status_of("delete from pledge where id = 2") == 204
+  })
+}
+
+test "no statement can move or extend a pledge, leave it past its campaign's end, or edit that" {
+  with_server(() => {
+    (ann, _, _) = (add_member("ann"), add_campaign(), add_campaign())
+    _ = pledge(ann, 6, 8)
+    expect status_of("update pledge set first_window = 7") == 500
+    expect status_of("update pledge set last_window = 9") == 500
+    expect status_of("update pledge set observer_id = 1") == 500
+    expect status_of("update pledge set campaign_id = 2") == 500
+    expect status_of("update campaign set window_count = 7") == 500
+    expect status_of("update campaign set window_count = 11") == 500
+    expect status_of("update campaign set starts_at = now()") == 500
+    expect status_of("update campaign set interval_minutes = 9999") == 500
+    expect status_of("update campaign set window_minutes = 1440") == 500
+    expect status_of("update campaign set star_key = 'zcam'") == 500
+    expect status_of("update campaign set filters = array['V']") == 500
+    expect status_of("update campaign set max_uncertainty = 1") == 500
+    expect status_of("update campaign set max_spread_seconds = 9999") == 500
+    expect status_of("update campaign set window_count = 8") == 204
+  })
+}
+
+test "a cancel and the campaign's end that are sent at once leave just what has closed" {
+  with_server(() => {
+    (ann, bo, _) = (add_member("ann"), add_member("bo"), add_campaign())
+    _ = (pledge(ann, 6, 10), pledge(bo, 6, 10))
+    skip(36h)  // The seventh window is open.
+    calls = [(ann, "/pledges/1/cancel"), (admin(), "/campaigns/1/end"), (bo, "/pledges/2/cancel")]
+    statuses = simulate(only: [], () => {
+      tasks.map_index(3, i => calls[i].0.post(calls[i].1, "").status())
+    })
+
+    expect statuses == [204, 200, 204]
+    pledges = admin().get("/pledges")
+    expect pledges.int_at("items.0.last_window") == 6 and pledges.int_at("items.1.last_window") == 6
+  })
+}
+
 // ## The whole server against a plain list
 
 type Who = Int where 0 <= it <= 1
