@@ -97,3 +97,15 @@ pub fn Schedule.window_at(self, time: Moment) -> Int? {
   latest = @opened_by(time)
   if latest > @closed_by(time) { latest } else { none }
 }
+
+// Returns the windows that are open at some time from `from` until just before `until`.
+pub fn Schedule.open_during(self, from: Moment, until: Moment) -> Run {
+  claim every window: Int {
+    (result.first <= window <= result.last)
+      == (1 <= window <= @window_count
+        and opening(self, window) < until.micros()
+        and from.micros() < closing(self, window))
+  }
+
+  Run { first: @closed_by(from) + 1, last: @opened_by(until - 1us) }
+}

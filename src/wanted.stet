@@ -90,9 +90,8 @@ fn wanted_on(
   site: Site,
   paging: owned.Wanted<50>,
 ) -> Page<Target> {
-  noon = nights.noon_before(night, site.utc_offset_minutes)
-  (from, until) = (max(noon, Clock.now()), noon + 24h)
-  if from >= until { return Page { items: [], next: none } }
+  (from, until) = nights.rest_of(night, site.utc_offset_minutes, Clock.now())
+    else return Page { items: [], next: none }
 
   running = access.campaigns().where("""
     starts_at < {until}
@@ -102,9 +101,7 @@ fn wanted_on(
 
   var targets = List<Target>()
   for campaign in page.items {
-    times = campaign.request.schedule
-    that_night = Run { first: times.closed_by(from) + 1, last: times.opened_by(until - 1us) }
-    windows = unfilled(edit tx, campaign, that_night)
+    windows = unfilled(edit tx, campaign, campaign.request.schedule.open_during(from, until))
     if not windows.is_empty() { targets.push(Target { campaign, windows }) }
   }
 
