@@ -9,9 +9,9 @@ import server/verbs { Verbs }
 import ./access { Member, PledgedRun }
 import ./campaigns { Campaign }
 import ./coverage
-import ./nights { UtcOffset }
+import ./nights { UtcOffset, is_datable }
 import ./photometry { Filter }
-import ./schedule { Run }
+import ./schedule { Run, Schedule, closing, opening }
 
 pub fn add_routes(edit router: http.Router<Text>) {
   router.with(coverage.route_limits, group => {
@@ -22,21 +22,52 @@ pub fn add_routes(edit router: http.Router<Text>) {
 
 data Window { number: Int, opens_at: Moment, closes_at: Moment, pledges: Int }
 
+spec fn are_datable(windows: [Window]) -> Bool {
+  every it in windows { is_datable(it.opens_at) and is_datable(it.closes_at) }
+}
+
 // Returns those of these windows that nobody has filled.
 fn unfilled(edit tx: Tx, campaign: Campaign, windows: Run) -> List<Window> {
-  if windows.size() == 0 { return [] }
-
-  filled = coverage.filled(coverage.windows_by_observer(edit tx, campaign, windows))
-  var pledges = List.filled(windows.size(), 0)
-  for pledged in tx.all<PledgedRun>("select * from {access.pledged_runs(campaign.id)}") {
-    for number in max(pledged.first_window, windows.first)..=min(
-      pledged.last_window, windows.last,
-    ) {
-      pledges[number - windows.first] += 1
+  claim if succeeds { are_datable(result) }
+  claim if succeeds and windows.first <= windows.last {
+    any coverage.windows_by_observer(_, asked, run) returned completed {
+      identical(asked, campaign) and run == windows and every number: Int {
+        (any it in result { it.number == number })
+          == (windows.first <= number <= windows.last
+            and every _, theirs in completed { not theirs.has(number) })
+      }
     }
   }
 
-  times = campaign.request.schedule
+  if windows.size() == 0 { return [] }
+
+  filled = coverage.filled(coverage.windows_by_observer(edit tx, campaign, windows))
+  pledged = tx.all<PledgedRun>("select * from {access.pledged_runs(campaign.id)}")
+  without_filled(campaign.request.schedule, windows, filled, pledged)
+}
+
+fn without_filled(
+  times: Schedule,
+  windows: Run,
+  filled: Set<Int>,
+  pledged: [PledgedRun],
+) -> List<Window> {
+  require 1 <= windows.first <= windows.last <= times.window_count
+
+  // A window is left out only if it's filled. A pledge doesn't stop it from being wanted.
+  claim every number: Int {
+    (any it in result { it.number == number })
+      == (windows.first <= number <= windows.last and not filled.has(number))
+  }
+
+  claim every at in 1..result.size { result[at - 1].number < result[at].number }
+  claim every it in result {
+    it.opens_at.micros() == opening(times, it.number)
+      and it.closes_at.micros() == closing(times, it.number)
+      and it.pledges == pledges_of(pledged, it.number)
+  }
+
+  pledges = count_pledges(windows, pledged)
   var left = List<Window>()
   for number in windows.first..=windows.last {
     if filled.has(number) { continue }
@@ -51,31 +82,111 @@ fn unfilled(edit tx: Tx, campaign: Campaign, windows: Run) -> List<Window> {
   left
 }
 
+spec fn pledges_of(pledged: [PledgedRun], number: Int) -> Int {
+  pledged.count(run => run.first_window <= number <= run.last_window)
+}
+
+// Returns how many pledges each of these windows has.
+fn count_pledges(windows: Run, pledged: [PledgedRun]) -> List<Int> {
+  claim every at, count in result { count == pledges_of(pledged, windows.first + at) }
+
+  var counts = List.filled(windows.size(), 0)
+  for run in pledged {
+    (first, last) = (max(run.first_window, windows.first), min(run.last_window, windows.last))
+    for number in first..=last { counts[number - windows.first] += 1 }
+  }
+
+  counts
+}
+
 data Site is http.Query { utc_offset_minutes: UtcOffset = 0 }
 data Night { night: Date, windows: List<Window> }
 data Wanted is Json { filters: List<Filter>, nights: List<Night> }
 
-// A window that spans several nights is listed under each one that's left.
 fn wanted_nights(_: Member, edit tx: Tx, id: Int, site: Site) -> Wanted {
+  // It asks about every window that hasn't closed.
+  claim before unfilled(_, asked, run) {
+    any Clock.now returned moment {
+      every number in 1..=asked.request.schedule.window_count {
+        (run.first <= number <= run.last)
+          == (moment.micros() < closing(asked.request.schedule, number))
+      }
+    }
+  }
+
   campaign = campaigns.find(edit tx, id)
   times = campaign.request.schedule
   now = Clock.now()
   not_closed = Run { first: times.closed_by(now) + 1, last: times.window_count }
+  Wanted {
+    filters: campaign.request.filters,
+    nights: by_night(unfilled(edit tx, campaign, not_closed), now, site.utc_offset_minutes),
+  }
+}
 
-  var by_night = Map<Date, List<Window>>()
-  for window in unfilled(edit tx, campaign, not_closed) {
-    for night in nights.between(
-      max(window.opens_at, now),
-      window.closes_at,
-      site.utc_offset_minutes,
-    ) {
-      by_night.get_or_insert(night, []).push(window)
+// There's still time to observe in this window on this night.
+spec fn is_left_on(window: Window, night: Date, now: Moment, offset: UtcOffset) -> Bool {
+  opaque
+  from = max(window.opens_at.micros(), now.micros())
+  nights.overlaps(night, offset, from, window.closes_at.micros())
+}
+
+// A window that spans several nights is listed under each one that's left.
+fn by_night(windows: [Window], now: Moment, offset: UtcOffset) -> List<Night> {
+  proved require are_datable(windows)
+  claim every window in windows {
+    every night: Date {
+      if is_left_on(window, night, now, offset) {
+        any it in result { it.night == night and it.windows.has(window) }
+      }
     }
   }
 
-  Wanted {
-    filters: campaign.request.filters,
-    nights: by_night.map((night, windows) => Night { night, windows }),
+  claim every it in result {
+    not it.windows.is_empty() and every window in it.windows {
+      windows.has(window) and is_left_on(window, it.night, now, offset)
+    }
+  }
+
+  var listed = Listed()
+  for at, window in windows {
+    invariant lists_all(listed, windows[..at], now, offset)
+    invariant lists_only(listed, windows, now, offset)
+
+    its_nights = nights.between(max(window.opens_at, now), window.closes_at, offset)
+    prove every night: Date {
+      its_nights.has(night) == is_left_on(window, night, now, offset)
+    }
+
+    for done, night in its_nights {
+      invariant lists_all(listed, windows[..at], now, offset)
+      invariant lists_only(listed, windows, now, offset)
+      invariant every it in its_nights[..done] { listed.get(it) is some(list) and list.has(window) }
+
+      listed.get_or_insert(night, []).push(window)
+    }
+  }
+
+  listed.map((night, its_windows) => Night { night, windows: its_windows })
+}
+
+type Listed = Map<Date, List<Window>>
+
+spec fn lists_all(listed: Listed, windows: [Window], now: Moment, offset: UtcOffset) -> Bool {
+  every window in windows {
+    every night: Date {
+      if is_left_on(window, night, now, offset) {
+        listed.get(night) is some(list) and list.has(window)
+      }
+    }
+  }
+}
+
+spec fn lists_only(listed: Listed, windows: [Window], now: Moment, offset: UtcOffset) -> Bool {
+  every night, list in listed {
+    not list.is_empty() and every window in list {
+      windows.has(window) and is_left_on(window, night, now, offset)
+    }
   }
 }
 
