@@ -8,6 +8,7 @@ import server/access_test { Customer }
 import server/db { Schema }
 import server/scenarios { Reply, TestClient, anonymous, as_user, day, kill, start, wait }
 import server/test_db
+import server/two_worlds
 import ./model
 import ./model_run
 
@@ -163,6 +164,18 @@ test "two uploads at once can't both take the last of a quota" {
     statuses = tasks.map_index(2, i => upload(admin(), [taken("B", i + 1)]).status())
     expect statuses.sorted() == [201, 409]
     expect admin().get("/measurements").int_at("items.size") == 1
+  })
+}
+
+test "a quota counts what was withdrawn, but not what was refused or another's uploads" {
+  nearly_full: Sql = "update account set uploaded = 999997"
+  test_db.run(main, database.Migrations.steps, inserts: [nearly_full], () => {
+    ann = add_member("ann")
+    expect upload(ann, full_set(1) + full_set(2)).status() == 201
+    expect upload(admin(), full_set(1) + full_set(2)).text_at("code") == "quota"
+    added = upload(admin(), full_set(1) + [taken("B", 2)])
+    expect admin().delete("/batches/{added.int_at("id")}").status() == 204
+    expect upload(admin(), [taken("B", 1)]).text_at("code") == "quota"
   })
 }
 
@@ -823,4 +836,53 @@ test "each route keeps members apart" {
     :shared("/nights/*"),
     :shared_input("POST /campaigns/:id/pledges", "id"),
   ])
+}
+
+test "nobody can name another member in an upload or a pledge, or cancel their pledge" {
+  with_server(() => {
+    (ann, bo, _) = (add_member("ann"), add_member("bo"), add_campaign())
+    (as_ann, caller) = (`{"observer_id":2,`, each(bo, admin()))
+    expect upload(caller, [taken("B", 1).replace("\{", as_ann)]).status() == 400
+    expect caller.post("/batches", as_ann + `"measurements":[` + taken("B", 1) + "]}").status()
+      == 400
+    expect caller.post("/campaigns/1/pledges", as_ann + `"first_window":6,"last_window":6}`)
+        .status()
+      == 400
+
+    _ = pledge(ann, 7, 7)
+    expect caller.post("/pledges/1/cancel", "").status() == 404
+    expect admin().get("/measurements").int_at("items.size") == 0
+    expect admin().get("/pledges").int_at("items.size") == 1
+  })
+}
+
+test "a member can tell that windows are pledged, but not by whom" {
+  set_time_limit(5m)
+  two_worlds.run(with_server, worlds => {
+    (ann, bo, rae) = (add_member("ann"), add_member("bo"), add_member("rae", :researcher))
+    _ = (rae.post("/campaigns", ss_cyg), pledge(bo, 7, 9))
+    _ = worlds.secretly_either(
+      owner: ann,
+      outsiders: [bo, rae, anonymous()],
+      () => pledge(ann, 6, 8),
+      () => pledge(admin(), 6, 8),
+    )
+    skip(day)  // One of them has now been missed.
+    worlds.also_get(["/nights/2027-03-02", "/pledges?campaign_id=1"])
+  })
+}
+
+test "a member can't tell what another has uploaded, until it's part of a complete set" {
+  set_time_limit(5m)
+  two_worlds.run(with_server, worlds => {
+    (ann, bo, rae) = (add_member("ann"), add_member("bo"), add_member("rae", :researcher))
+    _ = (rae.post("/campaigns", ss_cyg), upload(bo, [taken("V", 1)]))
+    _ = worlds.secretly_either(
+      owner: ann,
+      outsiders: [bo, rae, anonymous()],
+      () => upload(ann, [taken("B", 1)]),
+      () => upload(ann, of_star("Z Cam", [taken("R", 2)])),
+    )
+    worlds.also_get(["/measurements?observer_id=2", "/measurements?star=zcam"])
+  })
 }
