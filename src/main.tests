@@ -229,6 +229,21 @@ test "only the right star counts, precisely and close enough together, inside a 
   })
 }
 
+test "a page of windows has sets from its first microsecond to its last, from every observer" {
+  with_server(() => {
+    _ = add_campaign()
+    at_opening = [taken("B", 2), taken("V", 2)]
+    at_closing = [taken("B", 2, 479), taken("V", 2, 479).replace(":00.000Z", ":59.999999Z")]
+    in_next = [taken("B", 3), taken("V", 3)]
+    for at in 0..6 {
+      _ = upload(add_member("ann"), (if at % 2 == 0 { at_opening } else { at_closing }) + in_next)
+    }
+
+    page = admin().get("/campaigns/1/windows?after=1&limit=1")
+    expect page.int_at("items.size") == 1 and page.int_at("items.0.sets.size") == 6
+  })
+}
+
 test "a measurement serves several campaigns, even one that's asked for later" {
   with_server(() => {
     before = add_campaign()
@@ -430,6 +445,21 @@ test "canceling gives up the windows that are left, and can't erase a missed one
   })
 }
 
+test "a window that's open can be pledged and given up until the minute that it closes" {
+  with_server(() => {
+    (ann, bo, _) = (add_member("ann"), add_member("bo"), add_campaign())
+    skip(19h - 1m)
+    expect pledge(ann, 6, 7).status() == 201 and pledge(bo, 6, 7).status() == 201
+    expect ann.post("/pledges/1/cancel", "").status() == 204
+    expect ann.get("/pledges/1").status() == 404
+
+    skip(1m)
+    expect pledge(ann, 6, 7).text_at("code") == "window_closed"
+    expect bo.post("/pledges/2/cancel", "").status() == 204
+    expect bo.get("/pledges/2").json_at("missed") == `[{"first":6,"last":6}]`
+  })
+}
+
 // ## What's wanted
 
 fn numbers_of(windows: json.Node) -> Text {
@@ -565,7 +595,7 @@ test "the report has the unmet pledges, the longest gaps and whom to credit" {
   })
 }
 
-test "a report has only its own campaign's pledges" {
+test "a report or a search has only its own campaign's pledges" {
   with_server(() => {
     ann = add_member("ann")
     for campaign in 1..=3 {
@@ -578,6 +608,8 @@ test "a report has only its own campaign's pledges" {
       reply = admin().get("/campaigns/{campaign}/report")
       expect reply.int_at("unmet_pledges.size") == 1
       expect reply.int_at("unmet_pledges.0.pledge.campaign_id") == campaign
+      expect ann.get("/pledges?campaign_id={campaign}").json_at("items")
+        == "[{reply.json_at("unmet_pledges.0.pledge")}]"
     }
   })
 }
@@ -609,6 +641,23 @@ test "its researcher can end a campaign, and nobody is held to the windows that 
     expect ann.get("/pledges/1").int_at("pledge.last_window") == 7
     expect ann.get("/pledges/2").status() == 404
     expect ann.get("/pledges/3").int_at("pledge.last_window") == 10
+  })
+}
+
+test "ending a campaign keeps a pledge of the window that's open, and leaves other campaigns alone" {
+  with_server(() => {
+    ann = add_member("ann")
+    for campaign in 1..=3 {
+      _ = add_campaign()
+      _ = (pledge(ann, 7, 8, campaign), pledge(ann, 9, 10, campaign))
+    }
+
+    skip(36h)  // The seventh window is open.
+    expect admin().post("/campaigns/2/end", "").status() == 200
+    left = ann.get("/pledges")
+    expect List.filled_by(left.int_at("items.size"), at => left.int_at("items.{at}.last_window"))
+      == [8, 10, 7, 8, 10]
+    expect [1, 2, 3].map(campaign => states(campaign).size) == [10, 7, 10]
   })
 }
 
