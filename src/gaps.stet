@@ -44,12 +44,31 @@ pub fn missed(times: Schedule, now: Moment, windows: Run, covered: Set<Int>) -> 
   runs
 }
 
+// The windows on either side of a run are in no run.
+pub proof fn cannot_grow(runs: [Run]) {
+  require are_apart(runs)
+  claim every run in runs {
+    not is_in_any(runs, run.first - 1) and not is_in_any(runs, run.last + 1)
+  }
+}
+
+// So windows that follow one another, and are all in runs, are in the same one.
+pub proof fn fits_in_one(runs: [Run], part: Run) {
+  require are_apart(runs), part.first <= part.last
+  require every window in part.first..=part.last { is_in_any(runs, window) }
+  claim any run in runs { run.first <= part.first and part.last <= run.last }
+
+  cannot_grow(runs)
+  prove is_in_any(runs, part.first)
+}
+
 spec fn length(run: Run) -> Int { max(run.last - run.first + 1, 0) }
 
 // Returns at most `count` of the runs, the longest first. Runs of one length keep their order.
 pub fn longest(runs: [Run], count: Size) -> List<Run> {
   claim result.size == min(count, runs.size)
   claim every run in result { runs.has(run) }
+  claim every run in result { result.count_of(run) <= runs.count_of(run) }
   claim every at in 1..result.size { length(result[at - 1]) >= length(result[at]) }
 
   // A run is only left out if all that are shown are at least as long.

@@ -51,6 +51,7 @@ spec fn is_in_gap(
   completed: Map<Int, Set<Int>>,
   window: Int,
 ) -> Bool {
+  opaque
   1 <= window <= times.window_count
     and closing(times, window) <= now.micros()
     and every _, theirs in completed { not theirs.has(window) }
@@ -86,13 +87,49 @@ fn summarize(
     }
   }
 
+  // And then no run of missed windows that's left out is longer than any of those.
+  claim every run: Run {
+    if run.first <= run.last
+        and (every window in run.first..=run.last { is_in_gap(times, now, completed, window) })
+        and every gap in result.longest_gaps { not gap.first <= run.first <= gap.last } {
+      every gap in result.longest_gaps { gap.windows >= run.last - run.first + 1 }
+    }
+  }
+
   filled = coverage.filled(completed)
   missed = gaps.missed(times, now, Run { first: 1, last: times.window_count }, filled)
+  prove every window: Int {
+    is_in_any(missed, window) == is_in_gap(times, now, completed, window)
+  }
+
+  proof gaps.cannot_grow(missed)
+
+  prove every part: Run {
+    if part.first <= part.last
+        and every window in part.first..=part.last { is_in_gap(times, now, completed, window) } {
+      any run in missed { run.first <= part.first and part.last <= run.last }
+    }
+  } by {
+    gaps.fits_in_one(missed, part)
+  }
+
+  longest = gaps.longest(missed, gaps_shown)
+  prove longest.size == 10 or every run in missed { longest.has(run) }
+  longest_gaps = longest.map(run => describe_gap(times, run))
+  prove every at, gap in longest_gaps {
+    gap.first == longest[at].first and gap.last == longest[at].last and missed.has(longest[at])
+  }
+
+  prove every run in missed {
+    (any gap in longest_gaps { gap.first == run.first and gap.last == run.last })
+      or every gap in longest_gaps { gap.windows >= run.last - run.first + 1 }
+  }
+
   Report {
     windows_filled: filled.size,
     windows_missed: missed.sum(run => run.size()),
     unmet_pledges: unmet(times, now, pledged, completed, names),
-    longest_gaps: gaps.longest(missed, gaps_shown).map(run => describe_gap(times, run)),
+    longest_gaps,
     credits: credits(completed, names),
   }
 }
