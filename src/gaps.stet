@@ -59,7 +59,6 @@ pub proof fn fits_in_one(runs: [Run], part: Run) {
   claim any run in runs { run.first <= part.first and part.last <= run.last }
 
   cannot_grow(runs)
-  prove is_in_any(runs, part.first)
 }
 
 spec fn length(run: Run) -> Int { max(run.last - run.first + 1, 0) }
