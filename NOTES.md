@@ -14,6 +14,7 @@
 5. Withdrawn data counts for nothing: a window that depended on it is open again.
 6. Nobody uploads or pledges in another's name, and only a coordinator can withdraw another's data.
 7. Coordinators see every pledged window that was missed, and a volunteer can't erase one.
+8. Only its volunteer and the coordinators see whose a pledge is, or a measurement that's in no complete set.
 
 ## Other rules
 - A window includes the moment that it opens, but not the moment that it closes. Halves of a set on either side of that moment fill nothing.
@@ -25,7 +26,7 @@
 - If an observer has several sets in a window, the one that was finished first is shown.
 - An unfilled window is wanted in all of its filters, even if someone has part of a set.
 - A night runs from noon to noon on the caller's clock, which is UTC unless they say otherwise, and goes by its evening's date. Nothing checks that the star is up or the sky is dark.
-- Withdrawing a measurement also withdraws that observer's identical copies of it. Withdrawing a batch leaves the copies in other batches. Uploading a withdrawn measurement again makes it count again.
+- Withdrawing a measurement also withdraws that observer's identical copies of it. Withdrawing a batch leaves the copies in other batches. Uploading a withdrawn measurement again makes it count again, until either copy is withdrawn once more.
 - A pledge can't include a window that has closed, or one that the same volunteer has already pledged.
 - Canceling or ending is refused with 409, and can be tried again, if by the database's clock it would drop the pledge of a window that has closed, or a window that has opened. That takes a server whose clock is behind.
 - A gap is a run of closed, unfilled windows. Of equally long ones, the earliest comes first.
