@@ -727,6 +727,15 @@ test "no statement can move or extend a pledge, leave it past its campaign's end
   })
 }
 
+test "no statement can give a campaign another star, or delete it with its missed windows" {
+  with_server(() => {
+    _ = (add_campaign(), upload(admin(), full_set(1)))
+    statuses = [status_of("update campaign set star = 'Z Cam'"), status_of("delete from campaign")]
+    expect statuses == [500, 500]
+    expect states() == "fmmmmwwwww"
+  })
+}
+
 test "a cancel and the campaign's end that are sent at once leave just what has closed" {
   with_server(() => {
     (ann, bo, _) = (add_member("ann"), add_member("bo"), add_campaign())
