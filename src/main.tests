@@ -706,7 +706,7 @@ test "no statement can erase a window that has opened, or the pledge of one that
   })
 }
 
-test "no statement can move or extend a pledge, leave it past its campaign's end, or edit that" {
+test "no statement can move or extend a pledge, or leave it past its campaign's end" {
   with_server(() => {
     (ann, _, _) = (add_member("ann"), add_campaign(), add_campaign())
     _ = pledge(ann, 6, 8)
@@ -715,14 +715,6 @@ test "no statement can move or extend a pledge, leave it past its campaign's end
     expect status_of("update pledge set observer_id = 1") == 500
     expect status_of("update pledge set campaign_id = 2") == 500
     expect status_of("update campaign set window_count = 7") == 500
-    expect status_of("update campaign set window_count = 11") == 500
-    expect status_of("update campaign set starts_at = now()") == 500
-    expect status_of("update campaign set interval_minutes = 9999") == 500
-    expect status_of("update campaign set window_minutes = 1440") == 500
-    expect status_of("update campaign set star_key = 'zcam'") == 500
-    expect status_of("update campaign set filters = array['V']") == 500
-    expect status_of("update campaign set max_uncertainty = 1") == 500
-    expect status_of("update campaign set max_spread_seconds = 9999") == 500
     expect status_of("update campaign set window_count = 8") == 204
   })
 }
@@ -733,6 +725,32 @@ test "no statement can give a campaign another star, or delete it with its misse
     statuses = [status_of("update campaign set star = 'Z Cam'"), status_of("delete from campaign")]
     expect statuses == [500, 500]
     expect states() == "fmmmmwwwww"
+  })
+}
+
+test "no column of a campaign can be edited, including any that's added later" {
+  with_server(() => {
+    _ = (add_member("rae", :researcher), add_campaign())
+    tried: List<(Text, Int)> = [
+      ("id", status_of("update campaign set id = 2")),
+      ("researcher_id", status_of("update campaign set researcher_id = 2")),
+      ("title", status_of("update campaign set title = 'Another'")),
+      ("star", status_of("update campaign set star = 'Z Cam'")),
+      ("star_key", status_of("update campaign set star_key = 'zcam'")),
+      ("starts_at", status_of("update campaign set starts_at = now()")),
+      ("interval_minutes", status_of("update campaign set interval_minutes = 9999")),
+      ("window_minutes", status_of("update campaign set window_minutes = 1440")),
+      ("window_count", status_of("update campaign set window_count = 11")),
+      ("filters", status_of("update campaign set filters = array['V']")),
+      ("max_uncertainty", status_of("update campaign set max_uncertainty = 1")),
+      ("max_spread_seconds", status_of("update campaign set max_spread_seconds = 9999")),
+    ]
+
+    columns = test_db.rows("""
+      select column_name::text from information_schema.columns
+      where table_name = 'campaign' order by ordinal_position
+      """)
+    expect tried.filter(it => it.1 == 500).map(it => it.0) == columns.filter_map(row => row[0])
   })
 }
 
