@@ -157,5 +157,16 @@ pub Migrations is db.Schema {
         """,
       message: "one of those windows has just opened, so try again",
     ),
+
+    // With campaign_only_shrinks, this covers every column.
+    db_rules.on_update(
+      "campaign_is_not_edited",
+      "campaign",
+      """
+        new.id = old.id and new.researcher_id = old.researcher_id
+        and new.title = old.title and new.star = old.star
+        """,
+    ),
+    db_rules.on_delete("opened_campaign_stays", "campaign", "now() < old.starts_at"),
   ]
 }
