@@ -49,6 +49,14 @@ test "only coordinators hand out tokens, and a new token ends the last one" {
   })
 }
 
+test "no token is issued for the admin, since that couldn't end the one in ADMIN_TOKEN" {
+  with_server(() => {
+    expect each(admin(), add_member("cy", :coordinator)).post("/accounts/1/token", "").status()
+      == 409
+    expect admin().get("/accounts").status() == 200
+  })
+}
+
 // ## Campaigns
 // A scene starts at 09:00 UTC on 2027-03-01. This campaign has a window from 20:00 to 04:00 on ten
 // nights. The first five are over by then, and the sixth opens that evening.
