@@ -57,6 +57,18 @@ test "no token is issued for the admin, since that couldn't end the one in ADMIN
   })
 }
 
+test "however it was stored, no token but ADMIN_TOKEN signs in as the admin" {
+  issued_earlier: Sql = """
+    insert into account (name, role) values ('cy', 'coordinator');
+    update account set token_hash = sha256(convert_to('a token that was issued to ' || name, 'utf8'))
+    """
+  test_db.run(main, database.Migrations.steps[..3], inserts: [issued_earlier], () => {
+    expect with_token("cy", "a token that was issued to cy").get("/accounts").status() == 200
+    expect with_token("eve", "a token that was issued to admin").get("/accounts").status() == 401
+    expect status_of("update account set token_hash = sha256('another') where id = 1") == 409
+  })
+}
+
 // ## Campaigns
 // A scene starts at 09:00 UTC on 2027-03-01. This campaign has a window from 20:00 to 04:00 on ten
 // nights. The first five are over by then, and the sixth opens that evening.
