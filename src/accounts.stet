@@ -29,7 +29,8 @@ fn add_account(coordinator: Coordinator, edit tx: Tx, new: NewAccount) -> Create
     """)))
 }
 
-// The account's last token stops working. `must_change` fails with 404 if no row matches.
+// The account's last token stops working. `must_change` fails with 404 if no row matches, and
+// the database refuses a token for the admin, with 409.
 fn replace_token(coordinator: Coordinator, edit tx: Tx, id: Int) -> http.Response {
   token = auth.new_token()
   tx.must_change(

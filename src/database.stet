@@ -168,5 +168,14 @@ pub Migrations is db.Schema {
         """,
     ),
     db_rules.on_delete("opened_campaign_stays", "campaign", "now() < old.starts_at"),
+
+    // A stored token would still sign in as the admin after ADMIN_TOKEN was changed.
+    db.step("end_stored_admin_token", "update account set token_hash = null where id = 1"),
+    db_rules.on_update(
+      "admin_has_no_stored_token",
+      "account",
+      "new.id <> 1 or new.token_hash is null",
+      message: "the admin's token can only be replaced by changing ADMIN_TOKEN",
+    ),
   ]
 }
