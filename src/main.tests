@@ -49,6 +49,20 @@ test "only coordinators hand out tokens, and a new token ends the last one" {
   })
 }
 
+test "a request that was begun with a stolen token can't undo its replacement" {
+  with_server(() => {
+    thief = add_member("cy", :coordinator).with_slow_body(1s)
+    replies = tasks.map_index(2, i => {
+      if i == 0 { return thief.post("/accounts/2/token", `{}`) }
+      wait(300ms)
+      admin().post("/accounts/2/token", "")
+    })
+
+    expect replies[0].status() == 401
+    expect with_token("cy", replies[1].text_at("token")).get("/accounts").status() == 200
+  })
+}
+
 test "no token is issued for the admin, since that couldn't end the one in ADMIN_TOKEN" {
   with_server(() => {
     expect each(admin(), add_member("cy", :coordinator)).post("/accounts/1/token", "").status()
