@@ -9,3 +9,6 @@ limits src/main.stet
   only src/access may use server/tables
   only src/coverage may use src/access.measurements_for_matching
   nobody may use db.unchecked
+
+  // These don't check that a token is still current. Take one of the callers in src/access.stet.
+  nobody may use http.SignedIn.admit, http.Staff.admit, http.MaybeStaff.admit, verbs.HasRole.admit

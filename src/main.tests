@@ -948,6 +948,37 @@ test "each route keeps members apart" {
   ])
 }
 
+test "no write is saved once the token that began it has been replaced" {
+  with_server(() => {
+    cy = add_member("cy", :coordinator)
+    _ = (add_campaign(), pledge(cy, 6, 7), upload(cy, full_set(1)))
+    writes: List<(Text, Text, Text)> = [
+      ("POST", "/accounts", `{"name":"eve","role":"coordinator"}`),
+      ("POST", "/accounts/2/token", `{}`),
+      ("POST", "/campaigns", ss_cyg),
+      ("POST", "/campaigns/1/pledges", `{"first_window":8,"last_window":9}`),
+      ("POST", "/pledges/1/cancel", `{}`),
+      ("POST", "/campaigns/1/end", `{}`),
+      ("POST", "/batches", `{"measurements":[` + taken("B", 2) + "]}"),
+      ("DELETE", "/measurements/1", `{}`),
+      ("DELETE", "/batches/1", `{}`),
+    ]
+
+    statuses = writes.map(((method, path, body)) => {
+      thief = with_token("thief", admin().post("/accounts/2/token", "").text_at("token"))
+      replies = tasks.map_index(2, i => {
+        if i == 0 { return thief.with_slow_body(1s).call(method, path, body) }
+        wait(300ms)
+        admin().post("/accounts/2/token", "")
+      })
+
+      replies[0].status()
+    })
+
+    expect statuses == List.filled(writes.size, 401)
+  })
+}
+
 test "nobody can name another member in an upload or a pledge, or cancel their pledge" {
   with_server(() => {
     (ann, bo, _) = (add_member("ann"), add_member("bo"), add_campaign())
