@@ -16,6 +16,7 @@
 7. Coordinators see every pledged window that was missed, and a volunteer can't erase one.
 8. Only its volunteer and the coordinators see whose a pledge is, or a measurement that's in no complete set.
 9. Only `ADMIN_TOKEN` signs in as the admin.
+10. A token that's been replaced can't begin a write, even in a request that had already signed in with it.
 
 ## Other rules
 - A window includes the moment that it opens, but not the moment that it closes. Halves of a set on either side of that moment fill nothing.

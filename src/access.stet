@@ -19,32 +19,91 @@ pub type Role = volunteer | researcher | coordinator
 pub Role is Json
 pub Role is Row
 
+// Who sent a request. The admin's token isn't stored, so it has no hash.
+pub type Bearer { account_id: Int, token_hash: [u8; 32]? }
+
+pub type Router = http.Router<Bearer>
+
 // Anyone who has an account.
-pub type Member = SignedIn<Text>
-pub type Researcher = verbs.HasRole<Text, 1>  // or a coordinator
-pub type Coordinator = Staff<Text>
-pub type MemberOrCoordinator = MaybeStaff<Text>
+pub check Member { caller: SignedIn<Bearer> }
+
+pub Member is verbs.Caller<Bearer> {
+  checks = ["current token"]
+  fn admit(take by: SignedIn<Bearer>, _given: (), edit tx: Tx) -> Member {
+    check_token(by, edit tx)
+    Member { caller: by }
+  }
+}
+
+// A researcher or a coordinator.
+pub check Researcher { caller: SignedIn<Bearer> }
+
+pub Researcher is verbs.Caller<Bearer> {
+  checks = ["current token"]
+  role = Int(Role.researcher)
+  fn admit(take by: SignedIn<Bearer>, _given: (), edit tx: Tx) -> Researcher {
+    check_token(by, edit tx)
+    Researcher { caller: by }
+  }
+}
+
+pub check Coordinator { staff: Staff<Bearer> }
+
+pub Coordinator is verbs.Caller<Bearer> {
+  checks = ["current token"]
+  fn admit(take by: Staff<Bearer>, _given: (), edit tx: Tx) -> Coordinator {
+    check_token(http.caller_of_staff(by), edit tx)
+    Coordinator { staff: by }
+  }
+}
+
+pub check MemberOrCoordinator { caller: SignedIn<Bearer>, staff: Staff<Bearer>? }
+
+pub MemberOrCoordinator is verbs.Caller<Bearer> {
+  checks = ["current token"]
+  fn admit(take by: MaybeStaff<Bearer>, _given: (), edit tx: Tx) -> MemberOrCoordinator {
+    check_token(by.caller, edit tx)
+    MemberOrCoordinator { caller: by.caller, staff: by.staff }
+  }
+}
+
+// A token may have been replaced since its request signed in, so this looks again, in the request's
+// own transaction.
+fn check_token(caller: SignedIn<Bearer>, edit tx: Tx) {
+  hash = caller.id.token_hash else return
+  account = Accounts.readable(caller.owner())
+  if tx.one<Int>("select id from {account} where token_hash = {hash}") is none {
+    fail error.new(401, code: "token_replaced")
+  }
+}
 
 // The first migration adds this account, which is a coordinator.
-const admin_id: Str = "1"
+const admin_id = 1
 
 data TokenOwner is Row { id: Int, role: Role }
 
 // The admin's token is a setting. Every other is stored, as its hash.
-pub fn sign_in(request: http.SignInRequest, admin_token: keys.Key) -> auth.SignIn<Text> {
+pub fn sign_in(request: http.SignInRequest, admin_token: keys.Key) -> auth.SignIn<Bearer> {
   proof = auth.verify_key("ADMIN_TOKEN", request.bearer(), admin_token) catch e {
     return auth.key_unavailable(e)
   }
 
   if proof is not none {
-    return auth.by_proof_lookup(proof, _ => :found(copy admin_id, Int(Role.coordinator)))
+    admin = Bearer { account_id: admin_id, token_hash: none }
+    return auth.by_proof_lookup_with_id(
+      proof,
+      _ => :found(admin, Int(Role.coordinator)),
+      account_of,
+    )
   }
 
-  auth.by_hash(request.bearer(), hash => {
+  auth.by_hash_with_id(request.bearer(), hash => {
     owner = Accounts.whole().find_by_token<TokenOwner>("token_hash", hash) else return :unknown
-    :found("{owner.id}", Int(owner.role))
-  })
+    :found(Bearer { account_id: owner.id, token_hash: hash }, Int(owner.role))
+  }, account_of)
 }
+
+fn account_of(bearer: Bearer) -> Text { "{bearer.account_id}" }
 
 // ## Tables
 
@@ -56,12 +115,13 @@ Accounts is tables.OfMember {
 }
 
 pub fn all_accounts(coordinator: Coordinator) -> sql.Writable<Accounts, sql.Everyone> {
-  Accounts.whole().for_staff(coordinator)
+  Accounts.whole().for_staff(coordinator.staff)
 }
 
 // Adds to the number of measurements that the member has uploaded, and returns the new total.
 pub fn count_upload(member: Member, size: Int) -> sql.Statement<sql.Returning<Int>> {
-  "update {Accounts.writable(member.owner())} set uploaded = uploaded + {size} returning uploaded"
+  account = Accounts.writable(member.caller.owner())
+  "update {account} set uploaded = uploaded + {size} returning uploaded"
 }
 
 pub type Campaigns {}
@@ -90,7 +150,9 @@ Batches is tables.OfMember {
   member_column = "observer_id"
 }
 
-pub fn own_batches(member: Member) -> sql.Writable<Batches> { Batches.writable(member.owner()) }
+pub fn own_batches(member: Member) -> sql.Writable<Batches> {
+  Batches.writable(member.caller.owner())
+}
 
 pub fn visible_batches(user: MemberOrCoordinator) -> sql.Rows<Batches> {
   if user.staff is some(staff) { return Batches.whole().for_staff(staff).read_only() }
@@ -108,7 +170,7 @@ Measurements is tables.OfMember {
 }
 
 pub fn own_measurements(member: Member) -> sql.Writable<Measurements> {
-  Measurements.writable(member.owner())
+  Measurements.writable(member.caller.owner())
 }
 
 // These include the withdrawn ones.
@@ -126,7 +188,7 @@ pub fn withdraw(user: MemberOrCoordinator, chosen: sql.Where<Measurements>) -> s
     return "update {Measurements.whole().for_staff(staff).where(chosen)} set withdrawn_at = now()"
   }
 
-  "update {own_measurements(user.caller).where(chosen)} set withdrawn_at = now()"
+  "update {Measurements.writable(user.caller.owner()).where(chosen)} set withdrawn_at = now()"
 }
 
 // Everyone's, whoever is calling. package.stet lets only coverage.stet call this.
@@ -144,16 +206,16 @@ Pledges is tables.OfMember {
 
 pub fn own_pledges(member: Member) -> sql.Writable<Pledges> {
   tables.any_owner_references<Pledges>()  // Anyone may pledge to any researcher's campaign.
-  Pledges.writable(member.owner())
+  Pledges.writable(member.caller.owner())
 }
 
 pub fn visible_pledges(user: MemberOrCoordinator) -> sql.Rows<Pledges> {
-  if user.staff is some(staff) { return all_pledges(staff).read_only() }
+  if user.staff is some(staff) { return Pledges.whole().for_staff(staff).read_only() }
   Pledges.readable(user.caller.owner())
 }
 
 pub fn all_pledges(coordinator: Coordinator) -> sql.Writable<Pledges, sql.Everyone> {
-  Pledges.whole().for_staff(coordinator)
+  Pledges.whole().for_staff(coordinator.staff)
 }
 
 pub data PledgedRun is Row { first_window: Int, last_window: Int }

@@ -17,7 +17,7 @@ const max_batch_size = 10_000
 // This also bounds the memory that matching needs, since it reads one observer at a time.
 const max_uploaded = 1_000_000
 
-pub fn add_routes(edit router: http.Router<Text>) {
+pub fn add_routes(edit router: access.Router) {
   router.with(http.Options { max_body: 4 << 20, cpu: 2s }, group => {
     group.change("POST /batches", upload)
   })

@@ -13,7 +13,7 @@ import ./matching { Request }
 import ./photometry { Star, star_key }
 import ./schedule { opening }
 
-pub fn add_routes(edit router: http.Router<Text>) {
+pub fn add_routes(edit router: access.Router) {
   router.change("POST /campaigns", add_campaign)
   router.read("GET /campaigns", list_campaigns)
   router.query("GET /campaigns/:id", show_campaign)

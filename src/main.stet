@@ -18,7 +18,7 @@ import ./report
 import ./wanted
 import ./windows
 
-fn add_routes(edit router: http.Router<Text>) {
+fn add_routes(edit router: access.Router) {
   accounts.add_routes(edit router)
   campaigns.add_routes(edit router)
   batches.add_routes(edit router)

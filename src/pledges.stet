@@ -14,7 +14,7 @@ import ./coverage
 import ./gaps { is_in_any }
 import ./schedule { Run, Schedule, closing }
 
-pub fn add_routes(edit router: http.Router<Text>) {
+pub fn add_routes(edit router: access.Router) {
   router.change("POST /campaigns/:id/pledges", add_pledge)
   router.read("GET /pledges", list_pledges)
   router.with(coverage.route_limits, group => group.query("GET /pledges/:id", show_pledge))

@@ -1,7 +1,6 @@
 // The coordinators' report on a campaign: its unmet pledges, its longest gaps and whom to credit.
 import json { Json }
 import server/db { Tx }
-import server/http
 import server/verbs { Verbs }
 import ./access { Coordinator }
 import ./accounts
@@ -13,7 +12,7 @@ import ./schedule { Run, Schedule, closing, opening }
 
 const gaps_shown = 10
 
-pub fn add_routes(edit router: http.Router<Text>) {
+pub fn add_routes(edit router: access.Router) {
   router.with(coverage.route_limits, group => group.query("GET /campaigns/:id/report", report))
 }
 

@@ -13,7 +13,7 @@ import ./nights { UtcOffset, is_datable }
 import ./photometry { Filter }
 import ./schedule { Run, Schedule, closing, opening }
 
-pub fn add_routes(edit router: http.Router<Text>) {
+pub fn add_routes(edit router: access.Router) {
   router.with(coverage.route_limits, group => {
     group.query("GET /campaigns/:id/wanted", wanted_nights)
     group.query("GET /nights/:night", wanted_on)

@@ -10,7 +10,7 @@ import ./matching { Visit }
 import ./photometry { Measurement }
 import ./schedule { Run, Schedule, WindowCount, closing, opening }
 
-pub fn add_routes(edit router: http.Router<Text>) {
+pub fn add_routes(edit router: access.Router) {
   router.with(coverage.route_limits, group => {
     group.query("GET /campaigns/:id/windows", list_windows)
   })
