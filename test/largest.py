@@ -47,9 +47,9 @@ def add_volunteer(name):
     return call(ADMIN, "POST", f"/accounts/{account['id']}/token", status=201)["token"]
 
 
-def add_campaign(starts_at, minutes):
+def add_campaign(starts_at, minutes, window_count=10_000):
     schedule = {"starts_at": starts_at.isoformat(), "interval_minutes": minutes,
-                "window_minutes": minutes, "window_count": 10_000}
+                "window_minutes": minutes, "window_count": window_count}
     request = {"schedule": schedule, "filters": ["B", "V"], "max_uncertainty": 0.02,
                "max_spread_seconds": 60}
     body = {"title": "Largest", "star": STAR, "request": request}
@@ -104,6 +104,14 @@ def use_up_quota(hourly):
     assert call(token, "GET", f"{long_windows}/windows")["items"][99]["state"] == "filled"
 
 
+def want_a_crowded_night(token):
+    """All of the star's measurements are in an open window of each of these campaigns."""
+    for _ in range(48):
+        add_campaign(START, 52_596_000, window_count=1)
+    night = call(token, "GET", f"/nights/{datetime.now(timezone.utc).date() + timedelta(days=30)}")
+    assert night["items"][0]["campaign"]["id"] == 2, night
+
+
 server = start()
 try:
     hourly = add_campaign(START, 60)
@@ -117,6 +125,7 @@ try:
 
     want_a_century(tokens[0])
     use_up_quota(hourly)
+    want_a_crowded_night(tokens[0])
 finally:
     server.kill()
     server.wait()
