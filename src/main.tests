@@ -6,7 +6,7 @@ import tasks
 import time
 import server/access_test { Customer }
 import server/db { Schema }
-import server/scenarios { Reply, TestClient, anonymous, as_user, day, kill, start, wait }
+import server/scenarios { Reply, TestClient, anonymous, as_user, day, kill, set_peer, start, wait }
 import server/test_db
 import server/two_worlds
 import ./model
@@ -589,6 +589,41 @@ test "a night runs from noon to noon on the caller's clock" {
 
     expect admin().get("/nights/2027-03-02?utc_offset_minutes=841").status() == 400
     expect admin().get("/nights/2027-03-02?utc_offset_minutes=-721").status() == 400
+  })
+}
+
+type CampaignCount = Int where 1 <= it <= 60
+type DelayMs = Int where 0 <= it <= 500
+
+// A slow database stands in for many measurements, since matching takes none of a scene's time.
+test "a night's pages have each campaign once, however long they take together" (
+  count: CampaignCount,
+  delay: DelayMs,
+) {
+  set_time_limit(5m)
+  with_server(() => {
+    // Every third one is running, but has no window that night.
+    var expected = List<Int>()
+    for at in 0..count {
+      if at % 3 == 2 {
+        _ = add_campaign(ss_cyg.replace("1440", "2880"))
+      } else {
+        expected.push(add_campaign())
+      }
+    }
+
+    set_peer("sql", :slow(1ms * delay))
+    var listed = List<Int>(), after = ""
+    loop {
+      reply = admin().get("/nights/2027-03-01?after={after}")
+      expect reply.status() == 200
+      page = json.parse(reply.body)
+      for item in page.at("items").items() { listed.push(item.at("campaign").at("id").int()) }
+
+      after = page.at("next").opt_text() else break
+    }
+
+    expect listed == expected
   })
 }
 
