@@ -192,6 +192,9 @@ spec fn lists_only(listed: Listed, windows: [Window], now: Moment, offset: UtcOf
 
 data Target is Json { campaign: Campaign, windows: List<Window> }
 
+// A page ends after this long, which leaves most of a request's 30 s for the campaign that it's on.
+const page_time = 2s
+
 // This pages through the campaigns that are running, and leaves out those that want nothing. So a
 // page may be short or empty, and still have a `next`.
 fn wanted_on(
@@ -210,10 +213,17 @@ fn wanted_on(
     """)
   page = tx.page<Campaign>(running, "id", paging.page())
 
+  began = Clock.monotonic()
   var targets = List<Target>()
-  for campaign in page.items {
+  for at, campaign in page.items {
     windows = unfilled(edit tx, campaign, campaign.request.schedule.open_during(from, until))
     if not windows.is_empty() { targets.push(Target { campaign, windows }) }
+
+    if Clock.monotonic() - began > page_time {
+      // Only the library can make a `next`, so ask it for the page that ends here.
+      so_far = db.PageRequest { ..paging.page(), limit: at + 1 }
+      return Page { items: targets, next: tx.page<Campaign>(running, "id", so_far).next }
+    }
   }
 
   Page { items: targets, next: page.next }
