@@ -204,6 +204,20 @@ fn wanted_on(
   site: Site,
   paging: owned.Wanted<50>,
 ) -> Page<Target> {
+  // It asks about just the windows that are open in what's left of the caller's night.
+  claim before unfilled(_, asked, run) {
+    any Clock.now returned moment {
+      every number in 1..=asked.request.schedule.window_count {
+        (run.first <= number <= run.last) == nights.overlaps(
+          night,
+          site.utc_offset_minutes,
+          max(opening(asked.request.schedule, number), moment.micros()),
+          closing(asked.request.schedule, number),
+        )
+      }
+    }
+  }
+
   (from, until) = nights.rest_of(night, site.utc_offset_minutes, Clock.now())
     else return Page { items: [], next: none }
 
