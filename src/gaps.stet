@@ -23,10 +23,15 @@ pub fn missed(times: Schedule, now: Moment, windows: Run, covered: Set<Int>) -> 
   }
 
   claim are_apart(result)
+  claim result.sum(length)
+    == range_list(windows.first, min(windows.last, times.closed_by(now)) + 1)
+      .count(window => not covered.has(window))
 
   var runs = List<Run>()
   for number in windows.first..min(windows.last, times.closed_by(now)) + 1 {
     invariant are_apart(runs) and every run in runs { run.last < number }
+    invariant runs.sum(length)
+      == range_list(windows.first, number).count(window => not covered.has(window))
 
     // The runs so far hold exactly the uncovered windows before this one.
     invariant every window: Int {
@@ -76,4 +81,32 @@ pub fn longest(runs: [Run], count: Size) -> List<Run> {
   }
 
   runs.sorted_by(run => -run.size()).first_items(count)
+}
+
+// So no gap is shown twice.
+pub proof fn longest_differ(runs: [Run], count: Size, one: Int, other: Int) {
+  require are_apart(runs)
+  claim if 0 <= one < other < longest(runs, count).size {
+    longest(runs, count)[one].first != longest(runs, count)[other].first
+  }
+
+  shown = longest(runs, count)
+  if 0 <= one < other < shown.size {
+    start_once(runs, shown[one])
+    if shown[one] == shown[other] { count_of_repeated(shown, one, other) }
+  }
+}
+
+proof fn start_once(runs: [Run], run: Run) {
+  require are_apart(runs)
+  claim runs.count_of(run) <= 1
+  claim every later in 0..runs.size {
+    every earlier in 0..later { runs[earlier].first < runs[later].first }
+  }
+
+  if runs.size > 0 {
+    start_once(runs[..runs.size - 1], run)
+    count_of_last(runs, run)
+    count_of_positive(runs[..runs.size - 1], run)
+  }
 }

@@ -66,6 +66,18 @@ fn summarize(
   claim result.unmet_pledges == unmet(times, now, pledged, completed, names)
   claim result.credits == credits(completed, names)
 
+  claim result.windows_filled == coverage.filled(completed).size
+  claim result.windows_missed == range_list(1, times.closed_by(now) + 1)
+    .count(window => is_in_gap(times, now, completed, window))
+
+  // At most ten gaps are shown, the longest first, and none is empty or shown twice.
+  claim result.longest_gaps.size <= 10
+  claim every at, gap in result.longest_gaps {
+    gap.windows >= 1 and every earlier in result.longest_gaps[..at] {
+      earlier.windows >= gap.windows and earlier.first != gap.first
+    }
+  }
+
   // A gap has only missed windows, and can't be made longer at either end.
   claim every gap in result.longest_gaps {
     (every window in gap.first..=gap.last { is_in_gap(times, now, completed, window) })
@@ -101,6 +113,12 @@ fn summarize(
     is_in_any(missed, window) == is_in_gap(times, now, completed, window)
   }
 
+  proof count_same(
+    range_list(1, times.closed_by(now) + 1),
+    window => not filled.has(window),
+    window => is_in_gap(times, now, completed, window),
+  )
+
   proof gaps.cannot_grow(missed)
 
   prove every part: Run {
@@ -114,6 +132,12 @@ fn summarize(
 
   longest = gaps.longest(missed, gaps_shown)
   prove longest.size == 10 or every run in missed { longest.has(run) }
+  prove every other in 0..longest.size {
+    every one in 0..other { longest[one].first != longest[other].first }
+  } by {
+    gaps.longest_differ(missed, gaps_shown, one, other)
+  }
+
   longest_gaps = longest.map(run => describe_gap(times, run))
   prove every at, gap in longest_gaps {
     gap.first == longest[at].first and gap.last == longest[at].last and missed.has(longest[at])
