@@ -91,10 +91,7 @@ pub proof fn longest_differ(runs: [Run], count: Size, one: Int, other: Int) {
   }
 
   shown = longest(runs, count)
-  if 0 <= one < other < shown.size {
-    start_once(runs, shown[one])
-    if shown[one] == shown[other] { count_of_repeated(shown, one, other) }
-  }
+  if 0 <= one < other < shown.size { start_once(runs, shown[one]) }
 }
 
 proof fn start_once(runs: [Run], run: Run) {
@@ -104,9 +101,5 @@ proof fn start_once(runs: [Run], run: Run) {
     every earlier in 0..later { runs[earlier].first < runs[later].first }
   }
 
-  if runs.size > 0 {
-    start_once(runs[..runs.size - 1], run)
-    count_of_last(runs, run)
-    count_of_positive(runs[..runs.size - 1], run)
-  }
+  if runs.size > 0 { start_once(runs[..runs.size - 1], run) }
 }
