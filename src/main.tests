@@ -183,6 +183,15 @@ test "one bad measurement refuses its whole batch, and is named" {
   })
 }
 
+test "a measurement is refused until the second that it was taken" {
+  with_server(() => {
+    skip(11h - 1s)  // The sixth window is about to open.
+    expect upload(admin(), [taken("B", 6)]).status() == 400
+    wait(1s)
+    expect upload(admin(), [taken("B", 6)]).status() == 201
+  })
+}
+
 test "a retry doesn't upload twice, even if a reply is lost" {
   with_server(() => {
     ann = add_member("ann").with_header("idempotency-key", "k")
@@ -661,6 +670,21 @@ test "the report has the unmet pledges, the longest gaps and whom to credit" {
     after = admin().get("/campaigns/1/report")
     expect after.int_at("unmet_pledges.size") == 3 and after.int_at("longest_gaps.0.windows") == 6
     expect after.int_at("credits.size") == 1 and after.int_at("credits.0.sole_windows") == 1
+  })
+}
+
+test "each of over a thousand observers is credited" {
+  crowd: Sql = """
+    insert into account (name, role) select 'ann', 'volunteer' from generate_series(1, 1000);
+    insert into batch (observer_id, size) select id, 1 from account;
+    insert into measurement (
+      batch_id, observer_id, star, star_key, "filter", taken_at, magnitude, uncertainty)
+    select id, observer_id, 'SS Cyg', 'sscyg', 'V', '2027-02-24T20:00:00Z', 11.9, 0.02 from batch
+    """
+  set_time_limit(120s)
+  test_db.run(main, database.Migrations.steps, inserts: [crowd], () => {
+    _ = add_campaign(ss_cyg.replace(`["B","V"]`, `["V"]`))
+    expect admin().get("/campaigns/1/report").int_at("credits.size") == 1001
   })
 }
 

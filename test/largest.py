@@ -47,9 +47,9 @@ def add_volunteer(name):
     return call(ADMIN, "POST", f"/accounts/{account['id']}/token", status=201)["token"]
 
 
-def add_campaign(starts_at, minutes, window_count=10_000):
+def add_campaign(starts_at, minutes, **changes):
     schedule = {"starts_at": starts_at.isoformat(), "interval_minutes": minutes,
-                "window_minutes": minutes, "window_count": window_count}
+                "window_minutes": minutes, "window_count": 10_000, **changes}
     request = {"schedule": schedule, "filters": ["B", "V"], "max_uncertainty": 0.02,
                "max_spread_seconds": 60}
     body = {"title": "Largest", "star": STAR, "request": request}
@@ -98,6 +98,10 @@ def use_up_quota(hourly):
         upload(token, range(batch % 2, 10_000, 2), second=batch)
     upload(token, [0], status=409)
     assert call(ADMIN, "GET", f"{hourly}/report")["windows_filled"] == 10_000
+
+    # Only the last batch is inside these windows, so all of the million have to be read.
+    late = add_campaign(START + timedelta(seconds=99), 60, window_minutes=1)
+    assert call(ADMIN, "GET", f"{late}/report")["windows_filled"] == 5_000
 
     # Here nearly all of the measurements are behind one page of windows.
     long_windows = add_campaign(START, 5_259)
