@@ -73,7 +73,7 @@ fn check_token(caller: SignedIn<Bearer>, edit tx: Tx) {
   hash = caller.id.token_hash else return
   account = Accounts.readable(caller.owner())
   if tx.one<Int>("select id from {account} where token_hash = {hash}") is none {
-    fail error.new(401, code: "token_replaced")
+    fail error.new(401, "that token has been replaced", code: "token_replaced")
   }
 }
 
