@@ -5,6 +5,12 @@
 - **Do all of a campaign's windows ask for the same filters?** We say yes. For V nightly and BVRI weekly, ask for two campaigns. A measurement serves both.
 - **When is a pledge unmet?** The spec gives no time for uploading. We say as soon as one of its windows has closed without a set from that volunteer, even if someone else filled it. A late upload mends it.
 - **Who is credited if several observers complete one window?** All of them, since picking one would be arbitrary, or would depend on who uploaded first.
+- **Should a coordinator's withdrawal be final?** We say no: a volunteer who uploads the same measurement again gets the window and the credit back. The alternative is to refuse copies of what a coordinator withdrew.
+- **What should withdrawing a measurement a second time do?** We withdraw every copy that stands, so a late retry without an `Idempotency-Key` also takes one that was uploaded since. If it did nothing, a measurement from a withdrawn batch could be deleted while its copy went on filling windows.
+- **Does case matter in a star's name?** We say no, so measurements of u Her fill a campaign for U Her, which is another star. Telling them apart while "ss cyg" still matches would take a catalog.
+- **May a volunteer cancel a window that's already open?** We say yes, until it closes, and coordinators then see no trace of that pledge. The alternative is to hold them to it once it opens.
+- **How much may one account store?** We allow a million measurements for life, which a robotic telescope could reach, and no route raises that. Campaigns, pledges and idempotency keys have no quota, since coordinators choose the members.
+- **How large can a campaign's data get?** We assume under about 30 million measurements. Past that its report runs out of time, and coverage would have to be stored.
 
 ## Rules that must always hold
 1. A window is filled only by one observer's complete set: every filter, precise enough, inside the window, and taken within the allowed time.
@@ -31,6 +37,7 @@
 - Withdrawing a measurement also withdraws that observer's identical copies of it. Withdrawing a batch leaves the copies in other batches. Uploading a withdrawn measurement again makes it count again, until either copy is withdrawn once more.
 - A pledge can't include a window that has closed, or one that the same volunteer has already pledged.
 - Canceling or ending is refused with 409, and can be tried again, if by the database's clock it would drop the pledge of a window that has closed, or a window that has opened. That takes a server whose clock is behind.
+- A page of `GET /nights/:date` starts on no more campaigns after two seconds, so where it ends can differ from one request to the next.
 - A gap is a run of closed, unfilled windows. Of equally long ones, the earliest comes first.
-- A campaign has at most 10,000 windows, and lasts at most a hundred years. It can be ended, but not edited.
+- A campaign has at most 10,000 windows, and lasts at most a hundred years. It can be ended, but not edited or deleted.
 - A batch has at most 10,000 measurements and 4 MiB. An account may upload a million measurements in all, counting withdrawn ones.
