@@ -416,6 +416,37 @@ test "nobody but a coordinator can withdraw another's data" {
   })
 }
 
+// ## Rejections
+
+// Its three windows have all closed.
+fn add_past_campaign() -> Int { add_campaign(ss_cyg.replace(":10}", ":3}")) }
+
+// Returns whom the report credits and with how many windows, as in "ann:2 bo:1".
+fn credits() -> Text {
+  var listed = List<Text>()
+  for credit in json.parse(admin().get("/campaigns/1/report").body).at("credits").items() {
+    listed.push("{credit.at("name").text()}:{credit.at("windows").int()}")
+  }
+
+  listed.join(" ")
+}
+
+test "a rejected batch stays out when the log is sent again, whether before or after" {
+  with_server(() => {
+    (ann, _) = (add_member("ann"), add_past_campaign())
+    is_rejected_first = each(true, false)
+    _ = upload(ann, full_set(1) + full_set(2))
+    if is_rejected_first { expect admin().delete("/batches/1").status() == 204 }
+
+    log = of_star("ss cyg", full_set(1) + full_set(2) + full_set(3))
+    again = upload(ann, log.map(it => it.replace("T20:", "T22:").replace(".000Z", "+02:00")))
+    expect again.status() == 201 and again.int_at("size") == 6
+    if not is_rejected_first { expect admin().delete("/batches/1").status() == 204 }
+
+    expect states() == "mmf" and credits() == "ann:1"
+  })
+}
+
 // ## Pledges
 
 fn pledge(volunteer: TestClient, first: Int, last: Int, campaign: Int = 1) -> Reply {
