@@ -998,13 +998,22 @@ test "windows, credits and unmet pledges agree with a plain list of what stands"
 // A run takes about three seconds. For a longer search, widen this.
 type Seed = u32 where it < 40
 
-test "several campaigns, stars and observers agree with the model" (seed: Seed) {
-  set_time_limit(5m)
+fn run_with_model(focus: model_run.Focus, seed: Seed, steps: Int) {
   with_server(() => {
     researcher = add_member(model.name_of(2), :researcher)
     volunteers = [add_member(model.name_of(3)), add_member(model.name_of(4))]
-    model_run.run([admin(), researcher, volunteers[0], volunteers[1]], seed, steps: 70)
+    model_run.run([admin(), researcher, volunteers[0], volunteers[1]], focus, seed, steps)
   })
+}
+
+test "several campaigns, stars and observers agree with the model" (seed: Seed) {
+  set_time_limit(5m)
+  run_with_model(:everything, seed, steps: 70)
+}
+
+test "copies that are sent and deleted in any order agree with the model" (seed: Seed) {
+  set_time_limit(5m)
+  run_with_model(:copies, seed, steps: 60)
 }
 
 // ## Access

@@ -43,7 +43,14 @@ pub data Reading is Json {
   uncertainty: Magnitudes,
 }
 
-pub data Upload { observer_id: Int, batch_id: Int, star: Text, reading: Reading, stands: Bool }
+pub data Upload {
+  observer_id: Int,
+  batch_id: Int,
+  star: Text,
+  reading: Reading,
+  is_withdrawn: Bool = false,
+  rejected_at: Moment? = none,
+}
 
 // A pledge that has no windows left no longer exists.
 pub data Promise { id: Int, campaign_id: Int, observer_id: Int, windows: List<Int> }
@@ -61,6 +68,12 @@ fn is_same_star(a: Str, b: Str) -> Bool {
   a.replace(" ", "").lower_ascii() == b.replace(" ", "").lower_ascii()
 }
 
+fn Upload.is_copy_of(self, other: Upload) -> Bool {
+  @observer_id == other.observer_id
+    and @reading == other.reading
+    and is_same_star(@star, other.star)
+}
+
 // ## Changes
 // Each returns the status that the server should reply with.
 
@@ -68,31 +81,42 @@ pub fn Model.upload(edit self, caller: Int, sent: [(Text, Reading)]) -> Int {
   if sent.any(((_, reading)) => reading.taken_at > @now) { return 400 }
   batch_id = (@uploads.last()?.batch_id else 0) + 1
   for (star, reading) in sent {
-    @uploads.push(Upload { observer_id: caller, batch_id, star, reading, stands: true })
+    var new = Upload { observer_id: caller, batch_id, star, reading }
+    for earlier in @uploads {
+      if earlier.is_copy_of(new) { new.rejected_at = earlier.rejected_at }
+    }
+
+    @uploads.push(new)
   }
 
   201
 }
 
-pub fn Model.withdraw_batch(edit self, caller: Int, id: Int) -> Int {
-  chosen = @uploads.first_where(it => it.batch_id == id) else return 404
-  if caller != chosen.observer_id and caller != coordinator_id { return 404 }
+pub fn Model.delete_batch(edit self, caller: Int, id: Int) -> Int {
+  batch = @uploads.filter(it => it.batch_id == id)
+  first = batch.first() else return 404
+  if caller != first.observer_id { return @reject(caller, batch) }
   for edit it in @uploads {
-    if it.batch_id == id { it.stands = false }
+    if it.batch_id == id { it.is_withdrawn = true }
   }
 
   204
 }
 
-pub fn Model.withdraw_measurement(edit self, caller: Int, id: Int) -> Int {
+pub fn Model.delete_measurement(edit self, caller: Int, id: Int) -> Int {
   chosen = @uploads.get(id - 1) else return 404
-  if caller != chosen.observer_id and caller != coordinator_id { return 404 }
+  if caller != chosen.observer_id { return @reject(caller, [chosen]) }
   for edit it in @uploads {
-    if it.observer_id == chosen.observer_id
-        and is_same_star(it.star, chosen.star)
-        and it.reading == chosen.reading {
-      it.stands = false
-    }
+    if it.is_copy_of(chosen) { it.is_withdrawn = true }
+  }
+
+  204
+}
+
+fn Model.reject(edit self, caller: Int, chosen: [Upload]) -> Int {
+  if caller != coordinator_id { return 404 }
+  for edit it in @uploads {
+    if it.rejected_at is none and chosen.any(one => it.is_copy_of(one)) { it.rejected_at = @now }
   }
 
   204
@@ -133,7 +157,7 @@ pub fn Model.end(edit self, caller: Int, campaign: Campaign) -> Int {
 // Returns all of the observer's complete sets in the window, by trying every combination.
 pub fn Model.sets(self, campaign: Campaign, window: Int, observer_id: Int) -> List<List<Reading>> {
   usable = @uploads
-    .filter(it => it.stands and it.observer_id == observer_id)
+    .filter(it => it.observer_id == observer_id and not it.is_withdrawn and it.rejected_at is none)
     .filter(it => is_same_star(it.star, campaign.star))
     .map(it => it.reading)
     .filter(it => campaign.opens_at(window) <= it.taken_at < campaign.closes_at(window))

@@ -14,15 +14,23 @@ const uncertainties: List<Magnitudes> = [0.01, 0.02, 0.02, 0.03]
 // `clients` are in order of id: the coordinator, a researcher, and then volunteers.
 type Play { clients: List<TestClient>, model: Model, rng: random.Rng }
 
-pub fn run(clients: [TestClient], seed: u32, steps: Int) {
+// Which steps a run takes. With `copies`, a few measurements are sent and deleted over and over.
+pub type Focus = everything | copies
+
+pub fn run(clients: [TestClient], focus: Focus, seed: u32, steps: Int) {
   // The server's clock stays under a minute ahead of this one, and all times are whole minutes.
   now = time.parse("2027-03-01T09:00:00Z") else panic("that's a time")
   account_ids = List.filled_by(clients.size, at => at + 1)
   var play = Play { clients, model: Model { now, account_ids }, rng: random.new(seed) }
-  for _ in 0..3 { play.add_campaign() }
+  campaign_count = if focus is :copies { 1 } else { 3 }
+  for _ in 0..campaign_count { play.add_campaign() }
 
   for _ in 0..steps {
-    play.step()
+    match focus {
+      :everything => play.step()
+      :copies => play.step_with_copies()
+    }
+
     play.compare()
   }
 }
@@ -46,11 +54,24 @@ fn Play.step(edit self) {
   match @rng.below(24) {
     0..=5 => @upload_set()
     6..=7 => @upload_near_copy()
-    8 => @withdraw_batch()
-    9..=10 => @withdraw_measurement()
+    8 => @delete_batch()
+    9..=10 => @delete_measurement()
     11..=17 => @pledge()
     18..=19 => @cancel()
     20 => @end_campaign()
+    else => @pass_time()
+  }
+}
+
+fn Play.step_with_copies(edit self) {
+  if @model.uploads.is_empty() { return @upload_set() }
+  match @rng.below(16) {
+    0..=1 => @upload_set()
+    2..=3 => @upload_near_copy()
+    4..=6 => @upload_batch_again()
+    7..=8 => @delete_batch()
+    9..=12 => @delete_measurement()
+    13..=14 => @pledge()
     else => @pass_time()
   }
 }
@@ -118,6 +139,12 @@ fn Play.upload_near_copy(edit self) {
   @upload(@usually(earlier.observer_id), [(star, reading)])
 }
 
+fn Play.upload_batch_again(edit self) {
+  earlier = @rng.choice(@model.uploads) else return
+  batch = @model.uploads.filter(it => it.batch_id == earlier.batch_id)
+  @upload(@usually(earlier.observer_id), batch.map(it => (it.star.upper_ascii(), it.reading)))
+}
+
 data Sent is Json { star: Text, reading: format.Flat<Reading> }
 
 fn Play.upload(edit self, caller: Int, sent: [(Text, Reading)]) {
@@ -126,18 +153,22 @@ fn Play.upload(edit self, caller: Int, sent: [(Text, Reading)]) {
   expect reply.status() == @model.upload(caller, sent)
 }
 
-fn Play.withdraw_batch(edit self) {
-  chosen = @rng.choice(@model.uploads) else return
-  (caller, id) = (@usually(chosen.observer_id), chosen.batch_id)
-  expect @client(caller).delete("/batches/{id}").status() == @model.withdraw_batch(caller, id)
+fn Play.deleter(edit self, observer_id: Int) -> Int {
+  if @rng.below(5) == 0 { model.coordinator_id } else { @usually(observer_id) }
 }
 
-fn Play.withdraw_measurement(edit self) {
+fn Play.delete_batch(edit self) {
+  chosen = @rng.choice(@model.uploads) else return
+  (caller, id) = (@deleter(chosen.observer_id), chosen.batch_id)
+  expect @client(caller).delete("/batches/{id}").status() == @model.delete_batch(caller, id)
+}
+
+fn Play.delete_measurement(edit self) {
   if @model.uploads.is_empty() { return }
   id = 1 + @rng.below(@model.uploads.size)
-  caller = @usually(@model.uploads[id - 1].observer_id)
+  caller = @deleter(@model.uploads[id - 1].observer_id)
   expect @client(caller).delete("/measurements/{id}").status()
-    == @model.withdraw_measurement(caller, id)
+    == @model.delete_measurement(caller, id)
 }
 
 // Some of these begin too early, end too late or have no windows.
@@ -193,16 +224,8 @@ fn Play.list<T: Json + Owned>(edit self, caller: Int, path: Str) -> List<T> {
   }
 }
 
-data Stored is Json { observer_id: Int, withdrawn_at: Moment? = none }
-
 fn Play.compare(edit self) {
   reader = @anyone()
-  stored = @list<Stored>(reader, "/measurements?")
-  expect stored.map(it => (it.observer_id, it.withdrawn_at is none))
-    == @model.uploads
-      .filter(it => reader == it.observer_id or reader == model.coordinator_id)
-      .map(it => (it.observer_id, it.stands))
-
   @compare_pledges(reader)
   @compare_wanted(reader)
   expect @list<Campaign>(reader, "/campaigns?") == @model.campaigns
@@ -211,6 +234,18 @@ fn Play.compare(edit self) {
     report = @client(model.coordinator_id).get("/campaigns/{campaign.id}/report")
     expect json.decode<model.Report>(report.body) == @model.report(campaign)
   }
+
+  @compare_measurements(reader)
+}
+
+data Stored is Json { observer_id: Int, withdrawn_at: Moment? = none }
+
+fn Play.compare_measurements(edit self, reader: Int) {
+  stored = @list<Stored>(reader, "/measurements?")
+  expect stored.map(it => (it.observer_id, it.withdrawn_at is not none))
+    == @model.uploads
+      .filter(it => reader == it.observer_id or reader == model.coordinator_id)
+      .map(it => (it.observer_id, it.is_withdrawn))
 }
 
 fn Play.compare_pledges(edit self, reader: Int) {
