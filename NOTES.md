@@ -5,7 +5,6 @@
 - **Do all of a campaign's windows ask for the same filters?** We say yes. For V nightly and BVRI weekly, ask for two campaigns. A measurement serves both.
 - **When is a pledge unmet?** The spec gives no time for uploading. We say as soon as one of its windows has closed without a set from that volunteer, even if someone else filled it. A late upload mends it.
 - **Who is credited if several observers complete one window?** All of them, since picking one would be arbitrary, or would depend on who uploaded first.
-- **Should a coordinator's withdrawal be final?** We say no: a volunteer who uploads the same measurement again gets the window and the credit back. The alternative is to refuse copies of what a coordinator withdrew.
 - **What should withdrawing a measurement a second time do?** We withdraw every copy that stands, so a late retry without an `Idempotency-Key` also takes one that was uploaded since. If it did nothing, a measurement from a withdrawn batch could be deleted while its copy went on filling windows.
 - **Does case matter in a star's name?** We say no, so measurements of u Her fill a campaign for U Her, which is another star. Telling them apart while "ss cyg" still matches would take a catalog.
 - **May a volunteer cancel a window that's already open?** We say yes, until it closes, and coordinators then see no trace of that pledge. The alternative is to hold them to it once it opens.
@@ -14,15 +13,17 @@
 
 ## Rules that must always hold
 1. A window is filled only by one observer's complete set: every filter, precise enough, inside the window, and taken within the allowed time.
-2. If such a set has been uploaded, its window is filled and its observer is credited.
+2. If such a set has been uploaded, and none of it is withdrawn or rejected, its window is filled and its observer is credited.
 3. A measurement can serve several campaigns, but only one window in each.
 4. The same measurements give the same coverage in any upload order.
 5. Withdrawn data counts for nothing: a window that depended on it is open again.
-6. Nobody uploads or pledges in another's name, and only a coordinator can withdraw another's data.
+6. Nobody uploads, withdraws or pledges in another's name, and only a coordinator can reject data.
 7. Coordinators see every pledged window that was missed, and a volunteer can't erase one.
 8. Only its volunteer and the coordinators see whose a pledge is, or a measurement that's in no complete set.
 9. Only `ADMIN_TOKEN` signs in as the admin.
 10. A token that's been replaced can't begin a write, even in a request that had already signed in with it.
+11. Neither a rejected measurement nor any copy of it fills a window, keeps a pledge or earns credit, even a copy that arrives during the rejection.
+12. Rejecting never touches another observer's data.
 
 ## Other rules
 - A window includes the moment that it opens, but not the moment that it closes. Halves of a set on either side of that moment fill nothing.

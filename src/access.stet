@@ -67,6 +67,8 @@ pub MemberOrCoordinator is verbs.Caller<Bearer> {
   }
 }
 
+pub fn MemberOrCoordinator.account_id(self) -> Int { @caller.id.account_id }
+
 // A token may have been replaced since its request signed in, so this looks again, in the request's
 // own transaction.
 fn check_token(caller: SignedIn<Bearer>, edit tx: Tx) {
@@ -182,12 +184,8 @@ pub fn visible_measurements(user: MemberOrCoordinator) -> sql.Rows<Measurements>
   Measurements.readable(user.caller.owner(), hidden: :included)
 }
 
-// A coordinator can withdraw anyone's measurements, and other members only their own.
+// Even a coordinator can only withdraw their own.
 pub fn withdraw(user: MemberOrCoordinator, chosen: sql.Where<Measurements>) -> sql.Statement {
-  if user.staff is some(staff) {
-    return "update {Measurements.whole().for_staff(staff).where(chosen)} set withdrawn_at = now()"
-  }
-
   "update {Measurements.writable(user.caller.owner()).where(chosen)} set withdrawn_at = now()"
 }
 
@@ -195,6 +193,34 @@ pub fn withdraw(user: MemberOrCoordinator, chosen: sql.Where<Measurements>) -> s
 pub fn measurements_for_matching() -> sql.Rows<Measurements> {
   Measurements.whole().shared().read_only()
 }
+
+pub type Rejections {}
+
+Rejections is tables.OfMember {
+  name = "rejection"
+  member_column = "observer_id"
+}
+
+pub fn visible_rejections(user: MemberOrCoordinator) -> sql.Rows<Rejections> {
+  if user.staff is some(staff) { return Rejections.whole().for_staff(staff).read_only() }
+  Rejections.readable(user.caller.owner())
+}
+
+// Rejects these measurements, even if they're withdrawn. One that's already rejected keeps its
+// time.
+pub fn reject(user: MemberOrCoordinator, chosen: sql.Where<Measurements>) -> sql.Statement {
+  staff = user.staff else fail error.forbidden()
+  """
+    insert into {Rejections.whole().for_staff(staff)}
+      (observer_id, star_key, "filter", taken_at, magnitude, uncertainty)
+    select observer_id, star_key, "filter", taken_at, magnitude, uncertainty
+    from {visible_measurements(user).where(chosen)}
+    on conflict do nothing
+    """
+}
+
+// Everyone's, whoever is calling. package.stet lets only coverage.stet call this.
+pub fn rejections_for_matching() -> sql.Rows<Rejections> { Rejections.whole().shared().read_only() }
 
 pub type Pledges {}
 

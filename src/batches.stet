@@ -1,6 +1,8 @@
-// Observers upload batches of measurements, and may withdraw them. A measurement belongs to a star
-// and not to a campaign, so it serves every campaign that it suits, even one asked for later.
+// Observers upload batches of measurements, and may withdraw them. Coordinators may reject them. A
+// measurement belongs to a star and not to a campaign, so it serves every campaign that it suits,
+// even one asked for later.
 import error
+import format
 import json { Json }
 import sql { Row }
 import server/db { Page, Tx }
@@ -9,7 +11,7 @@ import server/owned
 import server/row
 import server/verbs { Verbs }
 import ./access { Member, MemberOrCoordinator }
-import ./photometry { Filter, Magnitude, Star, Uncertainty, star_key }
+import ./photometry { Filter, Magnitude, Measurement, Star, Uncertainty, star_key }
 import ./schedule { Time }
 
 const max_batch_size = 10_000
@@ -23,9 +25,9 @@ pub fn add_routes(edit router: access.Router) {
   })
 
   router.read("GET /batches", list_batches)
-  router.change("DELETE /batches/:id", withdraw_batch)
+  router.change("DELETE /batches/:id", delete_batch)
   router.read("GET /measurements", list_measurements)
-  router.change("DELETE /measurements/:id", withdraw_measurement)
+  router.change("DELETE /measurements/:id", delete_measurement)
 }
 
 data Sent is Json, Row {
@@ -93,6 +95,16 @@ data Stored is Json, Row {
   withdrawn_at: Moment?,
 }
 
+// A `rejected_at` that's none is sent as null, whereas a `withdrawn_at` is left out.
+data Listed is Row { stored: format.Flat<Stored>, rejected_at: Moment? }
+Listed is Json { writes_null = true }
+
+const rejection_applies: Sql = """
+  rejection.observer_id = measurement.observer_id and rejection.star_key = measurement.star_key
+  and rejection."filter" = measurement."filter" and rejection.taken_at = measurement.taken_at
+  and rejection.magnitude = measurement.magnitude and rejection.uncertainty = measurement.uncertainty
+  """
+
 data MeasurementSearch is http.Query {
   batch_id: Int? = none,
   observer_id: Int? = none,
@@ -103,26 +115,39 @@ fn list_measurements(
   user: MemberOrCoordinator,
   search: MeasurementSearch,
   paging: owned.Wanted<1000>,
-) -> Page<Stored> {
+) -> Page<Listed> {
   var rows = access.visible_measurements(user)
   if search.batch_id is some(id) { rows = rows.where("batch_id = {id}") }
   if search.observer_id is some(id) { rows = rows.where("observer_id = {id}") }
   if search.star is some(star) { rows = rows.where("star_key = {star_key(star)}") }
-  db.page<Stored>(rows, "id", paging.page())
+  listed: sql.Rows<Listed> = """
+    select *, (select rejected_at from {access.visible_rejections(user)} where {rejection_applies})
+    from {rows}
+    """
+  db.page<Listed>(listed, "id", paging.page())
 }
 
-// What another batch also has still stands, so an observer can send a corrected file and then
-// withdraw the first one.
-fn withdraw_batch(user: MemberOrCoordinator, edit tx: Tx, id: Int) {
+fn delete_batch(user: MemberOrCoordinator, edit tx: Tx, id: Int) {
   batch = error.found(tx.find<Batch>(access.visible_batches(user), id))
-  tx.execute(access.withdraw(user, "batch_id = {batch.id}"))
+  if batch.observer_id != user.account_id() {
+    return tx.execute(access.reject(user, "batch_id = {id}"))
+  }
+
+  // What another batch also has still stands, so an observer can send a corrected file and then
+  // withdraw the first one.
+  tx.execute(access.withdraw(user, "batch_id = {id}"))
 }
 
-// Its copies go with it, or a measurement that was sent twice would go on filling its windows.
-fn withdraw_measurement(user: MemberOrCoordinator, edit tx: Tx, id: Int) {
-  it = error.found(tx.find<Stored>(access.visible_measurements(user), id))
+data Chosen is Row { id: Int, star_key: Text, measurement: Measurement }
+
+fn delete_measurement(user: MemberOrCoordinator, edit tx: Tx, id: Int) {
+  chosen = error.found(tx.find<Chosen>(access.visible_measurements(user), id))
+  it = chosen.measurement
+  if it.observer_id != user.account_id() { return tx.execute(access.reject(user, "id = {id}")) }
+
+  // Its copies go with it, or a measurement that was sent twice would go on filling its windows.
   tx.execute(access.withdraw(user, """
-    observer_id = {it.observer_id} and star_key = {star_key(it.star)} and "filter" = {it.filter}
-    and taken_at = {it.taken_at} and magnitude = {it.magnitude} and uncertainty = {it.uncertainty}
+    star_key = {chosen.star_key} and "filter" = {it.filter} and taken_at = {it.taken_at}
+    and magnitude = {it.magnitude} and uncertainty = {it.uncertainty}
     """))
 }

@@ -63,6 +63,33 @@ fn read_candidates(
     """)
 }
 
+// Returns the rejected measurements among those. They're read apart from them, because a join can
+// take quadratic time while Postgres's statistics are behind, as after a large upload or rejection.
+fn read_rejected(
+  edit tx: Tx,
+  campaign: Campaign,
+  windows: Run,
+  observer_id: Int,
+) -> List<Measurement> {
+  (from, until) = campaign.request.schedule.span(windows)
+  tx.all<Measurement>("""
+    select observer_id, "filter", taken_at, magnitude, uncertainty
+    from {access.rejections_for_matching()}
+    where observer_id = {observer_id} and star_key = {star_key(campaign.star)}
+      and taken_at >= {from} and taken_at < {until}
+    """)
+}
+
+// Two measurements of a star are equal just if they're copies.
+fn without_copies(
+  take measurements: List<Measurement>,
+  rejected: [Measurement],
+) -> List<Measurement> {
+  left_out = Set.of(rejected)
+  measurements.retain(it => not left_out.has(it))
+  measurements
+}
+
 // Returns the observer's complete sets in these windows.
 pub fn sets_of(
   edit tx: Tx,
@@ -79,7 +106,11 @@ pub fn sets_of(
     }
   }
 
-  matching.complete_sets(campaign.request, read_candidates(edit tx, campaign, windows, observer_id))
+  counted = without_copies(
+    read_candidates(edit tx, campaign, windows, observer_id),
+    read_rejected(edit tx, campaign, windows, observer_id),
+  )
+  matching.complete_sets(campaign.request, counted)
 }
 
 // The same for everyone, in order of id.

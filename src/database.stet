@@ -177,5 +177,24 @@ pub Migrations is db.Schema {
       "new.id <> 1 or new.token_hash is null",
       message: "the admin's token can only be replaced by changing ADMIN_TOKEN",
     ),
+
+    // A rejection has the values that make a copy, and names no row of `measurement`. So one covers
+    // all of the copies, however many there are and whenever they arrive. An older build would
+    // count them, so it must not start.
+    db.step(
+      "create_rejection",
+      """
+        create table rejection (
+          id bigserial primary key,
+          observer_id bigint not null references account,
+          star_key text not null,
+          filter text not null,
+          taken_at timestamptz not null,
+          magnitude numeric(8, 6) not null,
+          uncertainty numeric(8, 6) not null,
+          rejected_at timestamptz not null default now(),
+          unique (observer_id, star_key, taken_at, filter, magnitude, uncertainty))
+        """,
+    ).block_rollback(),
   ]
 }

@@ -371,15 +371,18 @@ test "a withdrawn measurement takes its copies along, but a withdrawn batch does
   })
 }
 
-// Returns the ids of the measurements that have been withdrawn.
-fn withdrawn() -> List<Int> {
-  var ids = List<Int>()
+// Returns this field of each measurement that has it, by id.
+fn times_of(field: Str) -> Map<Int, Text> {
+  var times = Map<Int, Text>()
   for item in json.parse(admin().get("/measurements").body).at("items").items() {
-    if item.at("withdrawn_at").opt_text() is not none { ids.push(item.at("id").int()) }
+    if item.at(field).opt_text() is some(at) { times[item.at("id").int()] = at }
   }
 
-  ids
+  times
 }
+
+fn withdrawn() -> List<Int> { times_of("withdrawn_at").keys() }
+fn rejected() -> List<Int> { times_of("rejected_at").keys() }
 
 test "a measurement that differs in any one way isn't a copy, and stays" {
   with_server(() => {
@@ -397,7 +400,10 @@ test "a measurement that differs in any one way isn't a copy, and stays" {
     _ = upload(bo, [original])
 
     // A coordinator can reach Bo's too, so here only the test for a copy protects it.
-    expect each(ann, admin()).delete("/measurements/1").status() == 204
+    expect admin().delete("/measurements/1").status() == 204
+    expect rejected() == [1, 2] and withdrawn().is_empty()
+
+    expect ann.delete("/measurements/1").status() == 204
     expect withdrawn() == [1, 2]
 
     expect ann.delete("/measurements/6").status() == 204
@@ -405,7 +411,7 @@ test "a measurement that differs in any one way isn't a copy, and stays" {
   })
 }
 
-test "nobody but a coordinator can withdraw another's data" {
+test "nobody but a coordinator can delete another's data" {
   with_server(() => {
     (ann, rae) = (add_member("ann"), add_member("rae", :researcher))
     _ = rae.post("/campaigns", ss_cyg)
@@ -444,6 +450,51 @@ test "a rejected batch stays out when the log is sent again, whether before or a
     if not is_rejected_first { expect admin().delete("/batches/1").status() == 204 }
 
     expect states() == "mmf" and credits() == "ann:1"
+    expect rejected() == [1, 2, 3, 4, 5, 6, 7, 8] and withdrawn().is_empty()
+    expect Set.of(times_of("rejected_at").values()).size == 1
+
+    listed = ann.get("/measurements")
+    expect listed.json_at("items.9.rejected_at") == "null" and not listed.contains("withdrawn_at")
+  })
+}
+
+test "a rejection leaves another observer's identical set, and a corrected measurement" {
+  with_server(() => {
+    (ann, bo, _) = (add_member("ann"), add_member("bo"), add_past_campaign())
+    for observer in [ann, bo] { _ = upload(observer, full_set(1)) }
+
+    expect admin().delete("/measurements/2").status() == 204
+    expect states() == "fmm" and credits() == "bo:1"
+    _ = upload(ann, [taken("V", 1, 10).replace("11.9", "11.95")])
+    expect credits() == "ann:1 bo:1"
+  })
+}
+
+test "a coordinator who deletes their own data only withdraws it" {
+  with_server(() => {
+    (coordinator, _) = (each(admin(), add_member("cy", :coordinator)), add_past_campaign())
+    _ = upload(coordinator, full_set(1))
+    expect coordinator.delete(each("/batches/1", "/measurements/2")).status() == 204
+    expect states() == "mmm"
+    _ = upload(coordinator, full_set(1))
+    expect states() == "fmm" and rejected().is_empty()
+  })
+}
+
+test "a copy that arrives during its rejection doesn't count" {
+  with_server(() => {
+    (ann, cy, _) = (add_member("ann"), add_member("cy", :coordinator), add_past_campaign())
+    _ = upload(ann, full_set(1))
+    statuses = simulate(only: [], () => {
+      tasks.map_index(3, i => match i {
+        0 => admin().delete("/batches/1").status()
+        1 => upload(ann, full_set(1) + full_set(2)).status()
+        else => cy.delete("/measurements/2").status()
+      })
+    })
+
+    expect statuses == [204, 201, 204]
+    expect states() == "mfm" and rejected().size == 4
   })
 }
 

@@ -238,14 +238,18 @@ fn Play.compare(edit self) {
   @compare_measurements(reader)
 }
 
-data Stored is Json { observer_id: Int, withdrawn_at: Moment? = none }
+data Stored is Json { observer_id: Int, withdrawn_at: Moment? = none, rejected_at: Moment? }
+
+fn whole_minute(at: Moment) -> Moment { Moment.from_seconds(at.seconds() / 60 * 60) }
 
 fn Play.compare_measurements(edit self, reader: Int) {
   stored = @list<Stored>(reader, "/measurements?")
-  expect stored.map(it => (it.observer_id, it.withdrawn_at is not none))
+  expect stored.map(
+    it => (it.observer_id, it.withdrawn_at is not none, it.rejected_at.map(whole_minute))
+  )
     == @model.uploads
       .filter(it => reader == it.observer_id or reader == model.coordinator_id)
-      .map(it => (it.observer_id, it.is_withdrawn))
+      .map(it => (it.observer_id, it.is_withdrawn, it.rejected_at))
 }
 
 fn Play.compare_pledges(edit self, reader: Int) {
