@@ -17,13 +17,13 @@
 3. A measurement can serve several campaigns, but only one window in each.
 4. The same measurements give the same coverage in any upload order.
 5. Withdrawn data counts for nothing: a window that depended on it is open again.
-6. Nobody uploads, withdraws or pledges in another's name, and only a coordinator can reject data.
+6. Nobody uploads, withdraws or pledges in another's name, and only a coordinator can reject or restore data.
 7. Coordinators see every pledged window that was missed, and a volunteer can't erase one.
 8. Only its volunteer and the coordinators see whose a pledge is, or a measurement that's in no complete set.
 9. Only `ADMIN_TOKEN` signs in as the admin.
 10. A token that's been replaced can't begin a write, even in a request that had already signed in with it.
-11. Neither a rejected measurement nor any copy of it fills a window, keeps a pledge or earns credit, even a copy that arrives during the rejection.
-12. Rejecting never touches another observer's data.
+11. Until a coordinator restores it, neither a rejected measurement nor any copy of it fills a window, keeps a pledge or earns credit, even a copy that arrives during the rejection.
+12. Rejecting and restoring never touch another observer's data, or bring back what its observer withdrew.
 
 ## Other rules
 - A window includes the moment that it opens, but not the moment that it closes. Halves of a set on either side of that moment fill nothing.

@@ -184,6 +184,11 @@ pub fn visible_measurements(user: MemberOrCoordinator) -> sql.Rows<Measurements>
   Measurements.readable(user.caller.owner(), hidden: :included)
 }
 
+// So do these.
+pub fn all_measurements(coordinator: Coordinator) -> sql.Rows<Measurements> {
+  Measurements.whole(hidden: :included).for_staff(coordinator.staff).read_only()
+}
+
 // Even a coordinator can only withdraw their own.
 pub fn withdraw(user: MemberOrCoordinator, chosen: sql.Where<Measurements>) -> sql.Statement {
   "update {Measurements.writable(user.caller.owner()).where(chosen)} set withdrawn_at = now()"
@@ -204,6 +209,10 @@ Rejections is tables.OfMember {
 pub fn visible_rejections(user: MemberOrCoordinator) -> sql.Rows<Rejections> {
   if user.staff is some(staff) { return Rejections.whole().for_staff(staff).read_only() }
   Rejections.readable(user.caller.owner())
+}
+
+pub fn all_rejections(coordinator: Coordinator) -> sql.Writable<Rejections, sql.Everyone> {
+  Rejections.whole().for_staff(coordinator.staff)
 }
 
 // Rejects these measurements, even if they're withdrawn. One that's already rejected keeps its

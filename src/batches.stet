@@ -10,7 +10,7 @@ import server/http { Created }
 import server/owned
 import server/row
 import server/verbs { Verbs }
-import ./access { Member, MemberOrCoordinator }
+import ./access { Coordinator, Member, MemberOrCoordinator }
 import ./photometry { Filter, Magnitude, Measurement, Star, Uncertainty, star_key }
 import ./schedule { Time }
 
@@ -26,8 +26,10 @@ pub fn add_routes(edit router: access.Router) {
 
   router.read("GET /batches", list_batches)
   router.change("DELETE /batches/:id", delete_batch)
+  router.change("POST /batches/:id/restore", restore_batch)
   router.read("GET /measurements", list_measurements)
   router.change("DELETE /measurements/:id", delete_measurement)
+  router.change("POST /measurements/:id/restore", restore_measurement)
 }
 
 data Sent is Json, Row {
@@ -150,4 +152,26 @@ fn delete_measurement(user: MemberOrCoordinator, edit tx: Tx, id: Int) {
     star_key = {chosen.star_key} and "filter" = {it.filter} and taken_at = {it.taken_at}
     and magnitude = {it.magnitude} and uncertainty = {it.uncertainty}
     """))
+}
+
+fn restore_batch(coordinator: Coordinator, edit tx: Tx, id: Int) {
+  restore(coordinator, edit tx, "batch_id = {id}")
+}
+
+fn restore_measurement(coordinator: Coordinator, edit tx: Tx, id: Int) {
+  restore(coordinator, edit tx, "id = {id}")
+}
+
+// Lifts the rejections of these measurements, or fails with 404 if there's no such measurement.
+fn restore(coordinator: Coordinator, edit tx: Tx, chosen: sql.Where<access.Measurements>) {
+  measurements = access.all_measurements(coordinator).where(chosen)
+  _ = error.found(tx.one<Int>("select id from {measurements} limit 1"))
+
+  // This looks each one up by its key. A join can take quadratic time while Postgres's statistics
+  // are behind.
+  rejections = access.all_rejections(coordinator)
+  tx.execute("""
+    delete from {rejections} where id = any(array(
+      select (select rejection.id from {rejections} where {rejection_applies}) from {measurements}))
+    """)
 }

@@ -403,6 +403,10 @@ test "a measurement that differs in any one way isn't a copy, and stays" {
     expect admin().delete("/measurements/1").status() == 204
     expect rejected() == [1, 2] and withdrawn().is_empty()
 
+    _ = (admin().delete("/batches/1"), admin().delete("/batches/2"))
+    expect admin().post("/measurements/1/restore", "").status() == 204
+    expect rejected() == [3, 4, 5, 6, 7, 8]
+
     expect ann.delete("/measurements/1").status() == 204
     expect withdrawn() == [1, 2]
 
@@ -495,6 +499,74 @@ test "a copy that arrives during its rejection doesn't count" {
 
     expect statuses == [204, 201, 204]
     expect states() == "mfm" and rejected().size == 4
+  })
+}
+
+test "only a coordinator can restore a batch, and what its observer withdrew stays out" {
+  with_server(() => {
+    (ann, rae, _) = (add_member("ann"), add_member("rae", :researcher), add_past_campaign())
+    _ = upload(ann, full_set(1) + full_set(2))
+    expect admin().delete("/batches/1").status() == 204
+    expect ann.delete("/measurements/4").status() == 204
+    for path in ["/batches/1/restore", "/measurements/1/restore", "/batches/9/restore"] {
+      expect ann.post(path, "").status() == 403 and rae.post(path, "").status() == 403
+    }
+
+    expect states() == "mmm"
+    expect each(admin(), add_member("cy", :coordinator)).post("/batches/1/restore", "").status()
+      == 204
+    expect states() == "fmm" and rejected().is_empty() and withdrawn() == [4]
+  })
+}
+
+test "a withdrawn batch can be rejected, and restoring it brings back only its copies" {
+  with_server(() => {
+    (ann, _) = (add_member("ann"), add_past_campaign())
+    _ = upload(ann, full_set(1))
+    for caller in [ann, admin()] { expect caller.delete("/batches/1").status() == 204 }
+
+    _ = upload(ann, full_set(1))
+    expect states() == "mmm"
+    expect admin().post("/batches/1/restore", "").status() == 204
+    expect states() == "fmm" and withdrawn() == [1, 2]
+  })
+}
+
+test "restoring gets 204 even if nothing was rejected, and 404 for an unknown id" {
+  with_server(() => {
+    _ = upload(add_member("ann"), full_set(1))
+    expect admin().post("/batches/1/restore", "").status() == 204
+    expect admin().post("/measurements/2/restore", "").status() == 204
+    expect admin().post("/batches/2/restore", "").status() == 404
+    expect admin().post("/measurements/3/restore", "").status() == 404
+  })
+}
+
+test "rejecting again keeps the first time, unless it was restored in between" {
+  with_server(() => {
+    _ = upload(add_member("ann"), full_set(1) + [taken("B", 2)])
+    _ = (admin().delete("/measurements/1"), admin().delete("/measurements/2"))
+    skip(day)
+    _ = (admin().post("/measurements/2/restore", ""), admin().delete("/batches/1"))
+    expect times_of("rejected_at").values().map(at => copy at[..10])
+      == ["2027-03-01", "2027-03-02", "2027-03-02"]
+  })
+}
+
+test "an upload and a withdrawal that arrive during a restore both take effect" {
+  with_server(() => {
+    (ann, _) = (add_member("ann"), add_past_campaign())
+    _ = (upload(ann, full_set(1) + full_set(2)), admin().delete("/batches/1"))
+    statuses = simulate(only: [], () => {
+      tasks.map_index(3, i => match i {
+        0 => admin().post("/batches/1/restore", "").status()
+        1 => upload(ann, full_set(1)).status()
+        else => ann.delete("/batches/1").status()
+      })
+    })
+
+    expect statuses == [204, 201, 204]
+    expect states() == "fmm" and rejected().is_empty() and withdrawn() == [1, 2, 3, 4]
   })
 }
 
@@ -1062,7 +1134,7 @@ test "several campaigns, stars and observers agree with the model" (seed: Seed) 
   run_with_model(:everything, seed, steps: 70)
 }
 
-test "copies that are sent and deleted in any order agree with the model" (seed: Seed) {
+test "copies that are sent, deleted and restored in any order agree with the model" (seed: Seed) {
   set_time_limit(5m)
   run_with_model(:copies, seed, steps: 60)
 }
@@ -1084,7 +1156,9 @@ fn set_up_member(name: Str) -> Customer {
   Customer {
     people: [member],
     staff: [admin()],
-    staff_only: ["/accounts/*", "/campaigns/:id/report"],
+    staff_only: [
+      "/accounts/*", "/campaigns/:id/report", "/batches/:id/restore", "/measurements/:id/restore",
+    ],
   }
 }
 
@@ -1112,6 +1186,8 @@ test "no write is saved once the token that began it has been replaced" {
       ("POST", "/batches", `{"measurements":[` + taken("B", 2) + "]}"),
       ("DELETE", "/measurements/1", `{}`),
       ("DELETE", "/batches/1", `{}`),
+      ("POST", "/measurements/1/restore", `{}`),
+      ("POST", "/batches/1/restore", `{}`),
     ]
 
     statuses = writes.map(((method, path, body)) => {

@@ -122,6 +122,15 @@ fn Model.reject(edit self, caller: Int, chosen: [Upload]) -> Int {
   204
 }
 
+pub fn Model.restore(edit self, caller: Int, chosen: [Upload]) -> Int {
+  if caller != coordinator_id { return 403 }
+  for edit it in @uploads {
+    if chosen.any(one => it.is_copy_of(one)) { it.rejected_at = none }
+  }
+
+  204
+}
+
 // `id` is the one that the server gave it.
 pub fn Model.pledge(edit self, caller: Int, campaign: Campaign, run: Run, id: Int) -> Int {
   windows = campaign.numbers().filter(window => run.first <= window <= run.last)

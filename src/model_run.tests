@@ -51,7 +51,7 @@ fn Play.usually(edit self, owner: Int) -> Int {
 // ## Steps
 
 fn Play.step(edit self) {
-  match @rng.below(24) {
+  match @rng.below(25) {
     0..=5 => @upload_set()
     6..=7 => @upload_near_copy()
     8 => @delete_batch()
@@ -59,19 +59,21 @@ fn Play.step(edit self) {
     11..=17 => @pledge()
     18..=19 => @cancel()
     20 => @end_campaign()
+    21 => @restore()
     else => @pass_time()
   }
 }
 
 fn Play.step_with_copies(edit self) {
   if @model.uploads.is_empty() { return @upload_set() }
-  match @rng.below(16) {
+  match @rng.below(19) {
     0..=1 => @upload_set()
     2..=3 => @upload_near_copy()
     4..=6 => @upload_batch_again()
     7..=8 => @delete_batch()
     9..=12 => @delete_measurement()
-    13..=14 => @pledge()
+    13..=15 => @restore()
+    16..=17 => @pledge()
     else => @pass_time()
   }
 }
@@ -169,6 +171,19 @@ fn Play.delete_measurement(edit self) {
   caller = @deleter(@model.uploads[id - 1].observer_id)
   expect @client(caller).delete("/measurements/{id}").status()
     == @model.delete_measurement(caller, id)
+}
+
+fn Play.restore(edit self) {
+  if @model.uploads.is_empty() { return }
+  (caller, id) = (@usually(model.coordinator_id), 1 + @rng.below(@model.uploads.size))
+  chosen = @model.uploads[id - 1]
+  if @rng.below(2) == 0 {
+    expect @client(caller).post("/measurements/{id}/restore", "").status()
+      == @model.restore(caller, [chosen])
+  } else {
+    expect @client(caller).post("/batches/{chosen.batch_id}/restore", "").status()
+      == @model.restore(caller, @model.uploads.filter(it => it.batch_id == chosen.batch_id))
+  }
 }
 
 // Some of these begin too early, end too late or have no windows.
