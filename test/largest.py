@@ -95,12 +95,18 @@ def want_a_century(token):
 def use_up_quota(hourly):
     token = add_volunteer("prolific")
     for batch in range(100):
-        upload(token, range(batch % 2, 10_000, 2), second=batch)
+        last = upload(token, range(batch % 2, 10_000, 2), second=batch)
+        if batch == 0:  # The rest are uploaded while this one is rejected.
+            call(ADMIN, "DELETE", f"/batches/{last['id']}", status=204)
     upload(token, [0], status=409)
     assert call(ADMIN, "GET", f"{hourly}/report")["windows_filled"] == 10_000
 
     # Only the last batch is inside these windows, so all of the million have to be read.
     late = add_campaign(START + timedelta(seconds=99), 60, window_minutes=1)
+    assert call(ADMIN, "GET", f"{late}/report")["windows_filled"] == 5_000
+    call(ADMIN, "DELETE", f"/batches/{last['id']}", status=204)
+    assert call(ADMIN, "GET", f"{late}/report")["windows_filled"] == 0
+    call(ADMIN, "POST", f"/batches/{last['id']}/restore", status=204)
     assert call(ADMIN, "GET", f"{late}/report")["windows_filled"] == 5_000
 
     # Here nearly all of the measurements are behind one page of windows.
