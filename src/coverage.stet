@@ -20,8 +20,8 @@ pub fn observers(edit tx: Tx, campaign: Campaign, windows: Run) -> List<Int> {
   tx.all<Int>("select distinct observer_id from {candidates(campaign, windows)} order by 1")
 }
 
-// What `read_candidates` is meant to return, of a star's measurements that stand. Proofs can't see
-// into SQL, so only tests show that it does.
+// What `sets_of` is meant to match, of a star's measurements that are neither withdrawn nor
+// rejected. Proofs can't see into SQL, so only tests show that it reads them.
 spec fn is_candidate(request: Request, windows: Run, observer_id: Int, it: Measurement) -> Bool {
   (from, until) = request.schedule.span(windows)
   it.observer_id == observer_id and request.filters.has(it.filter) and from <= it.taken_at < until
@@ -63,8 +63,8 @@ fn read_candidates(
     """)
 }
 
-// Returns the rejected measurements among those. They're read apart from them, because a join can
-// take quadratic time while Postgres's statistics are behind, as after a large upload or rejection.
+// This isn't joined to the candidates, since a join can take quadratic time while Postgres's
+// statistics are behind, as they are after a large upload or rejection.
 fn read_rejected(
   edit tx: Tx,
   campaign: Campaign,
@@ -85,6 +85,10 @@ fn without_copies(
   take measurements: List<Measurement>,
   rejected: [Measurement],
 ) -> List<Measurement> {
+  claim every it: Measurement {
+    result.has(it) == ((old measurements).has(it) and not rejected.has(it))
+  }
+
   left_out = Set.of(rejected)
   measurements.retain(it => not left_out.has(it))
   measurements
@@ -97,12 +101,28 @@ pub fn sets_of(
   windows: Run,
   observer_id: Int,
 ) -> Map<Visit, List<Measurement>> {
+  claim before read_candidates(_, asked, run, who) {
+    identical(asked, campaign) and run == windows and who == observer_id
+  }
+
+  claim before read_rejected(_, asked, run, who) {
+    identical(asked, campaign) and run == windows and who == observer_id
+  }
+
   claim if succeeds {
-    any read_candidates(_, asked, run, who) returned rows {
-      identical(asked, campaign)
-        and run == windows
-        and who == observer_id
-        and identical(result, matching.complete_sets(campaign.request, rows))
+    any read_candidates returned rows {
+      any read_rejected returned rejected {
+        identical(result, matching.complete_sets(campaign.request, without_copies(rows, rejected)))
+      }
+    }
+  }
+
+  // Nothing that was rejected helps to fill a window, however often it was uploaded.
+  claim if succeeds {
+    any read_rejected returned rejected {
+      every _, set in result {
+        every it in set { not rejected.has(it) }
+      }
     }
   }
 
