@@ -371,6 +371,29 @@ test "a withdrawn measurement takes its copies along, but a withdrawn batch does
   })
 }
 
+test "repeating a withdrawal leaves a copy that was uploaded since" {
+  with_server(() => {
+    (ann, _) = (add_member("ann"), add_past_campaign())
+    _ = upload(ann, full_set(1))
+    expect ann.delete("/measurements/2").status() == 204
+    _ = upload(ann, full_set(1)[1..])
+    expect ann.delete("/measurements/2").status() == 204
+    expect states() == "fmm"
+  })
+}
+
+test "deleting a measurement of a withdrawn batch takes a copy that was uploaded before that" {
+  with_server(() => {
+    (ann, _) = (add_member("ann"), add_past_campaign())
+    for _ in 0..2 { _ = upload(ann, full_set(1)) }
+
+    expect ann.delete("/batches/1").status() == 204
+    expect states() == "fmm"
+    expect ann.delete("/measurements/2").status() == 204
+    expect states() == "mmm"
+  })
+}
+
 // Returns this field of each measurement that has it, by id.
 fn times_of(field: Str) -> Map<Int, Text> {
   var times = Map<Int, Text>()
