@@ -407,6 +407,26 @@ fn times_of(field: Str) -> Map<Int, Text> {
 fn withdrawn() -> List<Int> { times_of("withdrawn_at").keys() }
 fn rejected() -> List<Int> { times_of("rejected_at").keys() }
 
+test "a copy that outlasts a withdrawal which it raced with also outlasts a retry" {
+  with_server(() => {
+    ann = add_member("ann")
+    _ = upload(ann, [taken("V", 1)])
+
+    // An upload takes more round trips, so it can begin first and still be saved last.
+    set_peer("sql", :slow(20ms))
+    delay = 10ms * each(0..8)
+    statuses = tasks.map_index(2, i => {
+      if i == 0 { return upload(ann, [taken("V", 1)]).status() }
+      wait(delay)
+      ann.delete("/measurements/1").status()
+    })
+
+    before = withdrawn()
+    expect statuses == [201, 204] and ann.delete("/measurements/1").status() == 204
+    expect withdrawn() == before
+  })
+}
+
 test "a measurement that differs in any one way isn't a copy, and stays" {
   with_server(() => {
     (ann, bo) = (add_member("ann"), add_member("bo"))

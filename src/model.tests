@@ -48,7 +48,7 @@ pub data Upload {
   batch_id: Int,
   star: Text,
   reading: Reading,
-  is_withdrawn: Bool = false,
+  withdrawn_after: Int? = none,  // how many uploads there were when it was first withdrawn
   rejected_at: Moment? = none,
 }
 
@@ -74,6 +74,12 @@ fn Upload.is_copy_of(self, other: Upload) -> Bool {
     and is_same_star(@star, other.star)
 }
 
+pub fn Upload.is_withdrawn(self) -> Bool { @withdrawn_after is not none }
+
+fn Upload.withdraw(edit self, uploads_so_far: Int) {
+  if not @is_withdrawn() { @withdrawn_after = uploads_so_far }
+}
+
 // ## Changes
 // Each returns the status that the server should reply with.
 
@@ -96,8 +102,9 @@ pub fn Model.delete_batch(edit self, caller: Int, id: Int) -> Int {
   batch = @uploads.filter(it => it.batch_id == id)
   first = batch.first() else return 404
   if caller != first.observer_id { return @reject(caller, batch) }
+  so_far = @uploads.size
   for edit it in @uploads {
-    if it.batch_id == id { it.is_withdrawn = true }
+    if it.batch_id == id { it.withdraw(so_far) }
   }
 
   204
@@ -106,8 +113,9 @@ pub fn Model.delete_batch(edit self, caller: Int, id: Int) -> Int {
 pub fn Model.delete_measurement(edit self, caller: Int, id: Int) -> Int {
   chosen = @uploads.get(id - 1) else return 404
   if caller != chosen.observer_id { return @reject(caller, [chosen]) }
-  for edit it in @uploads {
-    if it.is_copy_of(chosen) { it.is_withdrawn = true }
+  so_far = @uploads.size
+  for edit it in @uploads[..(chosen.withdrawn_after else so_far)] {
+    if it.is_copy_of(chosen) { it.withdraw(so_far) }
   }
 
   204
@@ -166,7 +174,9 @@ pub fn Model.end(edit self, caller: Int, campaign: Campaign) -> Int {
 // Returns all of the observer's complete sets in the window, by trying every combination.
 pub fn Model.sets(self, campaign: Campaign, window: Int, observer_id: Int) -> List<List<Reading>> {
   usable = @uploads
-    .filter(it => it.observer_id == observer_id and not it.is_withdrawn and it.rejected_at is none)
+    .filter(
+      it => it.observer_id == observer_id and not it.is_withdrawn() and it.rejected_at is none
+    )
     .filter(it => is_same_star(it.star, campaign.star))
     .map(it => it.reading)
     .filter(it => campaign.opens_at(window) <= it.taken_at < campaign.closes_at(window))

@@ -12,7 +12,12 @@ const stars: List<Text> = ["SS Cyg", "ss  cyg", "Z Cam"]
 const uncertainties: List<Magnitudes> = [0.01, 0.02, 0.02, 0.03]
 
 // `clients` are in order of id: the coordinator, a researcher, and then volunteers.
-type Play { clients: List<TestClient>, model: Model, rng: random.Rng }
+type Play {
+  clients: List<TestClient>,
+  model: Model,
+  rng: random.Rng,
+  withdrawals: List<(Int, Text)> = [],  // the observer and the path of each one so far
+}
 
 // Which steps a run takes. With `copies`, a few measurements are sent and deleted over and over.
 pub type Focus = everything | copies
@@ -51,7 +56,7 @@ fn Play.usually(edit self, owner: Int) -> Int {
 // ## Steps
 
 fn Play.step(edit self) {
-  match @rng.below(25) {
+  match @rng.below(26) {
     0..=5 => @upload_set()
     6..=7 => @upload_near_copy()
     8 => @delete_batch()
@@ -60,13 +65,14 @@ fn Play.step(edit self) {
     18..=19 => @cancel()
     20 => @end_campaign()
     21 => @restore()
+    22 => @repeat_withdrawals()
     else => @pass_time()
   }
 }
 
 fn Play.step_with_copies(edit self) {
   if @model.uploads.is_empty() { return @upload_set() }
-  match @rng.below(19) {
+  match @rng.below(20) {
     0..=1 => @upload_set()
     2..=3 => @upload_near_copy()
     4..=6 => @upload_batch_again()
@@ -74,6 +80,7 @@ fn Play.step_with_copies(edit self) {
     9..=12 => @delete_measurement()
     13..=15 => @restore()
     16..=17 => @pledge()
+    18 => @repeat_withdrawals()
     else => @pass_time()
   }
 }
@@ -163,14 +170,24 @@ fn Play.delete_batch(edit self) {
   chosen = @rng.choice(@model.uploads) else return
   (caller, id) = (@deleter(chosen.observer_id), chosen.batch_id)
   expect @client(caller).delete("/batches/{id}").status() == @model.delete_batch(caller, id)
+  if caller == chosen.observer_id { @withdrawals.push((caller, "/batches/{id}")) }
 }
 
 fn Play.delete_measurement(edit self) {
   if @model.uploads.is_empty() { return }
   id = 1 + @rng.below(@model.uploads.size)
-  caller = @deleter(@model.uploads[id - 1].observer_id)
+  observer_id = @model.uploads[id - 1].observer_id
+  caller = @deleter(observer_id)
   expect @client(caller).delete("/measurements/{id}").status()
     == @model.delete_measurement(caller, id)
+  if caller == observer_id { @withdrawals.push((caller, "/measurements/{id}")) }
+}
+
+// The model isn't told, since a late retry must change nothing, whatever has happened meanwhile.
+fn Play.repeat_withdrawals(self) {
+  for (observer_id, path) in @withdrawals {
+    expect @client(observer_id).delete(path).status() == 204
+  }
 }
 
 fn Play.restore(edit self) {
@@ -264,7 +281,7 @@ fn Play.compare_measurements(edit self, reader: Int) {
   )
     == @model.uploads
       .filter(it => reader == it.observer_id or reader == model.coordinator_id)
-      .map(it => (it.observer_id, it.is_withdrawn, it.rejected_at))
+      .map(it => (it.observer_id, it.is_withdrawn(), it.rejected_at))
 }
 
 fn Play.compare_pledges(edit self, reader: Int) {
