@@ -5,7 +5,6 @@
 - **Do all of a campaign's windows ask for the same filters?** We say yes. For V nightly and BVRI weekly, ask for two campaigns. A measurement serves both.
 - **When is a pledge unmet?** The spec gives no time for uploading. We say as soon as one of its windows has closed without a set from that volunteer, even if someone else filled it. A late upload mends it.
 - **Who is credited if several observers complete one window?** All of them, since picking one would be arbitrary, or would depend on who uploaded first.
-- **What should withdrawing a measurement a second time do?** We withdraw every copy that stands, so a late retry without an `Idempotency-Key` also takes one that was uploaded since. If it did nothing, a measurement from a withdrawn batch could be deleted while its copy went on filling windows.
 - **Does case matter in a star's name?** We say no, so measurements of u Her fill a campaign for U Her, which is another star. Telling them apart while "ss cyg" still matches would take a catalog.
 - **May a volunteer cancel a window that's already open?** We say yes, until it closes, and coordinators then see no trace of that pledge. The alternative is to hold them to it once it opens.
 - **How much may one account store?** We allow a million measurements for life, which a robotic telescope could reach, and no route raises that. Campaigns, pledges and idempotency keys have no quota, since coordinators choose the members.
@@ -24,6 +23,7 @@
 10. A token that's been replaced can't begin a write, even in a request that had already signed in with it.
 11. Until a coordinator restores it, neither a rejected measurement nor any copy of it fills a window, keeps a pledge or earns credit, even a copy that arrives during the rejection.
 12. Rejecting and restoring never touch another observer's data, or bring back what its observer withdrew.
+13. An observer who repeats a withdrawal loses nothing that they've uploaded since.
 
 ## Other rules
 - A window includes the moment that it opens, but not the moment that it closes. Halves of a set on either side of that moment fill nothing.
@@ -35,7 +35,7 @@
 - If an observer has several sets in a window, the one that was finished first is shown.
 - An unfilled window is wanted in all of its filters, even if someone has part of a set.
 - A night runs from noon to noon on the caller's clock, which is UTC unless they say otherwise, and goes by its evening's date. Nothing checks that the star is up or the sky is dark.
-- Withdrawing a measurement also withdraws that observer's identical copies of it. Withdrawing a batch leaves the copies in other batches. Uploading a withdrawn measurement again makes it count again, until either copy is withdrawn once more.
+- An upload that's saved while a withdrawal is under way, and that the withdrawal didn't see, counts as uploaded since. If an older build made the withdrawal, this goes by `uploaded_at` and `withdrawn_at` instead.
 - A pledge can't include a window that has closed, or one that the same volunteer has already pledged.
 - Canceling or ending is refused with 409, and can be tried again, if by the database's clock it would drop the pledge of a window that has closed, or a window that has opened. That takes a server whose clock is behind.
 - A page of `GET /nights/:date` starts on no more campaigns after two seconds, so where it ends can differ from one request to the next.

@@ -169,6 +169,7 @@ Measurements is tables.OfMember {
   name = "measurement"
   member_column = "observer_id"
   shown_if = "withdrawn_at is null"
+  outlives = ["withdrawn_after_batch"]  // It only marks a place in the order of uploads.
 }
 
 pub fn own_measurements(member: Member) -> sql.Writable<Measurements> {
@@ -191,7 +192,11 @@ pub fn all_measurements(coordinator: Coordinator) -> sql.Rows<Measurements> {
 
 // Even a coordinator can only withdraw their own.
 pub fn withdraw(user: MemberOrCoordinator, chosen: sql.Where<Measurements>) -> sql.Statement {
-  "update {Measurements.writable(user.caller.owner()).where(chosen)} set withdrawn_at = now()"
+  observer = user.caller.owner()
+  """
+    update {Measurements.writable(observer).where(chosen)} set withdrawn_at = now(),
+      withdrawn_after_batch = (select max(batch.id) from {Batches.readable(observer)})
+    """
 }
 
 // Everyone's, whoever is calling. package.stet lets only coverage.stet call this.

@@ -140,17 +140,33 @@ fn delete_batch(user: MemberOrCoordinator, edit tx: Tx, id: Int) {
   tx.execute(access.withdraw(user, "batch_id = {id}"))
 }
 
-data Chosen is Row { id: Int, star_key: Text, measurement: Measurement }
+data Chosen is Row {
+  id: Int,
+  star_key: Text,
+  measurement: Measurement,
+  withdrawn_at: Moment?,
+  withdrawn_after_batch: Int?,
+}
 
 fn delete_measurement(user: MemberOrCoordinator, edit tx: Tx, id: Int) {
   chosen = error.found(tx.find<Chosen>(access.visible_measurements(user), id))
   it = chosen.measurement
   if it.observer_id != user.account_id() { return tx.execute(access.reject(user, "id = {id}")) }
 
+  // If it's already withdrawn, what's been uploaded since is left alone. An older build recorded
+  // only the time of a withdrawal.
+  uploaded_before: sql.Where<access.Measurements> = if chosen.withdrawn_after_batch is some(last) {
+    "batch_id <= {last}"
+  } else if chosen.withdrawn_at is some(at) {
+    "batch_id in (select batch.id from {access.visible_batches(user)} where uploaded_at < {at})"
+  } else {
+    "true"
+  }
+
   // Its copies go with it, or a measurement that was sent twice would go on filling its windows.
   tx.execute(access.withdraw(user, """
     star_key = {chosen.star_key} and "filter" = {it.filter} and taken_at = {it.taken_at}
-    and magnitude = {it.magnitude} and uncertainty = {it.uncertainty}
+    and magnitude = {it.magnitude} and uncertainty = {it.uncertainty} and {uploaded_before}
     """))
 }
 

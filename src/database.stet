@@ -196,5 +196,13 @@ pub Migrations is db.Schema {
           unique (observer_id, star_key, taken_at, filter, magnitude, uncertainty))
         """,
     ).block_rollback(),
+
+    // The observer's latest batch when a measurement was withdrawn. Their uploads take turns to
+    // count toward the quota, so these ids are saved in order. Times aren't, since each is from
+    // when its transaction began.
+    db.step(
+      "add_withdrawn_after_batch",
+      "alter table measurement add column withdrawn_after_batch bigint",
+    ),
   ]
 }

@@ -427,6 +427,27 @@ test "a copy that outlasts a withdrawal which it raced with also outlasts a retr
   })
 }
 
+test "an older build's withdrawal isn't a rejection, and repeating it takes only earlier copies" {
+  withdrawn_earlier: Sql = """
+    insert into account (name, role) values ('ann', 'volunteer');
+    insert into batch (observer_id, size, uploaded_at)
+    values (2, 1, '2027-02-25'), (2, 1, '2027-02-26'), (2, 1, '2027-02-28');
+    insert into measurement (
+      batch_id, observer_id, star, star_key, "filter", taken_at, magnitude, uncertainty)
+    select id, observer_id, 'SS Cyg', 'sscyg', 'V', '2027-02-24T20:00:00Z', 11.9, 0.02 from batch;
+    update measurement set withdrawn_at = '2027-02-27' where id = 1
+    """
+  test_db.run(main, database.Migrations.steps[..7], inserts: [withdrawn_earlier], () => {
+    ann = with_token("ann", admin().post("/accounts/2/token", "").text_at("token"))
+    _ = (add_past_campaign(), upload(ann, [taken("B", 1)]))
+    expect rejected().is_empty()
+    expect admin().post("/batches/1/restore", "").status() == 204 and withdrawn() == [1]
+
+    expect ann.delete("/measurements/1").status() == 204
+    expect withdrawn() == [1, 2] and states() == "fmm"
+  })
+}
+
 test "a measurement that differs in any one way isn't a copy, and stays" {
   with_server(() => {
     (ann, bo) = (add_member("ann"), add_member("bo"))
