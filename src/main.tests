@@ -538,6 +538,22 @@ test "a rejection leaves another observer's identical set, and a corrected measu
   })
 }
 
+test "a rejection holds from a window's first microsecond to its last, for its own star only" {
+  with_server(() => {
+    (ann, _) = (add_member("ann"), add_campaign())
+    _ = add_campaign(ss_cyg.replace("SS Cyg", "Z Cam"))
+    for campaign in 1..=2 { _ = pledge(ann, 6, 6, campaign) }
+
+    skip(day)
+    at_opening = [taken("B", 6), taken("V", 6)]
+    at_closing = [taken("B", 6, 479), taken("V", 6, 479).replace(":00.000Z", ":59.999999Z")]
+    set = each(at_opening, at_closing)
+    _ = (upload(ann, set), upload(ann, of_star("Z Cam", set)))
+    expect admin().delete("/measurements/2").status() == 204
+    expect [1, 2].map(id => ann.get("/pledges/{id}").int_at("windows_kept")) == [0, 1]
+  })
+}
+
 test "a coordinator who deletes their own data only withdraws it" {
   with_server(() => {
     (coordinator, _) = (each(admin(), add_member("cy", :coordinator)), add_past_campaign())
