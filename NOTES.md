@@ -1,14 +1,7 @@
 # Notes
 
 ## Open questions
-- **May a campaign's windows overlap?** The spec says "at set intervals", and that a measurement serves only one window in a campaign. We refuse a window that's longer than its interval. With overlaps, windows would compete for measurements, and one could be shown as wanted though its data had been taken.
-- **Do all of a campaign's windows ask for the same filters?** We say yes. For V nightly and BVRI weekly, ask for two campaigns. A measurement serves both.
-- **When is a pledge unmet?** The spec gives no time for uploading. We say as soon as one of its windows has closed without a set from that volunteer, even if someone else filled it. A late upload mends it.
-- **Who is credited if several observers complete one window?** All of them, since picking one would be arbitrary, or would depend on who uploaded first.
-- **Does case matter in a star's name?** We say no, so measurements of u Her fill a campaign for U Her, which is another star. Telling them apart while "ss cyg" still matches would take a catalog.
-- **May a volunteer cancel a window that's already open?** We say yes, until it closes, and coordinators then see no trace of that pledge. The alternative is to hold them to it once it opens.
-- **How much may one account store?** We allow a million measurements for life, which a robotic telescope could reach, and no route raises that. Campaigns, pledges and idempotency keys have no quota, since coordinators choose the members.
-- **How large can a campaign's data get?** We assume under about 30 million measurements. Past that its report runs out of time, and coverage would have to be stored.
+None.
 
 ## Rules that must always hold
 1. A window is filled only by one observer's complete set: every filter, precise enough, inside the window, and taken within the allowed time.
@@ -26,19 +19,24 @@
 13. An observer who repeats a withdrawal loses nothing that they've uploaded since.
 
 ## Other rules
+- A campaign's windows don't overlap, so one that's longer than its interval is refused.
+- All of a campaign's windows ask for the same filters. For V nightly and BVRI weekly, ask for two campaigns.
 - A window includes the moment that it opens, but not the moment that it closes. Halves of a set on either side of that moment fill nothing.
 - A measurement that's exactly at a campaign's limit of uncertainty or spread counts.
+- If several observers complete one window, all of them are credited.
 - No pledge is needed to fill a window or be credited, and a pledge doesn't stop a window from being wanted.
 - Measurements count whenever they're uploaded, whether before the campaign was asked for or after it's over. One that's dated in the future is refused.
 - Times are RFC 3339, in the years 1800 to 2999. Magnitudes run from -30 to 40 and uncertainties from above 0 to 10, with at most six decimal places.
-- Star names match whatever their case and spacing, and no aliases are known. Stars whose names differ only in case need another designation, such as 68 Her for u Her.
 - If an observer has several sets in a window, the one that was finished first is shown.
 - An unfilled window is wanted in all of its filters, even if someone has part of a set.
 - A night runs from noon to noon on the caller's clock, which is UTC unless they say otherwise, and goes by its evening's date. Nothing checks that the star is up or the sky is dark.
 - An upload that's saved while a withdrawal is under way, and that the withdrawal didn't see, counts as uploaded since. If an older build made the withdrawal, this goes by `uploaded_at` and `withdrawn_at` instead.
+- A coordinator can reject another coordinator's data, and can restore their own. A rejection that's repeated after a restore takes effect again, unless it repeats an `Idempotency-Key`.
+- A pledge is unmet once one of its windows has closed without that volunteer's set, even if someone else filled it. A late upload mends it.
+- A volunteer may cancel a window until it closes, since clouds come without warning. Coordinators then see no trace of that part of the pledge.
 - A pledge can't include a window that has closed, or one that the same volunteer has already pledged.
 - Canceling or ending is refused with 409, and can be tried again, if by the database's clock it would drop the pledge of a window that has closed, or a window that has opened. That takes a server whose clock is behind.
 - A page of `GET /nights/:date` starts on no more campaigns after two seconds, so where it ends can differ from one request to the next.
 - A gap is a run of closed, unfilled windows. Of equally long ones, the earliest comes first.
 - A campaign has at most 10,000 windows, and lasts at most a hundred years. It can be ended, but not edited or deleted.
-- A batch has at most 10,000 measurements and 4 MiB. An account may upload a million measurements in all, counting withdrawn ones.
+- A batch has at most 10,000 measurements and 4 MiB. An account may upload a million measurements in all, counting withdrawn and rejected ones, and no route raises that. Campaigns, pledges and idempotency keys have no quota.
