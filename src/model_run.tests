@@ -37,6 +37,7 @@ pub fn run(clients: [TestClient], focus: Focus, seed: u32, steps: Int) {
     }
 
     play.compare()
+    expect Clock.now() < play.model.now + 1m
   }
 }
 
@@ -232,11 +233,10 @@ fn Play.end_campaign(edit self) {
 
 // The server is off meanwhile, so this also shows that it keeps nothing in memory.
 fn Play.pass_time(edit self) {
-  passed = 1h * pick(edit @rng, [1, 2, 3, 7])
+  @model.now += 1h * pick(edit @rng, [1, 2, 3, 7])
   kill()
-  wait(passed)
+  wait(@model.now - Clock.now())  // Each step has put the server's clock about a second ahead.
   start([])
-  @model.now += passed
 }
 
 // ## Comparing
