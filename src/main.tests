@@ -1113,11 +1113,21 @@ type Action =
   | withdraw_measurement(u8)
 
 type Actions = List<Action> where it.size <= 14
-data ModelRow { who: Who, batch: Int, exposure: Exposure, stands: Bool = true }
+
+// `withdrawn_after` is how many rows there were when this one was first withdrawn.
+data ModelRow { who: Who, batch: Int, exposure: Exposure, withdrawn_after: Int? = none }
+
+fn withdraw_rows(edit rows: List<ModelRow>, is_taken: fn(Int, ModelRow) -> Bool) {
+  for at in 0..rows.size {
+    if rows[at].withdrawn_after is none and is_taken(at, rows[at]) {
+      rows[at].withdrawn_after = rows.size
+    }
+  }
+}
 
 fn has_set(rows: [ModelRow], who: Int, window: Int) -> Bool {
   theirs = rows
-    .filter(row => row.stands and row.who == who and row.exposure.window == window)
+    .filter(row => row.withdrawn_after is none and row.who == who and row.exposure.window == window)
     .map(row => row.exposure)
   theirs.any(b => b.is_blue and theirs.any(v => not v.is_blue and (b.step - v.step).abs() <= 1))
 }
@@ -1177,17 +1187,16 @@ test "windows, credits and unmet pledges agree with a plain list of what stands"
         :withdraw_batch(pick) => if not rows.is_empty() {
           chosen = rows[Int(pick) % rows.size]
           expect observers[chosen.who].delete("/batches/{chosen.batch}").status() == 204
-          for edit row in rows {
-            if row.batch == chosen.batch { row.stands = false }
-          }
+          withdraw_rows(edit rows, (_, row) => row.batch == chosen.batch)
         }
         :withdraw_measurement(pick) => if not rows.is_empty() {
           at = Int(pick) % rows.size
           chosen = rows[at]
           expect observers[chosen.who].delete("/measurements/{at + 1}").status() == 204
-          for edit row in rows {
-            if row.who == chosen.who and row.exposure == chosen.exposure { row.stands = false }
-          }
+          reach = chosen.withdrawn_after else rows.size
+          withdraw_rows(edit rows, (place, row) => {
+            place < reach and row.who == chosen.who and row.exposure == chosen.exposure
+          })
         }
       }
 
