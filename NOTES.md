@@ -17,6 +17,11 @@ None.
 11. Until a coordinator restores it, neither a rejected measurement nor any copy of it fills a window, keeps a pledge or earns credit, even a copy that arrives during the rejection.
 12. Rejecting and restoring never touch another observer's data, or bring back what its observer withdrew.
 13. An observer who repeats a withdrawal loses nothing that they've uploaded since.
+14. A campaign's light curve has every measurement that's in a complete set, once, and nothing else. So an observer has points in a window exactly if they're credited with it.
+15. Each measurement of a campaign's star is in exactly one of its light curve and its unused list, and the order of uploads changes neither.
+16. Nobody but its observer and the coordinators learns of an unused measurement from those lists or the file, even through a `next`.
+17. Following `next` through either list gives each entry that was there throughout exactly once, in order, whatever changes between pages.
+18. A light curve's file shows its points as they stood at one moment, and is never cut short.
 
 ## Other rules
 - A campaign's windows don't overlap, so one that's longer than its interval is refused.
@@ -37,6 +42,9 @@ None.
 - A pledge can't include a window that has closed, or one that the same volunteer has already pledged.
 - Canceling or ending is refused with 409, and can be tried again, if by the database's clock it would drop the pledge of a window that has closed, or a window that has opened. That takes a server whose clock is behind.
 - A page of `GET /nights/:date` starts on no more campaigns after two seconds, so where it ends can differ from one request to the next.
+- A page of a light curve or of unused measurements is full unless it's the last, and the last has no `next`.
+- An empty `filter`, `observer_id`, `from` or `until` narrows nothing. A `from` that isn't before `until` matches nothing, and either is refused outside the years 1800 to 2999.
+- A light curve's file has each name just as a coordinator entered it, even one that a spreadsheet would take for a formula.
 - A gap is a run of closed, unfilled windows. Of equally long ones, the earliest comes first.
 - A campaign has at most 10,000 windows, and lasts at most a hundred years. It can be ended, but not edited or deleted.
 - A batch has at most 10,000 measurements and 4 MiB. An account may upload a million measurements in all, counting withdrawn and rejected ones, and no route raises that. Campaigns, pledges and idempotency keys have no quota.
