@@ -230,3 +230,46 @@ pub proof fn more_never_reopens(
   require is_among(fewer, more)
   claim if complete_sets(request, fewer).has(visit) { complete_sets(request, more).has(visit) }
 }
+
+// ## Points
+
+// Returns the measurements that are in any complete set, and not just in one that's chosen.
+//
+// A measurement can take the place of the one in its filter, in any of its visit's sets that's
+// finished soon enough after it. So it's enough to know when sets were finished.
+pub fn points(request: Request, measurements: [Measurement]) -> Set<Measurement> {
+  finishes = finishing_times(request, in_time_order(measurements))
+  var found = Set<Measurement>()
+  for it in measurements {
+    if joins_a_set(request, finishes, it) { found.add(it) }
+  }
+
+  found
+}
+
+// The times at which each visit's complete sets were finished, in order.
+type Finishes = Map<Visit, List<Moment>>
+
+fn finishing_times(request: Request, measurements: [Measurement]) -> Finishes {
+  var finishes = Finishes(), latest = Latest()
+  for at, measurement in measurements {
+    if measurement.uncertainty > request.max_uncertainty { continue }
+    latest[(measurement.observer_id, measurement.filter)] = measurement
+    time = measurement.taken_at
+    window = request.schedule.window_at(time) else continue
+    visit = Visit { window, observer_id: measurement.observer_id }
+    if latest_set(request, latest, visit, time, proof_only(measurements[..at + 1])) is not none {
+      finishes.get_or_insert(visit, []).push(time)
+    }
+  }
+
+  finishes
+}
+
+fn joins_a_set(request: Request, finishes: Finishes, it: Measurement) -> Bool {
+  if not request.filters.has(it.filter) or it.uncertainty > request.max_uncertainty { return false }
+  window = request.schedule.window_at(it.taken_at) else return false
+  times = finishes.get(Visit { window, observer_id: it.observer_id }) else return false
+  next = times.get(times.partition_point(time => time < it.taken_at)) else return false
+  next - it.taken_at <= 1s * request.max_spread_seconds
+}
