@@ -120,6 +120,13 @@ pub fn all_accounts(coordinator: Coordinator) -> sql.Writable<Accounts, sql.Ever
   Accounts.whole().for_staff(coordinator.staff)
 }
 
+pub data ObserverName is Row { id: Int, name: Text }
+
+// Anyone's, whoever is calling. package.stet lets only light_curve.stet call this.
+pub fn observer_names(ids: [Int]) -> sql.Rows<ObserverName> {
+  Accounts.whole().any_owner_read<ObserverName>("id = any({ids})")
+}
+
 // Adds to the number of measurements that the member has uploaded, and returns the new total.
 pub fn count_upload(member: Member, size: Int) -> sql.Statement<sql.Returning<Int>> {
   account = Accounts.writable(member.caller.owner())
@@ -235,6 +242,20 @@ pub fn reject(user: MemberOrCoordinator, chosen: sql.Where<Measurements>) -> sql
 
 // Everyone's, whoever is calling. package.stet lets only coverage.stet call this.
 pub fn rejections_for_matching() -> sql.Rows<Rejections> { Rejections.whole().shared().read_only() }
+
+// Some observers' measurements, and the same observers' rejections.
+pub data Observations { measurements: sql.Rows<Measurements>, rejections: sql.Rows<Rejections> }
+
+pub fn visible_observations(user: MemberOrCoordinator) -> Observations {
+  Observations { measurements: visible_measurements(user), rejections: visible_rejections(user) }
+}
+
+// A campaign's researcher gets everyone's, but may only be shown the points among them. So
+// package.stet lets only listing.stet call this.
+pub fn observations_for_points(user: MemberOrCoordinator, researcher_id: Int) -> Observations {
+  if user.account_id() != researcher_id { return visible_observations(user) }
+  Observations { measurements: measurements_for_matching(), rejections: rejections_for_matching() }
+}
 
 pub type Pledges {}
 

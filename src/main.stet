@@ -13,6 +13,7 @@ import ./accounts
 import ./batches
 import ./campaigns
 import ./database
+import ./light_curve
 import ./pledges
 import ./report
 import ./wanted
@@ -26,6 +27,7 @@ fn add_routes(edit router: access.Router) {
   pledges.add_routes(edit router)
   wanted.add_routes(edit router)
   report.add_routes(edit router)
+  light_curve.add_routes(edit router)
   router.health("/healthz", () => true)
 }
 

@@ -1006,6 +1006,267 @@ test "a campaign that's ended before it starts has nothing left, even a pledge s
   })
 }
 
+// ## Light curves
+// This campaign has a window from 18:00 to 06:00 on the first three nights of 2027.
+const january: Str = `
+  {"title":"New year","star":"SS Cyg","request":{
+    "schedule":{"starts_at":"2027-01-01T18:00:00Z","interval_minutes":1440,"window_minutes":720,
+      "window_count":3},
+    "filters":["B","V"],"max_uncertainty":0.02,"max_spread_seconds":600}}
+  `
+
+// Returns the campaign's researcher, who is account 2.
+fn ask_for(campaign: Str) -> TestClient {
+  rae = add_member("rae", :researcher)
+  expect rae.post("/campaigns", campaign).status() == 201
+  rae
+}
+
+fn exposure(
+  filter: Str,
+  clock: Str,
+  date: Str = "2027-01-01",
+  magnitude: Str = "12",
+  uncertainty: Str = "0.01",
+) -> Text {
+  seconds = if clock.size == 5 { ":00" } else { "" }
+  "\{\"star\":\"SS Cyg\",\"filter\":\"{filter}\",\"taken_at\":\"{date}T{clock}{seconds}Z\","
+    + "\"magnitude\":{magnitude},\"uncertainty\":{uncertainty}}"
+}
+
+// Uploads a log such as "B 21:00, V 21:04".
+fn upload_log(observer: TestClient, log: Str, star: Str = "SS Cyg") {
+  exposures = log.split_text(", ").map(line => {
+    [filter, clock] = line.words().list() else panic("a line has a filter and a time")
+    exposure(filter, clock)
+  })
+
+  expect upload(observer, of_star(star, exposures)).status() == 201
+}
+
+// Follows a list to its end, and returns these fields of each entry, as in "ann B, bo V". `list`
+// ends in its query.
+fn fields_of(reader: TestClient, list: Str, fields: [Str]) -> Text {
+  var lines = List<Text>(), after = ""
+  loop {
+    page = json.parse(reader.get("/campaigns/1/{list}{after}").body)
+    for item in page.at("items").items() {
+      lines.push(fields.map(field => item.at(field).json().replace(`"`, "")).join(" "))
+    }
+
+    after = "&after={page.at("next").opt_text() else break}"
+  }
+
+  lines.join(", ")
+}
+
+// Returns the points as a log, in `upload_log`'s form.
+fn curve(query: Str = "") -> Text {
+  fields_of(admin(), "light-curve?{query}", ["filter", "taken_at"])
+    .replace("2027-01-01T", "")
+    .replace(":00.000Z", "")
+    .replace(".000Z", "")
+}
+
+fn unused() -> Text { fields_of(admin(), "unused?", ["filter", "reason"]) }
+
+test "the light curve has every set's measurements, though the windows list shows only one set" {
+  with_server(() => {
+    (_, ann) = (ask_for(january), add_member("ann"))
+    upload_log(ann, "B 21:00, V 21:04, V 21:10, V 21:10:01")
+    expect fields_of(admin(), "light-curve?", ["window", "jd"])
+      == "1 2461407.375000, 1 2461407.377778, 1 2461407.381944"
+    expect fields_of(admin(), "unused?", ["taken_at", "reason"])
+      == "2027-01-01T21:10:01.000Z too_far_apart"
+
+    upload_log(ann, "B 21:20")
+    expect curve() == "B 21:00, V 21:04, V 21:10, V 21:10:01, B 21:20" and unused() == ""
+    windows = admin().get("/campaigns/1/windows")
+    expect windows.int_at("items.0.sets.size") == 1
+    expect windows.int_at("items.0.sets.0.measurements.size") == 2
+    expect windows.text_at("items.0.sets.0.measurements.0.taken_at") == "2027-01-01T21:00:00.000Z"
+    expect windows.text_at("items.0.sets.0.measurements.1.taken_at") == "2027-01-01T21:04:00.000Z"
+  })
+}
+
+test "a point's whole set has to be within the spread" {
+  with_server(() => {
+    (_, ann) = (ask_for(january.replace(`"V"]`, `"V","R"]`)), add_member("ann"))
+    upload_log(ann, "B 21:00, V 21:08, R 21:16")
+    expect curve() == "" and unused() == "B too_far_apart, V too_far_apart, R too_far_apart"
+
+    upload_log(ann, "B 21:17")
+    expect curve() == "V 21:08, R 21:16, B 21:17" and unused() == "B too_far_apart"
+  })
+}
+
+test "an unused measurement has its window, if any, and the first reason that applies" {
+  with_server(() => {
+    (_, ann, bo) = (ask_for(january), add_member("ann"), add_member("bo"))
+    _ = upload(ann, [
+      exposure("R", "12:00", uncertainty: "0.05"),
+      exposure("V", "17:59", uncertainty: "0.05"),
+      exposure("B", "21:00", uncertainty: "0.021"),
+      exposure("V", "21:01"),
+      exposure("B", "05:59", "2027-01-03"),
+      exposure("V", "06:00", "2027-01-03"),
+    ])
+    upload_log(bo, "B 21:02")
+    expect curve() == ""
+    expect fields_of(admin(), "unused?", ["reason"])
+      == "other_filter, outside_windows, too_uncertain, missing_filter, missing_filter, "
+        + "missing_filter, outside_windows"
+    expect fields_of(admin(), "unused?", ["window"]) == "null, null, 1, 1, 1, 2, null"
+  })
+}
+
+test "copies make one entry, as they're withdrawn, rejected and restored" {
+  with_server(() => {
+    (_, ann) = (ask_for(january), add_member("ann"))
+    upload_log(ann, "B 21:00, V 21:04")
+    upload_log(ann, "B 21:00, V 21:04", star: "ss cyg")
+    _ = ann.delete("/batches/1")
+    expect curve() == "B 21:00, V 21:04" and unused() == ""
+
+    _ = ann.delete("/measurements/4")
+    expect curve() == "" and unused() == "B missing_filter, V withdrawn"
+
+    _ = admin().delete("/batches/2")
+    expect curve() == "" and unused() == "B rejected, V rejected"
+
+    _ = admin().post("/batches/2/restore", "")
+    upload_log(ann, "V 21:04")
+    expect curve() == "B 21:00, V 21:04" and unused() == ""
+  })
+}
+
+fn whose(reader: TestClient, list: Str) -> Text {
+  fields_of(reader, list, ["observer_name", "filter"])
+}
+
+test "its researcher gets everyone's points, but only coordinators get another's unused ones" {
+  with_server(() => {
+    (rae, ann, bo) = (ask_for(january), add_member("ann"), add_member("bo"))
+    for observer in [bo, ann] { upload_log(observer, "B 21:00, V 21:04, V 23:00") }
+
+    expect whose(rae, "light-curve?") == "ann B, bo B, ann V, bo V"
+    expect whose(rae, "light-curve?from=2027-01-01T21:04:00Z") == "ann V, bo V"
+    expect whose(rae, "light-curve?filter=V") == "ann V, bo V"
+    expect whose(rae, "light-curve?until=2027-01-01T21:04:00Z") == "ann B, bo B"
+    expect whose(rae, "light-curve?observer_id=4") == "bo B, bo V"
+    expect whose(ann, "light-curve?") == "ann B, ann V"
+    expect whose(ann, "light-curve?observer_id=4") == ""
+    rival = add_member("rival", :researcher)
+    expect whose(rival, "light-curve?") == ""
+
+    expect whose(admin(), "unused?") == "ann V, bo V"
+    expect whose(ann, "unused?") == "ann V"
+    expect whose(rae, "unused?") == "" and whose(rae, "unused?observer_id=3") == ""
+  })
+}
+
+test "a `next` keeps its place when its own entry is withdrawn, and earlier ones are added" {
+  with_server(() => {
+    (_, ann) = (ask_for(january), add_member("ann"))
+    upload_log(ann, "B 21:00, V 21:01, B 21:02, V 21:03")
+    first = admin().get("/campaigns/1/light-curve?limit=2")
+    expect first.int_at("items.size") == 2
+    expect first.text_at("items.0.taken_at") == "2027-01-01T21:00:00.000Z"
+    expect first.text_at("items.1.taken_at") == "2027-01-01T21:01:00.000Z"
+
+    _ = ann.delete("/measurements/2")
+    upload_log(ann, "V 20:58, B 20:59")
+    expect curve("after={first.text_at("next")}") == "B 21:02, V 21:03"
+  })
+}
+
+test "ties go by filter code, magnitude and uncertainty, even across pages" {
+  with_server(() => {
+    (_, ann) = (ask_for(january.replace(`"B","V"`, `"U","B","R"`)), add_member("ann"))
+    _ = upload(ann, [
+      exposure("U", "21:00", magnitude: "-1"),
+      exposure("R", "21:00", magnitude: "10", uncertainty: "0.02"),
+      exposure("R", "21:00", magnitude: "10"),
+      exposure("R", "21:00", magnitude: "9", uncertainty: "0.02"),
+      exposure("B", "21:00"),
+    ])
+    for limit in [1, 2, 1000] {
+      expect fields_of(ann, "light-curve?limit={limit}", ["filter", "magnitude", "uncertainty"])
+        == "B 12.000000 0.010000, R 9.000000 0.020000, R 10.000000 0.010000, "
+          + "R 10.000000 0.020000, U -1.000000 0.010000"
+    }
+  })
+}
+
+test "narrowing to one microsecond changes no verdict, however far off the rest of a set is" {
+  with_server(() => {
+    (_, ann) = (ask_for(january), add_member("ann"))
+    upload_log(ann, "V 18:00, V 20:50, B 21:00, V 21:10, V 23:59")
+    for clock in ["18:00", "20:50", "21:10", "23:59"] {
+      query = "filter=V&from=2027-01-01T{clock}:00Z&until=2027-01-01T{clock}:00.000001Z"
+      found = (curve(query), fields_of(ann, "unused?{query}", ["reason"]))
+      expect found
+        == if clock is "20:50" | "21:10" { ("V {clock}", "") } else { ("", "too_far_apart") }
+    }
+  })
+}
+
+test "a point has just its eight fields, and an unused one adds a reason, even from 1800" {
+  with_server(() => {
+    (_, ann) = (ask_for(january.replace(`"B",`, "")), add_member("ann"))
+    _ = upload(ann, [exposure("V", "21:00"), exposure("V", "00:00", "1800-01-01")])
+    expect ann.get("/campaigns/1/light-curve?limit=1").body
+      == `{"items":[{"window":1,"observer_id":3,"observer_name":"ann","filter":"V",`
+        + `"taken_at":"2027-01-01T21:00:00.000Z","jd":2461407.375000,`
+        + `"magnitude":12.000000,"uncertainty":0.010000}]}`
+    expect ann.get("/campaigns/1/unused?limit=1").body
+      == `{"items":[{"window":null,"observer_id":3,"observer_name":"ann","filter":"V",`
+        + `"taken_at":"1800-01-01T00:00:00.000Z","jd":2378496.500000,`
+        + `"magnitude":12.000000,"uncertainty":0.010000,"reason":"outside_windows"}]}`
+  })
+}
+
+test "a measurement in a window that its campaign dropped is outside the windows" {
+  with_server(() => {
+    (ann, _) = (add_member("ann"), add_campaign())
+    _ = admin().post("/campaigns/1/end", "")
+    skip(day)
+    _ = upload(ann, full_set(5) + full_set(6))
+    expect fields_of(ann, "light-curve?", ["window"]) == "5, 5"
+    expect fields_of(ann, "unused?", ["window", "reason"])
+      == "null outside_windows, null outside_windows"
+  })
+}
+
+test "a malformed value is named, and an unknown campaign has no light curve" {
+  with_server(() => {
+    rae = ask_for(january)
+    route = each("light-curve", "unused")
+    expect rae.get("/campaigns/2/{route}").status() == 404
+    expect anonymous().get("/campaigns/1/{route}").status() == 401
+    for (field, value) in [
+      ("filter", "Q"),
+      ("filter", "v"),
+      ("observer_id", "ann"),
+      ("from", "2027-01-01"),
+      ("until", "3000-01-01T00:00:00Z"),
+    ] {
+      reply = rae.get("/campaigns/1/{route}?{field}={value}")
+      expect reply.status() == 400 and reply.text_at("field") == field
+    }
+  })
+}
+
+test "a page of either list has a limit of 1 to 1,000, and follows a real `next`" {
+  with_server(() => {
+    (rae, list) = (ask_for(january), each("light-curve", "unused"))
+    for (field, value) in [("limit", "0"), ("limit", "1001"), ("after", "1"), ("after", "e30")] {
+      reply = rae.get("/campaigns/1/{list}?{field}={value}")
+      expect reply.status() == 400 and reply.text_at("field") == field
+    }
+  })
+}
+
 // ## The database's own rules
 
 // Sends a statement as a faulty route might, and returns the status that its caller would get.

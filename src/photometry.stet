@@ -2,6 +2,7 @@
 import json { Json }
 import sql { Row }
 import unicode
+import server/http
 import ./schedule { Time }
 
 pub type Star = Text
@@ -54,6 +55,7 @@ pub type Filter =
 
 pub Filter is Json { casing = :upper }
 pub Filter is Row { casing = :upper }
+pub Filter is http.Query { casing = :upper }
 
 // These are exact, so a measurement that's just at a campaign's limit counts.
 pub type Magnitudes = Decimal(6)

@@ -10,6 +10,9 @@ pub const max_minutes = 52_596_000  // a hundred years
 pub type Time = Moment
   where -5_364_662_400 <= it.seconds() < 32_503_680_000, "must be in the years 1800 to 2999"
 
+pub const start_of_time = Moment.from_seconds(-5_364_662_400)
+pub const end_of_time = Moment.from_seconds(32_503_680_000)
+
 pub type Minutes = Int where 1 <= it <= max_minutes
 pub type WindowCount = Int where 0 <= it <= max_windows
 

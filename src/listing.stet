@@ -1,0 +1,156 @@
+// Reads a campaign's points, or its unused measurements, in order. Like coverage, they're never
+// stored. This judges a stretch of time after another until it has enough, so that a page needn't
+// read the whole campaign, and one observer at a time, which bounds its memory.
+import sql
+import server/db { Tx }
+import server/http
+import ./access { Measurements, MemberOrCoordinator, Observations }
+import ./campaigns { Campaign }
+import ./matching { Request }
+import ./photometry { Filter, Magnitudes, Measurement, star_key }
+import ./schedule { Run, Time }
+import ./verdicts { Reason, Upload }
+
+pub type Kind = points | unused
+
+pub data Narrowing is http.Query {
+  filter: Filter? = none,
+  observer_id: Int? = none,
+  from: Time? = none,
+  until: Time? = none,
+}
+
+// The part of a list that's asked for. `after` needn't be in the list any more.
+pub data Search { kind: Kind, narrowing: Narrowing, after: Measurement? = none }
+
+pub data Judged { measurement: Measurement, reason: Reason? }
+
+// In rows. A stretch goes past this if a verdict needs it to.
+const max_stretch = 100_000
+
+// Returns the first `count` of the entries that the user may see, or all of them if there are
+// fewer.
+pub fn first_entries(
+  user: MemberOrCoordinator,
+  edit tx: Tx,
+  campaign: Campaign,
+  search: Search,
+  count: Int,
+) -> List<Judged> {
+  request = campaign.request
+  source = source_of(user, campaign, search.kind)
+  rows = narrowed(source.measurements, search.narrowing)
+  end = search.narrowing.until else schedule.end_of_time
+  var from = search.narrowing.from else schedule.start_of_time
+  if search.after is some(last) { from = max(from, last.taken_at) }
+
+  var found = List<Judged>(), size = min(count, max_stretch)
+  while from < end and found.size < count {
+    last = tx.one<Moment>(
+      "select taken_at from {during(rows, from, end)} order by taken_at offset {size - 1} limit 1"
+    )
+    until = min(last.map(time => context(request, search.kind, time).1) else end, end)
+    needed = (context(request, search.kind, from).0, context(request, search.kind, until - 1us).1)
+    for observer_id in tx.all<Int>("select distinct observer_id from {during(rows, from, until)}") {
+      for measurement, reason in judge(edit tx, request, source, observer_id, needed.0, needed.1) {
+        entry = Judged { measurement, reason }
+        if from <= measurement.taken_at < until and search.shows(entry) { found.push(entry) }
+      }
+
+      if found.size > 2 * count { keep_first(edit found, count) }
+    }
+
+    from = until
+    size = min(2 * size, max_stretch)
+  }
+
+  keep_first(edit found, count)
+  found
+}
+
+// ## Choosing entries
+
+// The lists' order. Two measurements tie only if they're copies.
+fn place(it: Measurement) -> (Moment, Int, Literal, Magnitudes, Magnitudes) {
+  (it.taken_at, it.observer_id, it.filter.name, it.magnitude, it.uncertainty)
+}
+
+fn keep_first(edit entries: List<Judged>, count: Int) {
+  entries.sort_by(it => place(it.measurement))
+  entries.truncate(count)
+}
+
+// Its observer and its time are already among those that are asked for.
+fn Search.shows(self, entry: Judged) -> Bool {
+  it = entry.measurement
+  if @narrowing.filter is some(filter) and it.filter != filter { return false }
+  if @after is some(last) and place(it) <= place(last) { return false }
+  (entry.reason is none) == (@kind is :points)
+}
+
+// Returns the start and the end of the time whose measurements bear on one that's taken at `time`.
+// Whether it's a point depends on those within the spread, but why it's unused depends on its whole
+// window.
+fn context(request: Request, kind: Kind, time: Moment) -> (Moment, Moment) {
+  window = request.schedule.window_at(time) else return (time, time + 1us)
+  (opens_at, closes_at) = request.schedule.span(Run { first: window, last: window })
+  spread = 1s * request.max_spread_seconds
+  match kind {
+    :points => (max(opens_at, time - spread), min(closes_at, time + spread + 1us))
+    :unused => (opens_at, closes_at)
+  }
+}
+
+// ## Reading
+
+// Returns the rows that the user's list is made from.
+fn source_of(user: MemberOrCoordinator, campaign: Campaign, kind: Kind) -> Observations {
+  var source = match kind {
+    :points => access.observations_for_points(user, campaign.researcher_id)
+    :unused => access.visible_observations(user)
+  }
+
+  key = star_key(campaign.star)
+  source.measurements = source.measurements.where("star_key = {key}")
+  source.rejections = source.rejections.where("star_key = {key}")
+  if kind is :points {
+    request = campaign.request
+    (from, until) = request.schedule.span(Run { first: 1, last: request.schedule.window_count })
+    source.measurements =
+      during(source.measurements, from, until).where("\"filter\" = any({request.filters}::text[])")
+  }
+
+  source
+}
+
+fn narrowed(rows: sql.Rows<Measurements>, narrowing: Narrowing) -> sql.Rows<Measurements> {
+  var left = rows
+  if narrowing.filter is some(filter) { left = left.where("\"filter\" = {filter}") }
+  if narrowing.observer_id is some(id) { left = left.where("observer_id = {id}") }
+  left
+}
+
+fn during(rows: sql.Rows<Measurements>, from: Moment, until: Moment) -> sql.Rows<Measurements> {
+  rows.where("taken_at >= {from} and taken_at < {until}")
+}
+
+// As in coverage.stet, the rejections aren't joined, since that can take quadratic time.
+fn judge(
+  edit tx: Tx,
+  request: Request,
+  source: Observations,
+  observer_id: Int,
+  from: Moment,
+  until: Moment,
+) -> Map<Measurement, Reason?> {
+  rejected = Set.of(tx.all<Measurement>("""
+    select observer_id, "filter", taken_at, magnitude, uncertainty from {source.rejections}
+    where observer_id = {observer_id} and taken_at >= {from} and taken_at < {until}
+    """))
+  uploads = tx.all<Upload>("""
+    select observer_id, "filter", taken_at, magnitude, uncertainty,
+      withdrawn_at is not null as is_withdrawn
+    from {during(source.measurements, from, until)} where observer_id = {observer_id}
+    """)
+  verdicts.judge(request, uploads, rejected)
+}
