@@ -1,5 +1,7 @@
 // Shows a campaign's points, and says why each other measurement of its star went unused.
 import codec
+import csv
+import error
 import format
 import json { Json }
 import server/db { Page, Tx }
@@ -16,6 +18,7 @@ import ./verdicts { Reason }
 pub fn add_routes(edit router: access.Router) {
   router.with(coverage.route_limits, group => {
     group.query("GET /campaigns/:id/light-curve", list_points)
+    group.query("GET /campaigns/:id/light-curve.csv", download)
     group.query("GET /campaigns/:id/unused", list_unused)
   })
 }
@@ -41,6 +44,7 @@ data Entry {
 }
 
 Entry is Json { writes_null = true }
+Entry is csv.Csv
 
 fn entry_of(times: Schedule, names: Map<Int, Text>, it: Measurement) -> Entry {
   Entry {
@@ -132,4 +136,33 @@ fn page(
       none
     },
   }
+}
+
+// ## The file
+
+const max_file_points = 250_000
+
+fn download(
+  user: MemberOrCoordinator,
+  edit tx: Tx,
+  id: Int,
+  narrowing: Narrowing,
+) -> http.Response {
+  campaign = campaigns.find(edit tx, id)
+  search = Search { kind: :points, narrowing }
+  points = listing.first_entries(user, edit tx, campaign, search, max_file_points + 1)
+  if points.size > max_file_points {
+    fail error.conflict("a file may have {max_file_points} points", code: "too_many_points")
+  }
+
+  // A writer for people would put a ' before some names and times.
+  var file = csv.Writer.for_programs(',')
+  file.write_header<Entry>()
+  names = observer_names(edit tx, points)
+  for it in points {
+    entry = entry_of(campaign.request.schedule, names, it.measurement)
+    file.write_record(entry) catch _ { panic("an entry fits its own header") }
+  }
+
+  http.bytes(200, "text/csv; charset=utf-8", file.take_text().into_bytes())
 }

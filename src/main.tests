@@ -1,4 +1,5 @@
 // These tests run the real server beside an empty database, on a simulated network and clock.
+import csv
 import json
 import keys { FakeKeys }
 import sql
@@ -1241,7 +1242,7 @@ test "a measurement in a window that its campaign dropped is outside the windows
 test "a malformed value is named, and an unknown campaign has no light curve" {
   with_server(() => {
     rae = ask_for(january)
-    route = each("light-curve", "unused")
+    route = each("light-curve", "unused", "light-curve.csv")
     expect rae.get("/campaigns/2/{route}").status() == 404
     expect anonymous().get("/campaigns/1/{route}").status() == 401
     for (field, value) in [
@@ -1264,6 +1265,87 @@ test "a page of either list has a limit of 1 to 1,000, and follows a real `next`
       reply = rae.get("/campaigns/1/{list}?{field}={value}")
       expect reply.status() == 400 and reply.text_at("field") == field
     }
+  })
+}
+
+const csv_header: Str =
+  "window,observer_id,observer_name,filter,taken_at,jd,magnitude,uncertainty\r\n"
+
+fn file_of(reader: TestClient, query: Str = "") -> Text {
+  reader.get("/campaigns/1/light-curve.csv?{query}").body
+}
+
+test "the file quotes a name, and writes times and numbers as the JSON does" {
+  with_server(() => {
+    (rae, ann) = (ask_for(january), add_member(`Ann "Vega", Jr.`))
+    _ = upload(ann, [
+      exposure("B", "21:00", magnitude: "12.41", uncertainty: "0.015"),
+      exposure("V", "21:00:00.0432", magnitude: "-0.5", uncertainty: "0.02"),
+    ])
+    reply = admin().get("/campaigns/1/light-curve.csv")
+    expect reply.header("content-type") == "text/csv; charset=utf-8"
+    expect reply.body
+      == csv_header
+        + `1,3,"Ann ""Vega"", Jr.",B,2027-01-01T21:00:00.000Z,2461407.375000,12.410000,0.015000`
+        + "\r\n"
+        + `1,3,"Ann ""Vega"", Jr.",V,2027-01-01T21:00:00.043200Z,2461407.375001,-0.500000,0.020000`
+        + "\r\n"
+    expect fields_of(rae, "light-curve?filter=V", ["taken_at", "jd", "magnitude", "uncertainty"])
+      == "2027-01-01T21:00:00.043200Z 2461407.375001 -0.500000 0.020000"
+  })
+}
+
+test "any name reads back from the file as it was entered" {
+  with_server(() => {
+    name = each("Åsa 星", "two\r\nlines", " spaced ", "=1+1")
+    (rae, observer) = (ask_for(january), add_member(name))
+    upload_log(observer, "B 21:00, V 21:04")
+    expect csv.rows(file_of(rae), ',').map(row => row[2]) == ["observer_name", name, name]
+  })
+}
+
+test "the file has just the caller's points, narrowed but never paged" {
+  with_server(() => {
+    (rae, ann, bo) = (ask_for(january), add_member("ann"), add_member("bo"))
+    for observer in [bo, ann] { upload_log(observer, "B 21:00, V 21:04, V 23:00") }
+
+    for (reader, query, expected) in [
+      (rae, "limit=1", "ann B, bo B, ann V, bo V"),
+      (rae, "filter=V", "ann V, bo V"),
+      (ann, "", "ann B, ann V"),
+      (ann, "observer_id=4", ""),
+    ] {
+      rows = csv.rows(file_of(reader, query), ',')
+      expect rows[1..].map(row => "{row[2]} {row[3]}").join(", ") == expected
+    }
+
+    expect file_of(add_member("rival", :researcher)) == csv_header
+  })
+}
+
+// A slow database spreads out the file's statements, and the change comes between each two in turn.
+test "the file shows one moment, though everyone's data changes while it's read" {
+  with_server(() => {
+    (rae, ann, bo) = (ask_for(january), add_member("ann"), add_member("bo"))
+    var sizes = Set<Int>()
+    for turn in 0..16 {
+      for observer in [ann, bo] { upload_log(observer, "B 21:00, V 21:04") }
+
+      set_peer("sql", :slow(100ms))
+      _ = tasks.all(
+        () => {
+          wait(600ms)
+          sizes.add(file_of(rae).lines().size - 1)
+        },
+        () => {
+          wait(100ms * turn)
+          expect status_of("update measurement set withdrawn_at = now()") == 204
+        },
+      )
+      set_peer("sql", :ok)
+    }
+
+    expect sizes == Set.of([0, 4])
   })
 }
 
@@ -1601,5 +1683,39 @@ test "a member can't tell what another has uploaded, until it's part of a comple
       () => upload(ann, of_star("Z Cam", [taken("R", 2)])),
     )
     worlds.also_get(["/measurements?observer_id=2", "/measurements?star=zcam"])
+  })
+}
+
+fn every_page(reader: TestClient) -> List<Text> {
+  var bodies: List<Text> = [file_of(reader)]
+  for list in ["light-curve", "unused"] {
+    for query in ["limit=1", "limit=2&observer_id=3", "limit=4&filter=V", "limit=8"] {
+      var after = ""
+      loop {
+        body = reader.get("/campaigns/1/{list}?{query}&after={after}").body
+        bodies.push(body)
+        after = json.parse(body).at("next").opt_text() else break
+      }
+    }
+  }
+
+  bodies
+}
+
+// They come before, among and after the points, so each `next` has its chance to give one away.
+test "unused measurements make no difference to anyone else's pages or file" {
+  with_server(() => {
+    (rae, ann, bo) = (ask_for(january), add_member("ann"), add_member("bo"))
+    for observer in [ann, bo] { upload_log(observer, "B 21:00, V 21:04, B 23:00, V 23:04") }
+
+    before = [rae, bo].map(every_page)
+    upload_log(ann, "V 21:02")
+    _ = ann.delete("/batches/3")
+    upload_log(ann, "B 21:03")
+    _ = admin().delete("/batches/4")
+    upload_log(ann, "V 12:00, V 19:00, R 21:00, V 22:00, V 22:01, V 22:02, V 22:03, V 23:59")
+    _ = upload(ann, [exposure("V", "23:04", uncertainty: "0.5")])
+    upload_log(add_member("cy"), "V 21:01, V 23:30")
+    expect [rae, bo].map(every_page) == before
   })
 }

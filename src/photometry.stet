@@ -1,4 +1,5 @@
 // What an observer measures.
+import csv
 import json { Json }
 import sql { Row }
 import unicode
@@ -56,6 +57,7 @@ pub type Filter =
 pub Filter is Json { casing = :upper }
 pub Filter is Row { casing = :upper }
 pub Filter is http.Query { casing = :upper }
+pub Filter is csv.Csv { casing = :upper }
 
 // These are exact, so a measurement that's just at a campaign's limit counts.
 pub type Magnitudes = Decimal(6)
