@@ -332,3 +332,69 @@ pub fn Model.report(self, campaign: Campaign) -> Report {
     credits: credits.filter(it => it.windows > 0).sorted_by(it => (-it.windows, it.observer_id)),
   }
 }
+
+// ## Light curves
+
+pub data Entry is Json {
+  window: Int?,
+  observer_id: Int,
+  observer_name: Text,
+  filter: Text,
+  taken_at: Moment,
+  magnitude: Magnitudes,
+  uncertainty: Magnitudes,
+  reason: Text? = none,
+}
+
+pub fn Entry.place(self) -> (Moment, Int, Text, Magnitudes, Magnitudes) {
+  (@taken_at, @observer_id, @filter, @magnitude, @uncertainty)
+}
+
+fn Campaign.window_of(self, it: Upload) -> Int? {
+  @numbers().filter(window => @opens_at(window) <= it.reading.taken_at < @closes_at(window)).first()
+}
+
+// The first of reasons 1 to 5 that applies.
+fn Model.fault(self, campaign: Campaign, it: Upload) -> Text? {
+  if it.rejected_at is not none { return "rejected" }
+  if @uploads.all(other => not other.is_copy_of(it) or other.is_withdrawn()) { return "withdrawn" }
+  if not campaign.request.filters.has(it.reading.filter) { return "other_filter" }
+  if campaign.window_of(it) is none { return "outside_windows" }
+  if it.reading.uncertainty > campaign.request.max_uncertainty { return "too_uncertain" }
+  none
+}
+
+fn Model.reason(self, campaign: Campaign, it: Upload) -> Text? {
+  if @fault(campaign, it) is some(fault) { return fault }
+  window = campaign.window_of(it) else panic("it has no fault")
+  if @sets(campaign, window, it.observer_id).any(set => set.has(it.reading)) { return none }
+  taken = @uploads
+    .filter(other => other.observer_id == it.observer_id and is_same_star(other.star, it.star))
+    .filter(other => campaign.window_of(other) == window and @fault(campaign, other) is none)
+    .map(other => other.reading.filter)
+  if campaign.request.filters.all(filter => taken.has(filter)) { return "too_far_apart" }
+  "missing_filter"
+}
+
+// `list` is "light-curve" or "unused".
+pub fn Model.entries(self, reader: Int, campaign: Campaign, list: Str) -> List<Entry> {
+  sees_all = reader == coordinator_id or (reader == campaign.researcher_id and list != "unused")
+  var entries = List<Entry>()
+  for it in @uploads {
+    if not is_same_star(it.star, campaign.star) { continue }
+    if not sees_all and it.observer_id != reader { continue }
+    Reading { filter, taken_at, magnitude, uncertainty } = it.reading
+    entries.push_unique(Entry {
+      window: campaign.window_of(it),
+      observer_id: it.observer_id,
+      observer_name: name_of(it.observer_id),
+      filter,
+      taken_at,
+      magnitude,
+      uncertainty,
+      reason: @reason(campaign, it),
+    })
+  }
+
+  entries.filter(it => (it.reason is not none) == (list == "unused")).sorted_by(it => it.place())
+}

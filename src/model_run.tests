@@ -5,7 +5,7 @@ import json { Json }
 import random
 import time
 import server/scenarios { TestClient, kill, start, wait }
-import ./model { Campaign, Magnitudes, Model, Reading, Request, Schedule }
+import ./model { Campaign, Entry, Magnitudes, Model, Reading, Request, Schedule }
 
 // The first two are one star.
 const stars: List<Text> = ["SS Cyg", "ss  cyg", "Z Cam"]
@@ -17,6 +17,7 @@ type Play {
   model: Model,
   rng: random.Rng,
   withdrawals: List<(Int, Text)> = [],  // the observer and the path of each one so far
+  bookmark: Bookmark? = none,
 }
 
 // Which steps a run takes. With `copies`, a few measurements are sent and deleted over and over.
@@ -268,6 +269,8 @@ fn Play.compare(edit self) {
   }
 
   @compare_measurements(reader)
+  @compare_light_curve(reader)
+  @turn_page()
 }
 
 data Stored is Json { observer_id: Int, withdrawn_at: Moment? = none, rejected_at: Moment? }
@@ -334,4 +337,50 @@ fn Play.compare_windows(edit self, reader: Int, campaign: Campaign) {
       expect finished_at(shown.measurements) == sets.filter_map(finished_at).min()
     }
   }
+}
+
+const curve_lists: List<Text> = ["light-curve", "unused"]
+
+// Half of these are narrowed, by values that some measurement has.
+fn Play.compare_light_curve(edit self, reader: Int) {
+  campaign = pick(edit @rng, @model.campaigns)
+  for list in curve_lists {
+    var expected = @model.entries(reader, campaign, list), query = ""
+    is_narrowed = @rng.below(2) == 0
+    for field in ["filter", "observer_id", "from", "until"] {
+      if not is_narrowed or @rng.below(3) > 0 { continue }
+      chosen = @rng.choice(@model.uploads) else break
+      Reading { filter, taken_at, .. } = chosen.reading
+      (value, left) = match field {
+        "filter" => (filter, expected.filter(it => it.filter == filter))
+        "from" => ("{taken_at}", expected.filter(it => it.taken_at >= taken_at))
+        "until" => ("{taken_at}", expected.filter(it => it.taken_at < taken_at))
+        else =>
+          ("{chosen.observer_id}", expected.filter(it => it.observer_id == chosen.observer_id))
+      }
+
+      query.add("{field}={value}&")
+      expected = left
+    }
+
+    expect @list<Entry>(reader, "/campaigns/{campaign.id}/{list}?{query}") == expected
+  }
+}
+
+// How far the coordinator has got through one of a campaign's two lists.
+data Bookmark { campaign_id: Int, list: Text, next: Text = "", last: Entry? = none }
+
+// Reads one page after each step, so that anything may change between two of them.
+fn Play.turn_page(edit self) {
+  mark = @bookmark.take() else Bookmark {
+    campaign_id: pick(edit @rng, @model.campaigns).id,
+    list: pick(edit @rng, curve_lists),
+  }
+
+  path = "/campaigns/{mark.campaign_id}/{mark.list}?limit=2&after={mark.next}"
+  page = json.decode<Page<Entry>>(@client(model.coordinator_id).get(path).body)
+  var rest = @model.entries(model.coordinator_id, @model.campaigns[mark.campaign_id - 1], mark.list)
+  if mark.last is some(last) { rest.retain(it => it.place() > last.place()) }
+  expect page.items == rest.first_items(2) and (page.next is not none) == (rest.size > 2)
+  if page.next is some(next) { @bookmark = Bookmark { ..mark, next, last: page.items[1] } }
 }
