@@ -44,14 +44,19 @@ pub fn first_entries(
   var from = search.narrowing.from else schedule.start_of_time
   if search.after is some(last) { from = max(from, last.taken_at) }
 
+  // While its statistics are behind, as after a large upload, Postgres would read all of the star's
+  // rows for each page. Asked for them in order of time, it now has to use an index that has that.
+  _ = tx.one<Text>("select set_config('enable_sort', 'off', true)")
+
   var found = List<Judged>(), size = min(count, max_stretch)
   while from < end and found.size < count {
-    last = tx.one<Moment>(
-      "select taken_at from {during(rows, from, end)} order by taken_at offset {size - 1} limit 1"
-    )
-    until = min(last.map(time => context(request, search.kind, time).1) else end, end)
+    var until = end
+    if nth_time(edit tx, during(rows, from, end), size) is some(time) {
+      until = min(context(request, search.kind, time).1, end)
+    }
+
     needed = (context(request, search.kind, from).0, context(request, search.kind, until - 1us).1)
-    for observer_id in tx.all<Int>("select distinct observer_id from {during(rows, from, until)}") {
+    for observer_id in observers(edit tx, during(rows, from, until)) {
       for measurement, reason in judge(edit tx, request, source, observer_id, needed.0, needed.1) {
         entry = Judged { measurement, reason }
         if from <= measurement.taken_at < until and search.shows(entry) { found.push(entry) }
@@ -134,6 +139,16 @@ fn during(rows: sql.Rows<Measurements>, from: Moment, until: Moment) -> sql.Rows
   rows.where("taken_at >= {from} and taken_at < {until}")
 }
 
+fn nth_time(edit tx: Tx, rows: sql.Rows<Measurements>, n: Int) -> Moment? {
+  tx.one<Moment>("select taken_at from {rows} order by taken_at offset {n - 1} limit 1")
+}
+
+fn observers(edit tx: Tx, rows: sql.Rows<Measurements>) -> List<Int> {
+  tx.all<Int>(
+    "select distinct observer_id from (select observer_id from {rows} order by taken_at) in_order"
+  )
+}
+
 // As in coverage.stet, the rejections aren't joined, since that can take quadratic time.
 fn judge(
   edit tx: Tx,
@@ -146,11 +161,13 @@ fn judge(
   rejected = Set.of(tx.all<Measurement>("""
     select observer_id, "filter", taken_at, magnitude, uncertainty from {source.rejections}
     where observer_id = {observer_id} and taken_at >= {from} and taken_at < {until}
+    order by taken_at
     """))
   uploads = tx.all<Upload>("""
     select observer_id, "filter", taken_at, magnitude, uncertainty,
       withdrawn_at is not null as is_withdrawn
     from {during(source.measurements, from, until)} where observer_id = {observer_id}
+    order by taken_at
     """)
   verdicts.judge(request, uploads, rejected)
 }

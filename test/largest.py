@@ -2,49 +2,13 @@
 # Runs the built server on the largest campaign and the largest batches, sent by several observers
 # at once, and then on all that one account may upload. It needs the program's path in PROGRAM, a
 # free port in PORT and an empty database in DATABASE_URL.
-import http.client
-import json
-import os
-import socket
-import subprocess
-import time
 from concurrent.futures import ThreadPoolExecutor
 from datetime import datetime, timedelta, timezone
 
-PORT = int(os.environ["PORT"])
-ADMIN = "the-admin-token-for-tests"
+from service import ADMIN, add_volunteer, call, start
+
 START = datetime(2020, 1, 1, tzinfo=timezone.utc)
 STAR = "V" * 100
-
-
-def start():
-    server = subprocess.Popen([os.environ["PROGRAM"]], env={**os.environ, "ADMIN_TOKEN": ADMIN})
-    while server.poll() is None:
-        try:
-            socket.create_connection(("127.0.0.1", PORT)).close()
-            return server
-        except ConnectionRefusedError:
-            time.sleep(0.05)
-    raise AssertionError("the server didn't start")
-
-
-def call(token, method, path, body=None, status=200):
-    headers = {"Content-Type": "application/json", "Authorization": f"Bearer {token}"}
-    connection = http.client.HTTPConnection("127.0.0.1", PORT, timeout=60)
-    sent = None if body is None else json.dumps(body)
-    began = time.monotonic()
-    connection.request(method, path, sent, headers)
-    response = connection.getresponse()
-    text = response.read()
-    connection.close()
-    print(f"{time.monotonic() - began:6.2f} s  {response.status} {method} {path}")
-    assert response.status == status, text[:300]
-    return json.loads(text) if text else None
-
-
-def add_volunteer(name):
-    account = call(ADMIN, "POST", "/accounts", {"name": name, "role": "volunteer"}, 201)
-    return call(ADMIN, "POST", f"/accounts/{account['id']}/token", status=201)["token"]
 
 
 def add_campaign(starts_at, minutes, **changes):
