@@ -29,6 +29,9 @@ type JulianDate = Decimal(6)
 
 // It's in UTC, and isn't heliocentric. A millionth of a day is 86,400 microseconds.
 fn julian_date(time: Time) -> JulianDate {
+  // It's the nearest, and the later of two that are as near.
+  claim -43_200 < (result.units - 2_440_587_500_000) * 86_400 - time.micros() <= 43_200
+
   2_440_587.5 + JulianDate.units((time.micros() + 43_200).floor_div(86_400))
 }
 

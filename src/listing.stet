@@ -8,7 +8,7 @@ import ./access { Measurements, MemberOrCoordinator, Observations }
 import ./campaigns { Campaign }
 import ./matching { Request }
 import ./photometry { Filter, Magnitudes, Measurement, star_key }
-import ./schedule { Run, Time }
+import ./schedule { Run, Time, is_in_window }
 import ./verdicts { Reason, Upload }
 
 pub type Kind = points | unused
@@ -37,6 +37,22 @@ pub fn first_entries(
   search: Search,
   count: Int,
 ) -> List<Judged> {
+  // Whoever's rows were read, nothing that was judged unused gets into a light curve.
+  claim if succeeds {
+    every it in result { (it.reason is none) == (search.kind is :points) }
+  }
+
+  // Paging never goes back.
+  claim if succeeds and search.after is some(last) {
+    every it in result { place(last) < place(it.measurement) }
+  }
+
+  claim if succeeds {
+    every at in 1..result.size {
+      place(result[at - 1].measurement) <= place(result[at].measurement)
+    }
+  }
+
   request = campaign.request
   source = source_of(user, campaign, search.kind)
   rows = narrowed(source.measurements, search.narrowing)
@@ -50,6 +66,8 @@ pub fn first_entries(
 
   var found = List<Judged>(), size = min(count, max_stretch)
   while from < end and found.size < count {
+    invariant every it in found { search.shows(it) }
+
     var until = end
     if nth_time(edit tx, during(rows, from, end), size) is some(time) {
       until = min(context(request, search.kind, time).1, end)
@@ -57,11 +75,12 @@ pub fn first_entries(
 
     needed = (context(request, search.kind, from).0, context(request, search.kind, until - 1us).1)
     for observer_id in observers(edit tx, during(rows, from, until)) {
-      for measurement, reason in judge(edit tx, request, source, observer_id, needed.0, needed.1) {
-        entry = Judged { measurement, reason }
-        if from <= measurement.taken_at < until and search.shows(entry) { found.push(entry) }
-      }
+      invariant every it in found { search.shows(it) }
 
+      theirs = judge(edit tx, request, source, observer_id, needed.0, needed.1)
+      found.append(
+        theirs.filter(it => from <= it.measurement.taken_at < until and search.shows(it))
+      )
       if found.size > 2 * count { keep_first(edit found, count) }
     }
 
@@ -81,6 +100,8 @@ fn place(it: Measurement) -> (Moment, Int, Literal, Magnitudes, Magnitudes) {
 }
 
 fn keep_first(edit entries: List<Judged>, count: Int) {
+  claim every it in entries { (old entries).has(it) }
+
   entries.sort_by(it => place(it.measurement))
   entries.truncate(count)
 }
@@ -97,6 +118,17 @@ fn Search.shows(self, entry: Judged) -> Bool {
 // Whether it's a point depends on those within the spread, but why it's unused depends on its whole
 // window.
 fn context(request: Request, kind: Kind, time: Moment) -> (Moment, Moment) {
+  claim every window: Int {
+    every other: Moment {
+      if is_in_window(request.schedule, window, time)
+          and is_in_window(request.schedule, window, other)
+          and (kind is :unused
+            or (other.micros() - time.micros()).abs() <= request.max_spread_seconds * 1_000_000) {
+        result.0 <= other < result.1
+      }
+    }
+  }
+
   window = request.schedule.window_at(time) else return (time, time + 1us)
   (opens_at, closes_at) = request.schedule.span(Run { first: window, last: window })
   spread = 1s * request.max_spread_seconds
@@ -157,7 +189,7 @@ fn judge(
   observer_id: Int,
   from: Moment,
   until: Moment,
-) -> Map<Measurement, Reason?> {
+) -> List<Judged> {
   rejected = Set.of(tx.all<Measurement>("""
     select observer_id, "filter", taken_at, magnitude, uncertainty from {source.rejections}
     where observer_id = {observer_id} and taken_at >= {from} and taken_at < {until}
@@ -170,4 +202,5 @@ fn judge(
     order by taken_at
     """)
   verdicts.judge(request, uploads, rejected)
+    .map((measurement, reason) => Judged { measurement, reason })
 }

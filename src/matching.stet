@@ -174,6 +174,7 @@ fn latest_set(
   proved require holds_latest(request, latest, seen), every it in seen { it.taken_at <= time }
   proved require is_in_window(request.schedule, visit.window, time)
   claim if result is some(set) { is_complete_set(request, visit, set) and is_among(set, seen) }
+  claim if result is some(set) { is_just_before(request, set, time) }
   claim every set: List<Measurement> {
     if is_complete_set(request, visit, set)
         and is_among(set, seen)
@@ -233,15 +234,30 @@ pub proof fn more_never_reopens(
 
 // ## Points
 
+// The spec's rule for a point of a light curve.
+pub spec fn is_point(request: Request, measurements: [Measurement], it: Measurement) -> Bool {
+  any visit: Visit {
+    any set: List<Measurement> {
+      is_complete_set(request, visit, set) and is_among(set, measurements) and set.has(it)
+    }
+  }
+}
+
 // Returns the measurements that are in any complete set, and not just in one that's chosen.
 //
 // A measurement can take the place of the one in its filter, in any of its visit's sets that's
 // finished soon enough after it. So it's enough to know when sets were finished.
 pub fn points(request: Request, measurements: [Measurement]) -> Set<Measurement> {
+  claim every it: Measurement { result.has(it) == is_point(request, measurements, it) }
+
   finishes = finishing_times(request, in_time_order(measurements))
   var found = Set<Measurement>()
-  for it in measurements {
-    if joins_a_set(request, finishes, it) { found.add(it) }
+  for at, it in measurements {
+    invariant every one: Measurement {
+      found.has(one) == (measurements[..at].has(one) and is_point(request, measurements, one))
+    }
+
+    if joins_a_set(request, finishes, it, proof_only(measurements)) { found.add(it) }
   }
 
   found
@@ -250,9 +266,75 @@ pub fn points(request: Request, measurements: [Measurement]) -> Set<Measurement>
 // The times at which each visit's complete sets were finished, in order.
 type Finishes = Map<Visit, List<Moment>>
 
+// All of the set was taken by this time, and within the spread of it.
+spec fn is_just_before(request: Request, set: [Measurement], time: Moment) -> Bool {
+  every it in set {
+    0 <= time.micros() - it.taken_at.micros() <= request.max_spread_seconds * 1_000_000
+  }
+}
+
+spec fn has_set_before(
+  request: Request,
+  measurements: [Measurement],
+  visit: Visit,
+  time: Moment,
+) -> Bool {
+  any set: List<Measurement> {
+    is_complete_set(request, visit, set)
+      and is_among(set, measurements)
+      and is_just_before(request, set, time)
+  }
+}
+
+spec fn has_only_finishes(
+  request: Request,
+  finishes: Finishes,
+  measurements: [Measurement],
+) -> Bool {
+  every visit, times in finishes {
+    every time in times { has_set_before(request, measurements, visit, time) }
+  }
+}
+
+spec fn has_every_finish(
+  request: Request,
+  finishes: Finishes,
+  measurements: [Measurement],
+) -> Bool {
+  every visit: Visit {
+    every set: List<Measurement> {
+      if is_complete_set(request, visit, set) and is_among(set, measurements) {
+        finishes.get(visit) is some(times)
+          and any time in times { is_just_before(request, set, time) }
+      }
+    }
+  }
+}
+
+spec fn are_in_order(finishes: Finishes) -> Bool {
+  every _, times in finishes {
+    every later in 0..times.size {
+      every earlier in 0..later { times[earlier] <= times[later] }
+    }
+  }
+}
+
 fn finishing_times(request: Request, measurements: [Measurement]) -> Finishes {
+  proved require is_in_time_order(measurements)
+  claim has_only_finishes(request, result, measurements)
+  claim has_every_finish(request, result, measurements)
+  claim are_in_order(result)
+
   var finishes = Finishes(), latest = Latest()
   for at, measurement in measurements {
+    invariant holds_latest(request, latest, measurements[..at])
+    invariant has_only_finishes(request, finishes, measurements)
+    invariant has_every_finish(request, finishes, measurements[..at])
+    invariant are_in_order(finishes)
+    invariant every _, times in finishes {
+      every time in times { at > 0 and time <= measurements[at - 1].taken_at }
+    }
+
     if measurement.uncertainty > request.max_uncertainty { continue }
     latest[(measurement.observer_id, measurement.filter)] = measurement
     time = measurement.taken_at
@@ -266,10 +348,75 @@ fn finishing_times(request: Request, measurements: [Measurement]) -> Finishes {
   finishes
 }
 
-fn joins_a_set(request: Request, finishes: Finishes, it: Measurement) -> Bool {
+fn joins_a_set(
+  request: Request,
+  finishes: Finishes,
+  it: Measurement,
+  all: ProofOnly<[Measurement]>,
+) -> Bool {
+  proved require has_only_finishes(request, finishes, all), has_every_finish(request, finishes, all)
+  proved require are_in_order(finishes), all.has(it)
+  claim result == is_point(request, all, it)
+
   if not request.filters.has(it.filter) or it.uncertainty > request.max_uncertainty { return false }
   window = request.schedule.window_at(it.taken_at) else return false
-  times = finishes.get(Visit { window, observer_id: it.observer_id }) else return false
+  visit = Visit { window, observer_id: it.observer_id }
+  times = finishes.get(visit) else return false
   next = times.get(times.partition_point(time => time < it.taken_at)) else return false
+  proof can_take_a_place(request, all, visit, next, it)
   next - it.taken_at <= 1s * request.max_spread_seconds
+}
+
+proof fn can_take_a_place(
+  request: Request,
+  all: [Measurement],
+  visit: Visit,
+  time: Moment,
+  it: Measurement,
+) {
+  require has_set_before(request, all, visit, time), all.has(it)
+  require request.filters.has(it.filter), it.uncertainty <= request.max_uncertainty
+  require it.observer_id == visit.observer_id,
+    is_in_window(request.schedule, visit.window, it.taken_at)
+  claim if is_just_before(request, [it], time) { is_point(request, all, it) }
+
+  if not is_just_before(request, [it], time) { return }
+  at = request.filters.find(it.filter) else return
+  prove every set: List<Measurement> {
+    if is_complete_set(request, visit, set)
+        and is_among(set, all)
+        and is_just_before(request, set, time) {
+      is_point(request, all, it)
+    }
+  } by {
+    changed = set.map(member => if member.filter == it.filter { it } else { member })
+    prove is_just_before(request, changed, time)
+    prove is_complete_set(request, visit, changed)
+    prove changed[at] == it
+    set_makes_points(request, all, visit, changed, it)
+  }
+}
+
+proof fn set_makes_points(
+  request: Request,
+  all: [Measurement],
+  visit: Visit,
+  set: List<Measurement>,
+  it: Measurement,
+) {
+  require is_complete_set(request, visit, set), is_among(set, all), set.has(it)
+  claim is_point(request, all, it)
+}
+
+// An observer has points in a window exactly if they're credited with it.
+pub proof fn points_go_with_credit(request: Request, measurements: [Measurement], visit: Visit) {
+  claim complete_sets(request, measurements).has(visit) == any it in measurements {
+    is_point(request, measurements, it)
+      and it.observer_id == visit.observer_id
+      and is_in_window(request.schedule, visit.window, it.taken_at)
+  }
+
+  if complete_sets(request, measurements).get(visit) is some(set) {
+    set_makes_points(request, measurements, visit, set, set[0])
+  }
 }
