@@ -381,7 +381,6 @@ proof fn can_take_a_place(
   claim if is_just_before(request, [it], time) { is_point(request, all, it) }
 
   if not is_just_before(request, [it], time) { return }
-  at = request.filters.find(it.filter) else return
   prove every set: List<Measurement> {
     if is_complete_set(request, visit, set)
         and is_among(set, all)
@@ -391,9 +390,6 @@ proof fn can_take_a_place(
   } by {
     changed = set.map(member => if member.filter == it.filter { it } else { member })
     prove is_just_before(request, changed, time)
-    prove is_complete_set(request, visit, changed)
-    prove changed[at] == it
-    set_makes_points(request, all, visit, changed, it)
   }
 }
 

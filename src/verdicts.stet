@@ -149,16 +149,6 @@ proof fn usable_are_enough(
   claim every it: Measurement {
     if matching.is_point(request, usable, it) { usable.has(it) }
   }
-
-  prove every visit: Visit {
-    every set: List<Measurement> {
-      if is_complete_set(request, visit, set) {
-        every it in set {
-          usable.has(it) == (stands(uploads, it) and not rejected.has(it))
-        }
-      }
-    }
-  }
 }
 
 // Like `judge`, with just the reasons that don't depend on other measurements.
@@ -224,16 +214,10 @@ pub proof fn order_is_ignored(
   require every upload: Upload { a.has(upload) == b.has(upload) }
   claim judge(request, a, rejected).get(it) == judge(request, b, rejected).get(it)
 
-  prove was_uploaded(a, it) == was_uploaded(b, it)
   prove every one: Measurement { stands(a, one) == stands(b, one) }
   prove every one: Measurement {
     first_fault(request, a, rejected, one) == first_fault(request, b, rejected, one)
   }
 
   prove is_in_a_set(request, a, rejected, it) == is_in_a_set(request, b, rejected, it)
-  prove every filter: Filter {
-    has_filter(request, a, rejected, it, filter) == has_filter(request, b, rejected, it, filter)
-  }
-
-  prove first_reason(request, a, rejected, it) == first_reason(request, b, rejected, it)
 }
