@@ -1227,6 +1227,18 @@ test "a point has just its eight fields, and an unused one adds a reason, even f
   })
 }
 
+test "the earliest and the latest times that can be stored are listed" {
+  with_server(() => {
+    (_, ann) = (ask_for(january), add_member("ann"))
+    expect upload(ann, [exposure("V", "23:59:59.999999", "1799-12-31")]).status() == 400
+    _ = upload(ann, [exposure("V", "00:00", "1800-01-01"), exposure("B", "21:00")])
+    expect status_of("update measurement set taken_at = '2999-12-31T23:59:59.999999Z' where id = 2")
+      == 204
+    expect fields_of(ann, "unused?limit=1", ["taken_at"])
+      == "1800-01-01T00:00:00.000Z, 2999-12-31T23:59:59.999999Z"
+  })
+}
+
 test "a measurement in a window that its campaign dropped is outside the windows" {
   with_server(() => {
     (ann, _) = (add_member("ann"), add_campaign())
