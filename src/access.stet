@@ -206,7 +206,7 @@ pub fn withdraw(user: MemberOrCoordinator, chosen: sql.Where<Measurements>) -> s
     """
 }
 
-// Everyone's, whoever is calling. package.stet lets only coverage.stet call this.
+// Everyone's, whoever is calling. package.stet lets no other file but coverage.stet call this.
 pub fn measurements_for_matching() -> sql.Rows<Measurements> {
   Measurements.whole().shared().read_only()
 }
@@ -240,7 +240,7 @@ pub fn reject(user: MemberOrCoordinator, chosen: sql.Where<Measurements>) -> sql
     """
 }
 
-// Everyone's, whoever is calling. package.stet lets only coverage.stet call this.
+// Everyone's, whoever is calling. package.stet lets no other file but coverage.stet call this.
 pub fn rejections_for_matching() -> sql.Rows<Rejections> { Rejections.whole().shared().read_only() }
 
 // Some observers' measurements, and the same observers' rejections.
