@@ -1,10 +1,10 @@
 # Notes
 
 ## Open questions
-None.
+- Which window gets a measurement that's taken in one window's grace, once the next has opened? The ticket would count it in both, which rule 3 forbids. For now it's in the one that's open, so that a grace never costs anyone a window. So **a grace is cut short when the next window opens**, and where windows touch, only the last has any.
 
 ## Rules that must always hold
-1. A window is filled only by one observer's complete set: every filter, precise enough, inside the window, and taken within the allowed time.
+1. A window is filled only by one observer's complete set: every filter, precise enough, inside the window or its grace, and taken within the allowed time.
 2. If such a set has been uploaded, and none of it is withdrawn or rejected, its window is filled and its observer is credited.
 3. A measurement can serve several campaigns, but only one window in each.
 4. The same measurements give the same coverage in any upload order.
@@ -22,11 +22,13 @@ None.
 16. Nobody but its observer and the coordinators learns of an unused measurement from those lists or the file, even through a `next`.
 17. Following `next` through either list gives each entry that was there throughout exactly once, in order, whatever changes between pages.
 18. A light curve's file shows its points as they stood at one moment, and is never cut short.
+19. A grace changes only which measurements count. The times that are shown, when a window is wanted or missed, and pledging, canceling and ending all ignore it, and a grace of 0 changes nothing.
 
 ## Other rules
 - A campaign's windows don't overlap, so one that's longer than its interval is refused.
 - All of a campaign's windows ask for the same filters. For V nightly and BVRI weekly, ask for two campaigns.
-- A window includes the moment that it opens, but not the moment that it closes. Halves of a set on either side of that moment fill nothing.
+- A measurement is inside a window from the moment that it opens until just before its grace ends. That's `grace_seconds` after it closes, or when the next window opens if that's sooner. Halves of a set on either side of that moment fill nothing.
+- A window that was dropped when its campaign was ended never opens, so the last one that's kept has its whole grace.
 - A measurement that's exactly at a campaign's limit of uncertainty or spread counts.
 - If several observers complete one window, all of them are credited.
 - No pledge is needed to fill a window or be credited, and a pledge doesn't stop a window from being wanted.
