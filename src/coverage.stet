@@ -23,7 +23,7 @@ pub fn observers(edit tx: Tx, campaign: Campaign, windows: Run) -> List<Int> {
 // What `sets_of` is meant to match, of a star's measurements that are neither withdrawn nor
 // rejected. Proofs can't see into SQL, so only tests show that it reads them.
 spec fn is_candidate(request: Request, windows: Run, observer_id: Int, it: Measurement) -> Bool {
-  (from, until) = request.schedule.span(windows)
+  (from, until) = request.span(windows)
   it.observer_id == observer_id and request.filters.has(it.filter) and from <= it.taken_at < until
 }
 
@@ -71,7 +71,7 @@ fn read_rejected(
   windows: Run,
   observer_id: Int,
 ) -> List<Measurement> {
-  (from, until) = campaign.request.schedule.span(windows)
+  (from, until) = campaign.request.span(windows)
   tx.all<Measurement>("""
     select observer_id, "filter", taken_at, magnitude, uncertainty
     from {access.rejections_for_matching()}
@@ -237,7 +237,7 @@ pub fn filled(completed: Map<Int, Set<Int>>) -> Set<Int> {
 
 fn candidates(campaign: Campaign, windows: Run) -> sql.Rows<access.Measurements> {
   request = campaign.request
-  (from, until) = request.schedule.span(windows)
+  (from, until) = request.span(windows)
   access.measurements_for_matching().where("""
     star_key = {star_key(campaign.star)} and "filter" = any({request.filters}::text[])
     and taken_at >= {from} and taken_at < {until}

@@ -11,8 +11,9 @@ import ./access { MemberOrCoordinator, ObserverName }
 import ./campaigns
 import ./coverage
 import ./listing { Judged, Kind, Narrowing, Search }
+import ./matching { Request }
 import ./photometry { Filter, Magnitude, Measurement, Uncertainty }
-import ./schedule { Schedule, Time }
+import ./schedule { Time }
 import ./verdicts { Reason }
 
 pub fn add_routes(edit router: access.Router) {
@@ -49,9 +50,9 @@ data Entry {
 Entry is Json { writes_null = true }
 Entry is csv.Csv
 
-fn entry_of(times: Schedule, names: Map<Int, Text>, it: Measurement) -> Entry {
+fn entry_of(request: Request, names: Map<Int, Text>, it: Measurement) -> Entry {
   Entry {
-    window: times.window_at(it.taken_at),
+    window: request.window_at(it.taken_at),
     observer_id: it.observer_id,
     observer_name: names.get(it.observer_id) else panic("every observer has an account"),
     filter: it.filter,
@@ -130,7 +131,7 @@ fn page(
   names = observer_names(edit tx, shown)
   Page {
     items: shown.map(it => Listed {
-      entry: format.Flat(entry_of(campaign.request.schedule, names, it.measurement)),
+      entry: format.Flat(entry_of(campaign.request, names, it.measurement)),
       reason: it.reason,
     }),
     next: if found.size > shown.size {
@@ -163,7 +164,7 @@ fn download(
   file.write_header<Entry>()
   names = observer_names(edit tx, points)
   for it in points {
-    entry = entry_of(campaign.request.schedule, names, it.measurement)
+    entry = entry_of(campaign.request, names, it.measurement)
     file.write_record(entry) catch _ { panic("an entry fits its own header") }
   }
 

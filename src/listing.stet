@@ -6,9 +6,9 @@ import server/db { Tx }
 import server/http
 import ./access { Measurements, MemberOrCoordinator, Observations }
 import ./campaigns { Campaign }
-import ./matching { Request }
+import ./matching { Request, is_in_window }
 import ./photometry { Filter, Magnitudes, Measurement, star_key }
-import ./schedule { Run, Time, is_in_window }
+import ./schedule { Run, Time }
 import ./verdicts { Reason, Upload }
 
 pub type Kind = points | unused
@@ -120,8 +120,8 @@ fn Search.shows(self, entry: Judged) -> Bool {
 fn context(request: Request, kind: Kind, time: Moment) -> (Moment, Moment) {
   claim every window: Int {
     every other: Moment {
-      if is_in_window(request.schedule, window, time)
-          and is_in_window(request.schedule, window, other)
+      if is_in_window(request, window, time)
+          and is_in_window(request, window, other)
           and (kind is :unused
             or (other.micros() - time.micros()).abs() <= request.max_spread_seconds * 1_000_000) {
         result.0 <= other < result.1
@@ -129,8 +129,8 @@ fn context(request: Request, kind: Kind, time: Moment) -> (Moment, Moment) {
     }
   }
 
-  window = request.schedule.window_at(time) else return (time, time + 1us)
-  (opens_at, closes_at) = request.schedule.span(Run { first: window, last: window })
+  window = request.window_at(time) else return (time, time + 1us)
+  (opens_at, closes_at) = request.span(Run { first: window, last: window })
   spread = 1s * request.max_spread_seconds
   match kind {
     :points => (max(opens_at, time - spread), min(closes_at, time + spread + 1us))
@@ -152,7 +152,7 @@ fn source_of(user: MemberOrCoordinator, campaign: Campaign, kind: Kind) -> Obser
   source.rejections = source.rejections.where("star_key = {key}")
   if kind is :points {
     request = campaign.request
-    (from, until) = request.schedule.span(Run { first: 1, last: request.schedule.window_count })
+    (from, until) = request.span(Run { first: 1, last: request.schedule.window_count })
     source.measurements =
       during(source.measurements, from, until).where("\"filter\" = any({request.filters}::text[])")
   }

@@ -2,7 +2,7 @@
 import json { Json }
 import sql { Row }
 import ./photometry { Filter, Measurement, Uncertainty }
-import ./schedule { Schedule, is_in_window }
+import ./schedule { Run, Schedule, closing, opening }
 
 pub type Filters = List<Filter> where not it.is_empty(), "can't be empty"
 pub type Spread = Int where 0 <= it <= schedule.max_minutes * 60
@@ -15,6 +15,40 @@ pub data Request is Json, Row {
   max_spread_seconds: Spread,  // from a set's first measurement to its last
 }
 
+// ## Which window a measurement is in
+
+pub spec fn is_in_window(request: Request, window: Int, time: Moment) -> Bool {
+  times = request.schedule
+  1 <= window <= times.window_count
+    and opening(times, window) <= time.micros() < closing(times, window)
+}
+
+// Returns the one window that a measurement taken at this time is in, if there is one.
+pub fn Request.window_at(self, time: Moment) -> Int? {
+  claim every window: Int { (result == window) == is_in_window(self, window, time) }
+
+  latest = @schedule.opened_by(time)
+  if latest > @schedule.closed_by(time) { latest } else { none }
+}
+
+// Returns the time from when the first of these windows opens until the last one closes.
+pub fn Request.span(self, windows: Run) -> (Moment, Moment) {
+  // It has all of each of these windows, and nothing of any other.
+  claim if 1 <= windows.first <= windows.last <= @schedule.window_count {
+    every window: Int {
+      every time: Moment {
+        if is_in_window(self, window, time) {
+          (result.0 <= time < result.1) == (windows.first <= window <= windows.last)
+        }
+      }
+    }
+  }
+
+  (@schedule.opens_at(windows.first), @schedule.closes_at(windows.last))
+}
+
+// ## Complete sets
+
 // One observer's part in one window.
 pub data Visit { window: Int, observer_id: Int }
 
@@ -26,7 +60,7 @@ pub spec fn is_complete_set(request: Request, visit: Visit, set: [Measurement]) 
       set[at].filter == request.filters[at]
         and set[at].observer_id == visit.observer_id
         and set[at].uncertainty <= request.max_uncertainty
-        and is_in_window(request.schedule, visit.window, set[at].taken_at)
+        and is_in_window(request, visit.window, set[at].taken_at)
     })
     and every one in set {
       every other in set {
@@ -138,7 +172,7 @@ fn sweep(request: Request, measurements: [Measurement]) -> Map<Visit, List<Measu
 
     if measurement.uncertainty > request.max_uncertainty { continue }
     latest[(measurement.observer_id, measurement.filter)] = measurement
-    window = request.schedule.window_at(measurement.taken_at) else continue
+    window = request.window_at(measurement.taken_at) else continue
     visit = Visit { window, observer_id: measurement.observer_id }
     if sets.has(visit) { continue }
     if latest_set(request, latest, visit, measurement.taken_at, proof_only(measurements[..at + 1]))
@@ -172,7 +206,7 @@ fn latest_set(
   seen: ProofOnly<[Measurement]>,
 ) -> List<Measurement>? {
   proved require holds_latest(request, latest, seen), every it in seen { it.taken_at <= time }
-  proved require is_in_window(request.schedule, visit.window, time)
+  proved require is_in_window(request, visit.window, time)
   claim if result is some(set) { is_complete_set(request, visit, set) and is_among(set, seen) }
   claim if result is some(set) { is_just_before(request, set, time) }
   claim every set: List<Measurement> {
@@ -338,7 +372,7 @@ fn finishing_times(request: Request, measurements: [Measurement]) -> Finishes {
     if measurement.uncertainty > request.max_uncertainty { continue }
     latest[(measurement.observer_id, measurement.filter)] = measurement
     time = measurement.taken_at
-    window = request.schedule.window_at(time) else continue
+    window = request.window_at(time) else continue
     visit = Visit { window, observer_id: measurement.observer_id }
     if latest_set(request, latest, visit, time, proof_only(measurements[..at + 1])) is not none {
       finishes.get_or_insert(visit, []).push(time)
@@ -359,7 +393,7 @@ fn joins_a_set(
   claim result == is_point(request, all, it)
 
   if not request.filters.has(it.filter) or it.uncertainty > request.max_uncertainty { return false }
-  window = request.schedule.window_at(it.taken_at) else return false
+  window = request.window_at(it.taken_at) else return false
   visit = Visit { window, observer_id: it.observer_id }
   times = finishes.get(visit) else return false
   next = times.get(times.partition_point(time => time < it.taken_at)) else return false
@@ -376,8 +410,7 @@ proof fn can_take_a_place(
 ) {
   require has_set_before(request, all, visit, time), all.has(it)
   require request.filters.has(it.filter), it.uncertainty <= request.max_uncertainty
-  require it.observer_id == visit.observer_id,
-    is_in_window(request.schedule, visit.window, it.taken_at)
+  require it.observer_id == visit.observer_id, is_in_window(request, visit.window, it.taken_at)
   claim if is_just_before(request, [it], time) { is_point(request, all, it) }
 
   if not is_just_before(request, [it], time) { return }
@@ -409,7 +442,7 @@ pub proof fn points_go_with_credit(request: Request, measurements: [Measurement]
   claim complete_sets(request, measurements).has(visit) == any it in measurements {
     is_point(request, measurements, it)
       and it.observer_id == visit.observer_id
-      and is_in_window(request.schedule, visit.window, it.taken_at)
+      and is_in_window(request, visit.window, it.taken_at)
   }
 
   if complete_sets(request, measurements).get(visit) is some(set) {

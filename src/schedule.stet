@@ -41,11 +41,6 @@ pub spec fn closing(schedule: Schedule, window: Int) -> Int {
   opening(schedule, window) + schedule.window_minutes * 60_000_000
 }
 
-pub spec fn is_in_window(schedule: Schedule, window: Int, time: Moment) -> Bool {
-  1 <= window <= schedule.window_count
-    and opening(schedule, window) <= time.micros() < closing(schedule, window)
-}
-
 pub fn Schedule.opens_at(self, window: Int) -> Moment {
   claim if 1 <= window <= @window_count { result.micros() == opening(self, window) }
 
@@ -56,22 +51,6 @@ pub fn Schedule.closes_at(self, window: Int) -> Moment {
   claim if 1 <= window <= @window_count { result.micros() == closing(self, window) }
 
   @opens_at(window) + 1m * @window_minutes
-}
-
-// Returns the time from when the first of these windows opens until the last one closes.
-pub fn Schedule.span(self, windows: Run) -> (Moment, Moment) {
-  // It has all of each of these windows, and nothing of any other.
-  claim if 1 <= windows.first <= windows.last <= @window_count {
-    every window: Int {
-      every time: Moment {
-        if is_in_window(self, window, time) {
-          (result.0 <= time < result.1) == (windows.first <= window <= windows.last)
-        }
-      }
-    }
-  }
-
-  (@opens_at(windows.first), @closes_at(windows.last))
 }
 
 // Returns how many windows have opened by this time, including those that have closed again.
@@ -91,14 +70,6 @@ pub fn Schedule.closed_by(self, time: Moment) -> WindowCount {
   }
 
   @opened_by(time - 1m * @window_minutes)
-}
-
-// Returns the one window that's open at this time, if any is.
-pub fn Schedule.window_at(self, time: Moment) -> Int? {
-  claim every window: Int { (result == window) == is_in_window(self, window, time) }
-
-  latest = @opened_by(time)
-  if latest > @closed_by(time) { latest } else { none }
 }
 
 // Returns the windows that are open at some time from `from` until just before `until`.

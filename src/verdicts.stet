@@ -37,7 +37,7 @@ spec fn first_fault(
   if rejected.has(it) { return :rejected }
   if not stands(uploads, it) { return :withdrawn }
   if not request.filters.has(it.filter) { return :other_filter }
-  if request.schedule.window_at(it.taken_at) is none { return :outside_windows }
+  if request.window_at(it.taken_at) is none { return :outside_windows }
   if it.uncertainty > request.max_uncertainty { return :too_uncertain }
   none
 }
@@ -69,7 +69,7 @@ spec fn has_filter(
     first_fault(request, uploads, rejected, other) is none
       and other.filter == filter
       and other.observer_id == it.observer_id
-      and request.schedule.window_at(other.taken_at) == request.schedule.window_at(it.taken_at)
+      and request.window_at(other.taken_at) == request.window_at(it.taken_at)
   }
 }
 
@@ -182,7 +182,7 @@ fn own_faults(
 
 fn misfit(request: Request, it: Measurement) -> Reason? {
   if not request.filters.has(it.filter) { return :other_filter }
-  if request.schedule.window_at(it.taken_at) is none { return :outside_windows }
+  if request.window_at(it.taken_at) is none { return :outside_windows }
   if it.uncertainty > request.max_uncertainty { return :too_uncertain }
   none
 }
@@ -191,7 +191,7 @@ fn misfit(request: Request, it: Measurement) -> Reason? {
 data Slot { window: Int?, observer_id: Int, filter: Filter }
 
 fn slot(request: Request, it: Measurement) -> Slot {
-  window = request.schedule.window_at(it.taken_at)
+  window = request.window_at(it.taken_at)
   Slot { window, observer_id: it.observer_id, filter: it.filter }
 }
 
