@@ -45,11 +45,12 @@ fn add_campaign(researcher: Researcher, edit tx: Tx, new: NewCampaign) -> Create
   Created(row.required(tx.execute_one<Campaign>("""
     insert into {access.own_campaigns(researcher)} (
       title, star, star_key, starts_at, interval_minutes, window_minutes, window_count,
-      filters, max_uncertainty, max_spread_seconds)
+      filters, max_uncertainty, max_spread_seconds, grace_seconds)
     values (
       {new.title}, {new.star}, {star_key(new.star)}, {windows.starts_at},
       {windows.interval_minutes}, {windows.window_minutes}, {windows.window_count},
-      {request.filters}::text[], {request.max_uncertainty}, {request.max_spread_seconds})
+      {request.filters}::text[], {request.max_uncertainty}, {request.max_spread_seconds},
+      {request.grace_seconds})
     returning *
     """)))
 }

@@ -158,7 +158,7 @@ pub Migrations is db.Schema {
       message: "one of those windows has just opened, so try again",
     ),
 
-    // With campaign_only_shrinks, this covers every column.
+    // With campaign_only_shrinks and grace_is_not_edited, this covers every column.
     db_rules.on_update(
       "campaign_is_not_edited",
       "campaign",
@@ -204,5 +204,15 @@ pub Migrations is db.Schema {
       "add_withdrawn_after_batch",
       "alter table measurement add column withdrawn_after_batch bigint",
     ),
+
+    // An older build would overlook the sets that use a grace, so it must not start.
+    db.step(
+      "add_grace",
+      """
+        alter table campaign
+        add column grace_seconds bigint not null default 0 check (grace_seconds between 0 and 3600)
+        """,
+    ).block_rollback(),
+    db_rules.on_update("grace_is_not_edited", "campaign", "new.grace_seconds = old.grace_seconds"),
   ]
 }

@@ -1361,6 +1361,71 @@ test "the file shows one moment, though everyone's data changes while it's read"
   })
 }
 
+// ## Grace
+
+fn with_grace(campaign: Str, seconds: Str = "300") -> Text {
+  campaign.replace(`"filters"`, "\"grace_seconds\":{seconds},\"filters\"")
+}
+
+test "a grace is shown wherever its request is, and is 0 if it's left out" {
+  with_server(() => {
+    for (body, seconds) in [
+      (copy january, 0),
+      (with_grace(january, "0"), 0),
+      (with_grace(january, "3600"), 3600),
+    ] {
+      added = admin().post("/campaigns", body.replace("2027-01", "2027-03"))
+      (id, field) = (added.int_at("id"), "request.grace_seconds")
+      expect added.status() == 201 and added.int_at(field) == seconds
+      expect admin().get("/campaigns/{id}").int_at(field) == seconds
+      expect admin().get("/campaigns").int_at("items.{id - 1}.{field}") == seconds
+      expect admin().get("/nights/2027-03-01").int_at("items.0.campaign.{field}") == seconds
+      expect admin().post("/campaigns/{id}/end", "").int_at(field) == seconds
+    }
+  })
+}
+
+test "a grace that isn't a whole number from 0 to 3,600 is refused, and is named" {
+  with_server(() => {
+    for bad in ["-1", "3601", "1.5", `"300"`, "null", "true", "[300]", "99999999999999999999"] {
+      refused = admin().post("/campaigns", with_grace(january, bad))
+      expect refused.status() == 400 and refused.text_at("field") == "request.grace_seconds"
+    }
+
+    expect admin().get("/campaigns").int_at("items.size") == 0
+  })
+}
+
+test "a campaign that an older build saved has no grace" {
+  saved_earlier: Sql = """
+    insert into campaign (
+      researcher_id, title, star, star_key, starts_at, interval_minutes, window_minutes,
+      window_count, filters, max_uncertainty, max_spread_seconds)
+    values (
+      1, 'New year', 'SS Cyg', 'sscyg', '2027-01-01T18:00Z', 1440, 720,
+      3, array['B', 'V'], 0.02, 600);
+    insert into batch (observer_id, size) values (1, 4);
+    insert into measurement (
+      batch_id, observer_id, star, star_key, "filter", taken_at, magnitude, uncertainty)
+    values
+      (1, 1, 'SS Cyg', 'sscyg', 'B', '2027-01-02T05:58Z', 12, 0.01),
+      (1, 1, 'SS Cyg', 'sscyg', 'V', '2027-01-02T06:00Z', 12, 0.01),
+      (1, 1, 'SS Cyg', 'sscyg', 'B', '2027-01-04T05:58Z', 12, 0.01),
+      (1, 1, 'SS Cyg', 'sscyg', 'V', '2027-01-04T05:59Z', 12, 0.01)
+    """
+  test_db.run(main, database.Migrations.steps[..21], inserts: [saved_earlier], () => {
+    expect admin().get("/campaigns/1").int_at("request.grace_seconds") == 0
+    expect states() == "mmf"
+    expect admin().get("/campaigns/1/report").body
+      == `{"windows_filled":1,"windows_missed":2,"unmet_pledges":[],`
+        + `"longest_gaps":[{"first":1,"last":2,"windows":2,`
+        + `"from":"2027-01-01T18:00:00.000Z","until":"2027-01-03T06:00:00.000Z"}],`
+        + `"credits":[{"observer_id":1,"name":"admin","windows":1,"sole_windows":1}]}`
+    expect curve() == "B 2027-01-04T05:58, V 2027-01-04T05:59"
+    expect unused() == "B missing_filter, V outside_windows"
+  })
+}
+
 // ## The database's own rules
 
 // Sends a statement as a faulty route might, and returns the status that its caller would get.
@@ -1426,6 +1491,7 @@ test "no column of a campaign can be edited, including any that's added later" {
       ("filters", status_of("update campaign set filters = array['V']")),
       ("max_uncertainty", status_of("update campaign set max_uncertainty = 1")),
       ("max_spread_seconds", status_of("update campaign set max_spread_seconds = 9999")),
+      ("grace_seconds", status_of("update campaign set grace_seconds = 300")),
     ]
 
     columns = test_db.rows("""

@@ -6,6 +6,7 @@ import ./schedule { Run, Schedule, closing, opening }
 
 pub type Filters = List<Filter> where not it.is_empty(), "can't be empty"
 pub type Spread = Int where 0 <= it <= schedule.max_minutes * 60
+pub type Grace = Int where 0 <= it <= 3600
 
 // What a campaign asks for.
 pub data Request is Json, Row {
@@ -13,6 +14,7 @@ pub data Request is Json, Row {
   filters: Filters,
   max_uncertainty: Uncertainty,
   max_spread_seconds: Spread,  // from a set's first measurement to its last
+  grace_seconds: Grace = 0,    // how long after a window closes a measurement is still in it
 }
 
 // ## Which window a measurement is in
