@@ -130,11 +130,11 @@ fn context(request: Request, kind: Kind, time: Moment) -> (Moment, Moment) {
   }
 
   window = request.window_at(time) else return (time, time + 1us)
-  (opens_at, closes_at) = request.span(Run { first: window, last: window })
+  (from, until) = request.span(Run { first: window, last: window })
   spread = 1s * request.max_spread_seconds
   match kind {
-    :points => (max(opens_at, time - spread), min(closes_at, time + spread + 1us))
-    :unused => (opens_at, closes_at)
+    :points => (max(from, time - spread), min(until, time + spread + 1us))
+    :unused => (from, until)
   }
 }
 

@@ -1036,10 +1036,10 @@ fn exposure(
 }
 
 // Uploads a log such as "B 21:00, V 21:04".
-fn upload_log(observer: TestClient, log: Str, star: Str = "SS Cyg") {
+fn upload_log(observer: TestClient, log: Str, star: Str = "SS Cyg", date: Str = "2027-01-01") {
   exposures = log.split_text(", ").map(line => {
     [filter, clock] = line.words().list() else panic("a line has a filter and a time")
-    exposure(filter, clock)
+    exposure(filter, clock, date)
   })
 
   expect upload(observer, of_star(star, exposures)).status() == 201
@@ -1423,6 +1423,161 @@ test "a campaign that an older build saved has no grace" {
         + `"credits":[{"observer_id":1,"name":"admin","windows":1,"sole_windows":1}]}`
     expect curve() == "B 2027-01-04T05:58, V 2027-01-04T05:59"
     expect unused() == "B missing_filter, V outside_windows"
+  })
+}
+
+// The first window closes at 06:00 on this day.
+const morning: Str = "2027-01-02"
+
+fn windows_of_points() -> Text { fields_of(admin(), "light-curve?limit=1", ["window"]) }
+
+fn reasons_of(reader: TestClient) -> Text {
+  fields_of(reader, "unused?limit=1", ["window", "reason"])
+}
+
+test "a set that ends in the grace fills its window, but not in a campaign that has none" {
+  with_server(() => {
+    (rae, ann) = (ask_for(with_grace(january)), add_member("ann"))
+    upload_log(ann, "B 05:58, V 06:02", date: morning)
+    expect states() == "fmm" and credits() == "ann:1"
+    windows = ann.get("/campaigns/1/windows")
+    expect windows.text_at("items.0.closes_at") == "2027-01-02T06:00:00.000Z"
+    expect [0, 1].map(at => windows.text_at("items.0.sets.0.measurements.{at}.taken_at"))
+      == ["2027-01-02T05:58:00.000Z", "2027-01-02T06:02:00.000Z"]
+
+    points = "1 2461407.748611, 1 2461407.751389"
+    expect fields_of(rae, "light-curve?", ["window", "jd"]) == points
+    expect csv.rows(file_of(rae), ',')[1..].map(row => "{row[0]} {row[5]}").join(", ") == points
+
+    expect states(add_campaign(january)) == "mmm"
+    left = ann.get("/campaigns/2/unused")
+    expect [0, 1].map(at => left.text_at("items.{at}.reason"))
+      == ["missing_filter", "outside_windows"]
+  })
+}
+
+test "narrowing to either side of a window's closing changes no verdict" {
+  with_server(() => {
+    (rae, ann, bo) = (ask_for(with_grace(january)), add_member("ann"), add_member("bo"))
+    upload_log(ann, "B 05:58, V 06:02", date: morning)
+    upload_log(bo, "B 01:00, V 06:02", date: morning)
+    for side in ["from", "until"] {
+      query = "{side}={morning}T06:00:00Z"
+      expect fields_of(rae, "light-curve?{query}", ["window", "observer_name"]) == "1 ann"
+      expect fields_of(admin(), "unused?{query}", ["observer_name", "reason"]) == "bo too_far_apart"
+    }
+  })
+}
+
+test "a whole set may be in the grace, to its last microsecond, and there's none before a window" {
+  with_server(() => {
+    (_, ann, bo) = (ask_for(with_grace(january)), add_member("ann"), add_member("bo"))
+    upload_log(ann, "B 06:00, V 06:04:59.999999", date: morning)
+    upload_log(bo, "B 06:00, V 06:05, B 17:59, V 18:01", date: morning)
+    expect fields_of(ann, "windows?limit=1", ["state"]) == "filled, missed, missed"
+    expect credits() == "ann:1" and windows_of_points() == "1, 1"
+    expect reasons_of(bo)
+      == "1 missing_filter, null outside_windows, null outside_windows, 2 missing_filter"
+  })
+}
+
+test "a set that uses the grace still needs one observer, the precision and the spread" {
+  with_server(() => {
+    (_, ann, bo) = (ask_for(with_grace(january)), add_member("ann"), add_member("bo"))
+    upload_log(ann, "B 05:52, V 06:02:01", date: morning)
+    _ = upload(bo, [exposure("B", "06:01", morning, uncertainty: "0.021")])
+    upload_log(bo, "V 06:02", date: morning)
+    expect states() == "mmm"
+    expect reasons_of(ann) == "1 too_far_apart, 1 too_far_apart"
+    expect reasons_of(bo) == "1 too_uncertain, 1 missing_filter"
+  })
+}
+
+test "a page's last window has its grace, until what's in it is withdrawn or rejected" {
+  with_server(() => {
+    (_, ann) = (ask_for(with_grace(january)), add_member("ann"))
+    for date in [morning, "2027-01-04"] { upload_log(ann, "B 06:01, V 06:03", date: date) }
+
+    expect fields_of(ann, "windows?limit=1", ["state"]) == "filled, missed, filled"
+    expect windows_of_points() == "1, 1, 3, 3"
+    expect admin().get("/campaigns/1/report").json_at("longest_gaps")
+      == `[{"first":2,"last":2,"windows":1,`
+        + `"from":"2027-01-02T18:00:00.000Z","until":"2027-01-03T06:00:00.000Z"}]`
+
+    expect ann.delete("/measurements/4").status() == 204 and states() == "fmm"
+    expect admin().delete("/measurements/1").status() == 204
+    expect fields_of(ann, "windows?limit=1", ["state"]) == "missed, missed, missed"
+    expect reasons_of(ann) == "1 rejected, 1 missing_filter, 3 missing_filter, 3 withdrawn"
+  })
+}
+
+// This is in March, since a scene starts at 09:00 on the first of that month.
+test "a window in its grace has closed, though a set that's taken then keeps a pledge" {
+  with_server(() => {
+    _ = ask_for(with_grace(january.replace("2027-01", "2027-03")))
+    (ann, bo) = (add_member("ann"), add_member("bo"))
+    skip(3h)
+    expect pledge(ann, 1, 2).status() == 201
+
+    skip(18h + 1m)  // It's 06:01.
+    expect states() == "mww" and wanted_nights() == "02:2 03:3"
+    expect ann.get("/nights/2027-03-01").json_at("items") == "[]"
+    expect admin().get("/campaigns/1/report").json_at("unmet_pledges.0.missed")
+      == `[{"first":1,"last":1}]`
+    refused = pledge(bo, 1, 1)
+    expect refused.status() == 409 and refused.text_at("code") == "window_closed"
+    expect ann.post("/pledges/1/cancel", "").status() == 204
+    expect ann.get("/pledges/1").int_at("pledge.last_window") == 1
+
+    skip(3m)
+    upload_log(ann, "B 06:02, V 06:03", date: "2027-03-02")
+    expect states() == "fww"
+    progress = ann.get("/pledges/1")
+    expect progress.int_at("windows_kept") == 1 and progress.json_at("missed") == "[]"
+    expect admin().get("/campaigns/1/report").json_at("unmet_pledges") == "[]"
+  })
+}
+
+// Its windows open at 18:00, 18:30 and 19:00, and each closes two minutes before the next.
+fn half_hourly() -> Text {
+  with_grace(january.replace("1440", "30").replace("720", "28"))
+}
+
+test "once the next window opens, a measurement serves that one alone" {
+  with_server(() => {
+    (_, ann, bo, cy) =
+      (ask_for(half_hourly()), add_member("ann"), add_member("bo"), add_member("cy"))
+    upload_log(ann, "B 18:30, V 18:32")
+    upload_log(bo, "B 18:27, V 18:30")
+    expect states() == "mfm" and credits() == "ann:1" and windows_of_points() == "2, 2"
+    expect fields_of(ann, "windows?limit=1", ["state"]) == "missed, filled, missed"
+    expect reasons_of(bo) == "1 missing_filter, 2 missing_filter"
+
+    upload_log(cy, "B 18:27, V 18:29:59.999999")
+    expect fields_of(ann, "windows?limit=1", ["state"]) == "filled, filled, missed"
+  })
+}
+
+test "the last window has its whole grace, and a page after it is still empty" {
+  with_server(() => {
+    (_, ann) = (ask_for(half_hourly()), add_member("ann"))
+    upload_log(ann, "B 19:31, V 19:32, V 19:33")
+    expect states() == "mmf" and windows_of_points() == "3, 3"
+    expect reasons_of(ann) == "null outside_windows"
+    expect ann.get("/campaigns/1/windows?after=3").body == `{"items":[]}`
+  })
+}
+
+test "a campaign that's ended during a grace keeps all of that grace, and no later window's" {
+  with_server(() => {
+    (rae, ann) = (ask_for(half_hourly().replace("2027-01", "2027-03")), add_member("ann"))
+    skip(9h + 29m)
+    expect rae.post("/campaigns/1/end", "").int_at("request.schedule.window_count") == 1
+
+    skip(1h)
+    upload_log(ann, "B 18:31, V 18:32, B 18:58, V 18:59", date: "2027-03-01")
+    expect states() == "f" and windows_of_points() == "1, 1"
+    expect reasons_of(ann) == "null outside_windows, null outside_windows"
   })
 }
 

@@ -19,10 +19,13 @@ pub data Request is Json, Row {
 
 // ## Which window a measurement is in
 
+// A grace ends early if the next window opens, since a measurement may serve only one.
 pub spec fn is_in_window(request: Request, window: Int, time: Moment) -> Bool {
   times = request.schedule
   1 <= window <= times.window_count
-    and opening(times, window) <= time.micros() < closing(times, window)
+    and opening(times, window) <= time.micros()
+    and time.micros() < closing(times, window) + request.grace_seconds * 1_000_000
+    and (window == times.window_count or time.micros() < opening(times, window + 1))
 }
 
 // Returns the one window that a measurement taken at this time is in, if there is one.
@@ -30,13 +33,13 @@ pub fn Request.window_at(self, time: Moment) -> Int? {
   claim every window: Int { (result == window) == is_in_window(self, window, time) }
 
   latest = @schedule.opened_by(time)
-  if latest > @schedule.closed_by(time) { latest } else { none }
+  if latest > @schedule.closed_by(time - 1s * @grace_seconds) { latest } else { none }
 }
 
-// Returns the time from when the first of these windows opens until the last one closes.
+// Returns the time from when the first of these windows opens until the last one's grace ends.
 pub fn Request.span(self, windows: Run) -> (Moment, Moment) {
   // It has all of each of these windows, and nothing of any other.
-  claim if 1 <= windows.first <= windows.last <= @schedule.window_count {
+  claim if windows.first >= 1 and windows.last <= @schedule.window_count {
     every window: Int {
       every time: Moment {
         if is_in_window(self, window, time) {
@@ -46,7 +49,11 @@ pub fn Request.span(self, windows: Run) -> (Moment, Moment) {
     }
   }
 
-  (@schedule.opens_at(windows.first), @schedule.closes_at(windows.last))
+  from = @schedule.opens_at(windows.first)
+  if windows.last < windows.first { return (from, from) }
+  until = @schedule.closes_at(windows.last) + 1s * @grace_seconds
+  if windows.last == @schedule.window_count { return (from, until) }
+  (from, min(until, @schedule.opens_at(windows.last + 1)))
 }
 
 // ## Complete sets

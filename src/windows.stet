@@ -16,7 +16,7 @@ pub fn add_routes(edit router: access.Router) {
   })
 }
 
-// A missed window can still be filled, by a late upload of what was taken while it was open.
+// A missed window can still be filled, by a late upload of what was taken in it or its grace.
 type State = filled | wanted | missed
 
 data CompleteSet { observer_id: Int, measurements: List<Measurement> }
