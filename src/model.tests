@@ -20,6 +20,7 @@ pub data Request is Json {
   filters: List<Text>,
   max_uncertainty: Magnitudes,
   max_spread_seconds: Int,
+  grace_seconds: Int,
 }
 
 pub data Campaign is Json { id: Int, researcher_id: Int, star: Text, request: Request }
@@ -34,6 +35,14 @@ pub fn Campaign.opens_at(self, window: Int) -> Moment {
 
 pub fn Campaign.closes_at(self, window: Int) -> Moment {
   @opens_at(window) + 1m * @request.schedule.window_minutes
+}
+
+// A measurement serves only one window, so where a grace reaches into another, the later one wins.
+fn Campaign.window_of(self, it: Upload) -> Int? {
+  grace = 1s * @request.grace_seconds
+  @numbers()
+    .filter(window => @opens_at(window) <= it.reading.taken_at < @closes_at(window) + grace)
+    .last()
 }
 
 pub data Reading is Json {
@@ -178,8 +187,8 @@ pub fn Model.sets(self, campaign: Campaign, window: Int, observer_id: Int) -> Li
       it => it.observer_id == observer_id and not it.is_withdrawn() and it.rejected_at is none
     )
     .filter(it => is_same_star(it.star, campaign.star))
+    .filter(it => campaign.window_of(it) == window)
     .map(it => it.reading)
-    .filter(it => campaign.opens_at(window) <= it.taken_at < campaign.closes_at(window))
     .filter(it => it.uncertainty <= campaign.request.max_uncertainty)
 
   var sets: List<List<Reading>> = [[]]
@@ -348,10 +357,6 @@ pub data Entry is Json {
 
 pub fn Entry.place(self) -> (Moment, Int, Text, Magnitudes, Magnitudes) {
   (@taken_at, @observer_id, @filter, @magnitude, @uncertainty)
-}
-
-fn Campaign.window_of(self, it: Upload) -> Int? {
-  @numbers().filter(window => @opens_at(window) <= it.reading.taken_at < @closes_at(window)).first()
 }
 
 // The first of reasons 1 to 5 that applies.

@@ -94,12 +94,13 @@ fn Play.add_campaign(edit self) {
     schedule: Schedule {
       starts_at: @model.now + 1h * pick(edit @rng, [-13, -6, -6, 0, 3]),
       interval_minutes,
-      window_minutes: pick(edit @rng, [120, interval_minutes]),
+      window_minutes: pick(edit @rng, [120, interval_minutes - 10, interval_minutes]),
       window_count: 4 + @rng.below(6),
     },
     filters: pick(edit @rng, filters),
     max_uncertainty: pick(edit @rng, uncertainties[1..]),
     max_spread_seconds: pick(edit @rng, [0, 600, 1200]),
+    grace_seconds: pick(edit @rng, [0, 0, 300, 1200, 3600]),
   }
 
   (researcher_id, star) = (1 + @rng.below(2), pick(edit @rng, stars))
@@ -108,12 +109,14 @@ fn Play.add_campaign(edit self) {
   @model.campaigns.push(Campaign { id, researcher_id, star, request })
 }
 
-// Most of these are a complete set, or just miss being one, at an edge of a recent window.
+// Most of these are a complete set, or just miss being one, at an edge of a recent window or its
+// grace.
 fn Play.upload_set(edit self) {
   campaign = pick(edit @rng, @model.campaigns)
   opened = campaign.numbers().count(window => campaign.opens_at(window) <= @model.now)
   window = opened - pick(edit @rng, [0, 0, 1, 2, 3])
-  near = pick(edit @rng, [campaign.opens_at(window), campaign.closes_at(window) - 20m])
+  end = campaign.closes_at(window) + 1s * pick(edit @rng, [0, campaign.request.grace_seconds])
+  near = pick(edit @rng, [campaign.opens_at(window), end - 20m])
 
   var sent = List<(Text, Reading)>()
   for filter in campaign.request.filters {
