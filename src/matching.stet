@@ -19,6 +19,11 @@ pub data Request is Json, Row {
 
 // ## Which window a measurement is in
 
+spec fn is_open(times: Schedule, window: Int, time: Moment) -> Bool {
+  1 <= window <= times.window_count
+    and opening(times, window) <= time.micros() < closing(times, window)
+}
+
 // A grace ends early if the next window opens, since a measurement may serve only one.
 pub spec fn is_in_window(request: Request, window: Int, time: Moment) -> Bool {
   times = request.schedule
@@ -54,6 +59,22 @@ pub fn Request.span(self, windows: Run) -> (Moment, Moment) {
   until = @schedule.closes_at(windows.last) + 1s * @grace_seconds
   if windows.last == @schedule.window_count { return (from, until) }
   (from, min(until, @schedule.opens_at(windows.last + 1)))
+}
+
+// No grace takes a measurement from a window that was open at the time, and a grace of 0 adds none.
+pub proof fn open_window_comes_first(request: Request, window: Int, time: Moment) {
+  claim if is_open(request.schedule, window, time) { request.window_at(time) == window }
+  claim if request.grace_seconds == 0 and request.window_at(time) == window {
+    is_open(request.schedule, window, time)
+  }
+}
+
+// Ending a campaign can lengthen its last window's grace, but moves nothing that was taken by then.
+pub proof fn ending_moves_nothing(request: Request, ended: Request, now: Moment, time: Moment) {
+  require ended.schedule
+    == Schedule { ..request.schedule, window_count: request.schedule.opened_by(now) }
+  require ended.grace_seconds == request.grace_seconds, time <= now
+  claim ended.window_at(time) == request.window_at(time)
 }
 
 // ## Complete sets
@@ -273,6 +294,19 @@ pub proof fn more_never_reopens(
 ) {
   require is_among(fewer, more)
   claim if complete_sets(request, fewer).has(visit) { complete_sets(request, more).has(visit) }
+}
+
+// A longer grace never takes a window or its credit from anyone.
+pub proof fn grace_never_reopens(
+  request: Request,
+  longer: Grace,
+  measurements: [Measurement],
+  visit: Visit,
+) {
+  require longer >= request.grace_seconds
+  claim if complete_sets(request, measurements).has(visit) {
+    complete_sets(Request { ..request, grace_seconds: longer }, measurements).has(visit)
+  }
 }
 
 // ## Points
