@@ -33,3 +33,27 @@ Each of these was seen, and follows from what README.md or NOTES.md says, but co
 5. **Two real stars can be confused.** A measurement of u Her filled a window of U Her, with no warning.
 6. **A pledge can be dropped at the last moment.** One that was canceled a second before its window closed left nothing in the report.
 7. **A name can be a formula.** `=HYPERLINK("x")` reaches the light curve's file as it is, where a spreadsheet may run it. Only coordinators enter names.
+
+## 2027-01-08, at cf85823
+**No bug found.** This looked where the review above didn't. The nearest thing to one is gap 8 below.
+
+### What was tried
+All of this was against the built server, on Postgres 15.
+- Upgrading from b08c2b9, 535e51f and bff181b, with two new servers starting at once. Answers, tokens, idempotency keys, a `next` and old withdrawals all carried over. A stored admin token stopped working, and each old build refused to start again.
+- Two servers on one database, racing overlapping pledges against a campaign's end, and uploads with one idempotency key, 200 times each.
+- Cutting the database's connections at random, 3,023 times during 600 uploads and 600 files. With retries, nothing was lost or doubled, and no file was short. A dump and restore then gave the same answers.
+- 250 random campaigns beside a new model of their wanted nights, pledge counts, gaps and credits, with ties. `GET /nights/:date` was paged at offsets from -720 to 840, and asked about the years 0 and 9999.
+- Rejected data sent again with its numbers and times written in other ways. It stayed out.
+- Three million measurements of 300 stars, and then a new star with 1,000 observers while Postgres's statistics were behind. No read took over 4 seconds.
+- A page of windows with 200,000 sets (6 s), the largest file with 100-character names of emoji (114 MB, 2.5 s), ending a campaign with 40,000 pledges (1 s), and withdrawing a million copies of one measurement (17 s).
+- Members writing their own separate data at once. At about 190 writes a second over two servers, 4 of 138 withdrawals and rejections of full batches got 503, because their transactions kept conflicting. None did on one server, at up to 165 a second.
+
+### For the owner to decide
+As above, each was seen, and follows from what README.md or NOTES.md says.
+
+8. **Paging a light curve can take minutes, if its spread is long.** A campaign wanted just V, in one 30-day window, with a `max_spread_seconds` of 2,592,000. Thirty observers each sent 10,000, one every 250 seconds. The file is refused at that size, and the 300 pages took 136 seconds. With a spread of 0, which means the same for one filter, the same points took 5 seconds. It's listed here, and not as a bug, only because README.md gives that cost for each page.
+9. **Sending the whole log each night uses up the quota for good.** A volunteer who added 200 measurements a night got 409 `quota` on night 100, with under 20,000 distinct ones stored. Withdrawing a batch freed nothing. An earlier ticket kept the quota, but also said that observers often send their whole log.
+10. **Undoing one rejection can undo another.** A coordinator rejected Bo's bad night 1. Bo sent nights 1 and 2, and the coordinator rejected that batch too, and then restored it. Night 1 counted again as well, so the report had two windows filled, where it had one before the mistake. The reply is a bare 204.
+11. **A correction leaves the wrong value in the light curve.** Bo sent a V of 21, and then 12 for the same moment. Both are points until he withdraws the first, and nothing tells the researcher which is the later.
+12. **Data under a look-alike name is in neither list.** "SS Cyg" with a byte order mark or a zero-width space in it was accepted, but filled nothing and wasn't unused either, so its observer gets no reason. The same goes for V0339 Del against V339 Del, and for a minus sign against a hyphen.
+13. **Nothing stops an old server that's left running during an upgrade.** One from before rejections went on reporting a window as filled, after the new one had rejected its set. README.md does say to stop it first.
