@@ -1,7 +1,7 @@
 # Notes
 
 ## Open questions
-- Which window gets a measurement that's taken in one window's grace, once the next has opened? The ticket would count it in both, which rule 3 forbids. For now it's in the one that's open, so that a grace never costs anyone a window. So **a grace is cut short when the next window opens**, and where windows touch, only the last has any.
+None.
 
 ## Rules that must always hold
 1. A window is filled only by one observer's complete set: every filter, precise enough, inside the window or its grace, and taken within the allowed time.
