@@ -634,6 +634,48 @@ test "rejecting again keeps the first time, unless it was restored in between" {
   })
 }
 
+// Returns the day of the month on which each rejected measurement was rejected, in order of id.
+fn days_rejected() -> Text {
+  times_of("rejected_at").values().map(at => copy at[8..10]).join(" ")
+}
+
+// Batch 1 has set 1, and is rejected on the first. Batch 2 adds set 2, and is rejected a day later.
+fn reject_two_batches() {
+  (ann, _) = (add_member("ann"), add_past_campaign())
+  _ = (upload(ann, full_set(1)), admin().delete("/batches/1"))
+  skip(day)
+  _ = (upload(ann, full_set(1) + full_set(2)), admin().delete("/batches/2"))
+}
+
+fn restore(path: Str) { expect admin().post("{path}/restore", "").status() == 204 }
+
+test "restoring a batch leaves an earlier batch's rejection" {
+  with_server(() => {
+    reject_two_batches()
+    for _ in 0..2 {
+      restore("/batches/2")
+      expect states() == "mfm" and rejected() == [1, 2, 3, 4] and days_rejected() == "01 01 01 01"
+    }
+
+    restore("/batches/1")
+    expect states() == "ffm" and rejected().is_empty()
+  })
+}
+
+test "restoring a batch leaves later rejections, but restoring a measurement lifts them all" {
+  with_server(() => {
+    reject_two_batches()
+    restore("/batches/1")
+    expect states() == "mmm" and days_rejected() == "02 02 02 02 02 02"
+
+    for id in 1..=2 { restore("/measurements/{id}") }
+
+    expect states() == "fmm" and admin().delete("/measurements/6").status() == 204
+    restore("/batches/2")
+    expect states() == "fmm" and rejected() == [6]
+  })
+}
+
 test "an upload and a withdrawal that arrive during a restore both take effect" {
   with_server(() => {
     (ann, _) = (add_member("ann"), add_past_campaign())
