@@ -1846,6 +1846,11 @@ test "copies that are sent, deleted and restored in any order agree with the mod
   run_with_model(:copies, seed, steps: 60)
 }
 
+test "rejections that overlap, and are restored in any order, agree with the model" (seed: Seed) {
+  set_time_limit(5m)
+  run_with_model(:rejections, seed, steps: 40)
+}
+
 // ## Access
 
 fn set_up_member(name: Str) -> Customer {

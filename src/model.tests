@@ -52,13 +52,16 @@ pub data Reading is Json {
   uncertainty: Magnitudes,
 }
 
+// It has no batch if a single measurement was rejected.
+pub data Rejection { batch_id: Int?, at: Moment }
+
 pub data Upload {
   observer_id: Int,
   batch_id: Int,
   star: Text,
   reading: Reading,
-  withdrawn_after: Int? = none,  // how many uploads there were when it was first withdrawn
-  rejected_at: Moment? = none,
+  withdrawn_after: Int? = none,      // how many uploads there were when it was first withdrawn
+  rejections: List<Rejection> = [],  // those that still stand, of it or of a copy
 }
 
 // A pledge that has no windows left no longer exists.
@@ -84,6 +87,7 @@ fn Upload.is_copy_of(self, other: Upload) -> Bool {
 }
 
 pub fn Upload.is_withdrawn(self) -> Bool { @withdrawn_after is not none }
+pub fn Upload.rejected_at(self) -> Moment? { @rejections.map(it => it.at).min() }
 
 fn Upload.withdraw(edit self, uploads_so_far: Int) {
   if not @is_withdrawn() { @withdrawn_after = uploads_so_far }
@@ -98,7 +102,7 @@ pub fn Model.upload(edit self, caller: Int, sent: [(Text, Reading)]) -> Int {
   for (star, reading) in sent {
     var new = Upload { observer_id: caller, batch_id, star, reading }
     for earlier in @uploads {
-      if earlier.is_copy_of(new) { new.rejected_at = earlier.rejected_at }
+      if earlier.is_copy_of(new) { new.rejections = earlier.rejections }
     }
 
     @uploads.push(new)
@@ -110,7 +114,7 @@ pub fn Model.upload(edit self, caller: Int, sent: [(Text, Reading)]) -> Int {
 pub fn Model.delete_batch(edit self, caller: Int, id: Int) -> Int {
   batch = @uploads.filter(it => it.batch_id == id)
   first = batch.first() else return 404
-  if caller != first.observer_id { return @reject(caller, batch) }
+  if caller != first.observer_id { return @reject(caller, batch, batch_id: id) }
   so_far = @uploads.size
   for edit it in @uploads {
     if it.batch_id == id { it.withdraw(so_far) }
@@ -130,19 +134,28 @@ pub fn Model.delete_measurement(edit self, caller: Int, id: Int) -> Int {
   204
 }
 
-fn Model.reject(edit self, caller: Int, chosen: [Upload]) -> Int {
+fn Model.reject(edit self, caller: Int, chosen: [Upload], batch_id: Int? = none) -> Int {
   if caller != coordinator_id { return 404 }
   for edit it in @uploads {
-    if it.rejected_at is none and chosen.any(one => it.is_copy_of(one)) { it.rejected_at = @now }
+    if chosen.any(one => it.is_copy_of(one)) {
+      it.rejections.push(Rejection { batch_id, at: @now })
+    }
   }
 
   204
 }
 
-pub fn Model.restore(edit self, caller: Int, chosen: [Upload]) -> Int {
+pub fn Model.restore_batch(edit self, caller: Int, id: Int) -> Int {
+  if caller != coordinator_id { return 403 }
+  for edit it in @uploads { it.rejections.retain(rejection => rejection.batch_id != id) }
+
+  204
+}
+
+pub fn Model.restore_measurement(edit self, caller: Int, chosen: Upload) -> Int {
   if caller != coordinator_id { return 403 }
   for edit it in @uploads {
-    if chosen.any(one => it.is_copy_of(one)) { it.rejected_at = none }
+    if it.is_copy_of(chosen) { it.rejections.clear() }
   }
 
   204
@@ -184,7 +197,7 @@ pub fn Model.end(edit self, caller: Int, campaign: Campaign) -> Int {
 pub fn Model.sets(self, campaign: Campaign, window: Int, observer_id: Int) -> List<List<Reading>> {
   usable = @uploads
     .filter(
-      it => it.observer_id == observer_id and not it.is_withdrawn() and it.rejected_at is none
+      it => it.observer_id == observer_id and not it.is_withdrawn() and it.rejected_at() is none
     )
     .filter(it => is_same_star(it.star, campaign.star))
     .filter(it => campaign.window_of(it) == window)
@@ -361,7 +374,7 @@ pub fn Entry.place(self) -> (Moment, Int, Text, Magnitudes, Magnitudes) {
 
 // The first of reasons 1 to 5 that applies.
 fn Model.fault(self, campaign: Campaign, it: Upload) -> Text? {
-  if it.rejected_at is not none { return "rejected" }
+  if it.rejected_at() is not none { return "rejected" }
   if @uploads.all(other => not other.is_copy_of(it) or other.is_withdrawn()) { return "withdrawn" }
   if not campaign.request.filters.has(it.reading.filter) { return "other_filter" }
   if campaign.window_of(it) is none { return "outside_windows" }

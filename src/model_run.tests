@@ -21,20 +21,22 @@ type Play {
 }
 
 // Which steps a run takes. With `copies`, a few measurements are sent and deleted over and over.
-pub type Focus = everything | copies
+// With `rejections`, batches that partly overlap are rejected and restored.
+pub type Focus = everything | copies | rejections
 
 pub fn run(clients: [TestClient], focus: Focus, seed: u32, steps: Int) {
   // The server's clock stays under a minute ahead of this one, and all times are whole minutes.
   now = time.parse("2027-03-01T09:00:00Z") else panic("that's a time")
   account_ids = List.filled_by(clients.size, at => at + 1)
   var play = Play { clients, model: Model { now, account_ids }, rng: random.new(seed) }
-  campaign_count = if focus is :copies { 1 } else { 3 }
+  campaign_count = if focus is :everything { 3 } else { 1 }
   for _ in 0..campaign_count { play.add_campaign() }
 
   for _ in 0..steps {
     match focus {
       :everything => play.step()
       :copies => play.step_with_copies()
+      :rejections => play.step_with_rejections()
     }
 
     play.compare()
@@ -83,6 +85,18 @@ fn Play.step_with_copies(edit self) {
     13..=15 => @restore()
     16..=17 => @pledge()
     18 => @repeat_withdrawals()
+    else => @pass_time()
+  }
+}
+
+fn Play.step_with_rejections(edit self) {
+  if @model.uploads.all(it => it.observer_id == model.coordinator_id) { return @upload_set() }
+  match @rng.below(12) {
+    0..=2 => @upload_overlap()
+    3..=5 => @delete_batch(model.coordinator_id)
+    6 => @delete_measurement(model.coordinator_id)
+    7..=8 => @restore()
+    9 => @reject_by_mistake()
     else => @pass_time()
   }
 }
@@ -159,6 +173,15 @@ fn Play.upload_batch_again(edit self) {
   @upload(@usually(earlier.observer_id), batch.map(it => (it.star.upper_ascii(), it.reading)))
 }
 
+// Sends some of an observer's log again, with one measurement that may be new.
+fn Play.upload_overlap(edit self) {
+  earlier = pick(edit @rng, @model.uploads)
+  log = @model.uploads.filter(it => it.observer_id == earlier.observer_id)
+  again = List.filled_by(2, _ => pick(edit @rng, log)).map(it => (it.star, it.reading))
+  new = Reading { ..earlier.reading, taken_at: earlier.reading.taken_at - 1m }
+  @upload(earlier.observer_id, again + [(earlier.star, new)])
+}
+
 data Sent is Json { star: Text, reading: format.Flat<Reading> }
 
 fn Play.upload(edit self, caller: Int, sent: [(Text, Reading)]) {
@@ -171,18 +194,18 @@ fn Play.deleter(edit self, observer_id: Int) -> Int {
   if @rng.below(5) == 0 { model.coordinator_id } else { @usually(observer_id) }
 }
 
-fn Play.delete_batch(edit self) {
+fn Play.delete_batch(edit self, deleter: Int? = none) {
   chosen = @rng.choice(@model.uploads) else return
-  (caller, id) = (@deleter(chosen.observer_id), chosen.batch_id)
+  (caller, id) = (deleter else @deleter(chosen.observer_id), chosen.batch_id)
   expect @client(caller).delete("/batches/{id}").status() == @model.delete_batch(caller, id)
   if caller == chosen.observer_id { @withdrawals.push((caller, "/batches/{id}")) }
 }
 
-fn Play.delete_measurement(edit self) {
+fn Play.delete_measurement(edit self, deleter: Int? = none) {
   if @model.uploads.is_empty() { return }
   id = 1 + @rng.below(@model.uploads.size)
   observer_id = @model.uploads[id - 1].observer_id
-  caller = @deleter(observer_id)
+  caller = deleter else @deleter(observer_id)
   expect @client(caller).delete("/measurements/{id}").status()
     == @model.delete_measurement(caller, id)
   if caller == observer_id { @withdrawals.push((caller, "/measurements/{id}")) }
@@ -201,10 +224,23 @@ fn Play.restore(edit self) {
   chosen = @model.uploads[id - 1]
   if @rng.below(2) == 0 {
     expect @client(caller).post("/measurements/{id}/restore", "").status()
-      == @model.restore(caller, [chosen])
+      == @model.restore_measurement(caller, chosen)
   } else {
     expect @client(caller).post("/batches/{chosen.batch_id}/restore", "").status()
-      == @model.restore(caller, @model.uploads.filter(it => it.batch_id == chosen.batch_id))
+      == @model.restore_batch(caller, chosen.batch_id)
+  }
+}
+
+// Rejects and restores each batch that isn't rejected itself. The model isn't told, since undoing a
+// mistake must leave everything as it was.
+fn Play.reject_by_mistake(self) {
+  coordinator = @client(model.coordinator_id)
+  others = @model.uploads.filter(it => it.observer_id != model.coordinator_id)
+  standing = others.flat_map(it => it.rejections).filter_map(it => it.batch_id)
+  for id in Set.of(others.map(it => it.batch_id)) {
+    if standing.has(id) { continue }
+    expect coordinator.delete("/batches/{id}").status() == 204
+    expect coordinator.post("/batches/{id}/restore", "").status() == 204
   }
 }
 
@@ -287,7 +323,7 @@ fn Play.compare_measurements(edit self, reader: Int) {
   )
     == @model.uploads
       .filter(it => reader == it.observer_id or reader == model.coordinator_id)
-      .map(it => (it.observer_id, it.is_withdrawn(), it.rejected_at))
+      .map(it => (it.observer_id, it.is_withdrawn(), it.rejected_at()))
 }
 
 fn Play.compare_pledges(edit self, reader: Int) {
