@@ -23,6 +23,7 @@ None.
 17. Following `next` through either list gives each entry that was there throughout exactly once, in order, whatever changes between pages.
 18. A light curve's file shows its points as they stood at one moment, and is never cut short.
 19. A grace changes only which measurements count. The times that are shown, when a window is wanted or missed, and pledging, canceling and ending all ignore it, and a grace of 0 changes nothing.
+20. Restoring a batch lifts no other rejection, except one from a build that didn't record what was rejected.
 
 ## Other rules
 - A campaign's windows don't overlap, so one that's longer than its interval is refused.
@@ -38,7 +39,7 @@ None.
 - An unfilled window is wanted in all of its filters, even if someone has part of a set.
 - A night runs from noon to noon on the caller's clock, which is UTC unless they say otherwise, and goes by its evening's date. Nothing checks that the star is up or the sky is dark.
 - An upload that's saved while a withdrawal is under way, and that the withdrawal didn't see, counts as uploaded since. If an older build made the withdrawal, this goes by `uploaded_at` and `withdrawn_at` instead.
-- A coordinator can reject another coordinator's data, and can restore their own. A rejection that's repeated after a restore takes effect again, unless it repeats an `Idempotency-Key`.
+- A coordinator can reject another coordinator's data, and can restore their own. A rejection that's repeated after a restore takes effect again, unless it repeats an `Idempotency-Key`. So rejecting a batch again covers any of it that was restored singly, from that time on.
 - A pledge is unmet once one of its windows has closed without that volunteer's set, even if someone else filled it. A late upload mends it.
 - A volunteer may cancel a window until it closes, since clouds come without warning. Coordinators then see no trace of that part of the pledge.
 - A pledge can't include a window that has closed, or one that the same volunteer has already pledged.

@@ -227,14 +227,22 @@ pub fn all_rejections(coordinator: Coordinator) -> sql.Writable<Rejections, sql.
   Rejections.whole().for_staff(coordinator.staff)
 }
 
-// Rejects these measurements, even if they're withdrawn. One that's already rejected keeps its
+// What a coordinator deleted, to make a rejection.
+pub type Source = batch | measurement
+
+// Rejects its measurements, even if they're withdrawn. One that it has already rejected keeps its
 // time.
-pub fn reject(user: MemberOrCoordinator, chosen: sql.Where<Measurements>) -> sql.Statement {
+pub fn reject(user: MemberOrCoordinator, source: Source, id: Int) -> sql.Statement {
   staff = user.staff else fail error.forbidden()
+  chosen: sql.Where<Measurements> = match source {
+    :batch => "batch_id = {id}"
+    :measurement => "id = {id}"
+  }
+
   """
     insert into {Rejections.whole().for_staff(staff)}
-      (observer_id, star_key, "filter", taken_at, magnitude, uncertainty)
-    select observer_id, star_key, "filter", taken_at, magnitude, uncertainty
+      (observer_id, star_key, "filter", taken_at, magnitude, uncertainty, source, source_id)
+    select observer_id, star_key, "filter", taken_at, magnitude, uncertainty, {source.name}, {id}
     from {visible_measurements(user).where(chosen)}
     on conflict do nothing
     """

@@ -122,8 +122,9 @@ fn list_measurements(
   if search.batch_id is some(id) { rows = rows.where("batch_id = {id}") }
   if search.observer_id is some(id) { rows = rows.where("observer_id = {id}") }
   if search.star is some(star) { rows = rows.where("star_key = {star_key(star)}") }
+  rejections = access.visible_rejections(user)
   listed: sql.Rows<Listed> = """
-    select *, (select rejected_at from {access.visible_rejections(user)} where {rejection_applies})
+    select *, (select min(rejected_at) from {rejections} where {rejection_applies}) as rejected_at
     from {rows}
     """
   db.page<Listed>(listed, "id", paging.page())
@@ -131,9 +132,7 @@ fn list_measurements(
 
 fn delete_batch(user: MemberOrCoordinator, edit tx: Tx, id: Int) {
   batch = error.found(tx.find<Batch>(access.visible_batches(user), id))
-  if batch.observer_id != user.account_id() {
-    return tx.execute(access.reject(user, "batch_id = {id}"))
-  }
+  if batch.observer_id != user.account_id() { return tx.execute(access.reject(user, :batch, id)) }
 
   // What another batch also has still stands, so an observer can send a corrected file and then
   // withdraw the first one.
@@ -151,7 +150,9 @@ data Chosen is Row {
 fn delete_measurement(user: MemberOrCoordinator, edit tx: Tx, id: Int) {
   chosen = error.found(tx.find<Chosen>(access.visible_measurements(user), id))
   it = chosen.measurement
-  if it.observer_id != user.account_id() { return tx.execute(access.reject(user, "id = {id}")) }
+  if it.observer_id != user.account_id() {
+    return tx.execute(access.reject(user, :measurement, id))
+  }
 
   // If it's already withdrawn, what's been uploaded since is left alone. An older build recorded
   // only the time of a withdrawal.
@@ -170,16 +171,28 @@ fn delete_measurement(user: MemberOrCoordinator, edit tx: Tx, id: Int) {
     """))
 }
 
+// Lifts the batch's own rejection. One whose source wasn't recorded may be that, so it goes too.
 fn restore_batch(coordinator: Coordinator, edit tx: Tx, id: Int) {
-  restore(coordinator, edit tx, "batch_id = {id}")
+  restore(
+    coordinator,
+    edit tx,
+    chosen: "batch_id = {id}",
+    lifted: "(source = 'batch' and source_id = {id}) or source = 'unknown'",
+  )
 }
 
 fn restore_measurement(coordinator: Coordinator, edit tx: Tx, id: Int) {
-  restore(coordinator, edit tx, "id = {id}")
+  restore(coordinator, edit tx, chosen: "id = {id}", lifted: "true")
 }
 
-// Lifts the rejections of these measurements, or fails with 404 if there's no such measurement.
-fn restore(coordinator: Coordinator, edit tx: Tx, chosen: sql.Where<access.Measurements>) {
+// Lifts those rejections from the chosen measurements, or fails with 404 if there's no such
+// measurement.
+fn restore(
+  coordinator: Coordinator,
+  edit tx: Tx,
+  chosen: sql.Where<access.Measurements>,
+  lifted: sql.Where<access.Rejections>,
+) {
   measurements = access.all_measurements(coordinator).where(chosen)
   _ = error.found(tx.one<Int>("select id from {measurements} limit 1"))
 
@@ -188,6 +201,8 @@ fn restore(coordinator: Coordinator, edit tx: Tx, chosen: sql.Where<access.Measu
   rejections = access.all_rejections(coordinator)
   tx.execute("""
     delete from {rejections} where id = any(array(
-      select (select rejection.id from {rejections} where {rejection_applies}) from {measurements}))
+      select unnest(array(
+        select rejection.id from {rejections.where(lifted)} where {rejection_applies}))
+      from {measurements}))
     """)
 }

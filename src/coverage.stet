@@ -73,7 +73,7 @@ fn read_rejected(
 ) -> List<Measurement> {
   (from, until) = campaign.request.span(windows)
   tx.all<Measurement>("""
-    select observer_id, "filter", taken_at, magnitude, uncertainty
+    select distinct observer_id, taken_at, "filter", magnitude, uncertainty
     from {access.rejections_for_matching()}
     where observer_id = {observer_id} and star_key = {star_key(campaign.star)}
       and taken_at >= {from} and taken_at < {until}

@@ -214,5 +214,21 @@ pub Migrations is db.Schema {
         """,
     ).block_rollback(),
     db_rules.on_update("grace_is_not_edited", "campaign", "new.grace_seconds = old.grace_seconds"),
+
+    // A measurement now has a row for each rejection that covers it, which names the batch or the
+    // measurement that was deleted. Nothing recorded that for the older ones. An older build would
+    // lift them all together, so it must not start.
+    db.step(
+      "add_rejection_source",
+      """
+        alter table rejection
+        add column source text not null default 'unknown'
+          check (source in ('batch', 'measurement', 'unknown')),
+        add column source_id bigint not null default 0,
+        drop constraint rejection_observer_id_star_key_taken_at_filter_magnitude_un_key,
+        add constraint rejection_by_copy unique (
+          observer_id, star_key, taken_at, filter, magnitude, uncertainty, source, source_id)
+        """,
+    ).block_rollback(),
   ]
 }

@@ -191,7 +191,7 @@ fn judge(
   until: Moment,
 ) -> List<Judged> {
   rejected = Set.of(tx.all<Measurement>("""
-    select observer_id, "filter", taken_at, magnitude, uncertainty from {source.rejections}
+    select distinct observer_id, taken_at, "filter", magnitude, uncertainty from {source.rejections}
     where observer_id = {observer_id} and taken_at >= {from} and taken_at < {until}
     order by taken_at
     """))

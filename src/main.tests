@@ -676,6 +676,43 @@ test "restoring a batch leaves later rejections, but restoring a measurement lif
   })
 }
 
+test "any batch with a copy lifts an older build's rejection, but not one that was repeated since" {
+  rejected_earlier: Sql = """
+    insert into account (name, role, uploaded) values ('ann', 'volunteer', 2);
+    insert into batch (observer_id, size) values (2, 1), (2, 1);
+    insert into measurement (
+      batch_id, observer_id, star, star_key, "filter", taken_at, magnitude, uncertainty)
+    select id, observer_id, 'SS Cyg', 'sscyg', 'V', '2027-02-24T20:00:00Z', 11.9, 0.02 from batch;
+    insert into rejection (
+      observer_id, star_key, "filter", taken_at, magnitude, uncertainty, rejected_at)
+    values (2, 'sscyg', 'V', '2027-02-24T20:00:00Z', 11.9, 0.02, '2027-02-27')
+    """
+  test_db.run(main, database.Migrations.steps[..23], inserts: [rejected_earlier], () => {
+    is_repeated = each(false, true)
+    if is_repeated { expect admin().delete("/batches/1").status() == 204 }
+
+    expect days_rejected() == "27 27"
+    restore("/batches/2")
+    expect days_rejected() == if is_repeated { "01 01" } else { "" }
+  })
+}
+
+test "a rejection that arrives during another batch's restore stands" {
+  with_server(() => {
+    (ann, cy) = (add_member("ann"), add_member("cy", :coordinator))
+    _ = (upload(ann, full_set(1) + full_set(2)), upload(ann, full_set(1)), cy.delete("/batches/1"))
+    statuses = simulate(only: [], () => {
+      tasks.map_index(3, i => match i {
+        0 => admin().post("/batches/1/restore", "").status()
+        1 => cy.delete("/batches/2").status()
+        else => cy.delete("/measurements/3").status()
+      })
+    })
+
+    expect statuses == [204, 204, 204] and rejected() == [1, 2, 3, 5, 6]
+  })
+}
+
 test "an upload and a withdrawal that arrive during a restore both take effect" {
   with_server(() => {
     (ann, _) = (add_member("ann"), add_past_campaign())
