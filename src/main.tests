@@ -730,6 +730,66 @@ test "an upload and a withdrawal that arrive during a restore both take effect" 
   })
 }
 
+// ## Stars' names
+
+// `star` is written as in JSON.
+fn add_campaign_on(star: Str) -> Int {
+  add_campaign(ss_cyg.replace(":10}", ":3}").replace("SS Cyg", star))
+}
+
+test "leading zeros after a V don't make another star, but other zeros do" {
+  with_server(() => {
+    (ann, _) = (add_member("ann"), add_campaign_on("V339 Del"))
+    _ = upload(ann, of_star("V0339 Del", full_set(1)) + of_star(`\ufeffv 00339del`, full_set(2)))
+    _ = upload(ann, of_star("V3390 Del", full_set(3)) + of_star("V3039 Del", full_set(3)))
+    expect states() == "ffm"
+    expect ann.get("/campaigns?star=V0339%20Del").text_at("items.0.star") == "V339 Del"
+    found = ann.get("/measurements?star=V339%20Del")
+    expect found.int_at("items.size") == 4 and found.text_at("items.3.star") == "\u{feff}v 00339del"
+  })
+}
+
+test "a minus sign or an unseen character doesn't make another star, but a missing hyphen does" {
+  with_server(() => {
+    (ann, _) = (add_member("ann"), add_campaign_on("ASASSN-14cl"))
+    for at, star in [`ASASSN\u221214cl`, `ASASSN-\u200b14cl`, "ASASSN14cl"] {
+      expect upload(ann, of_star(star, full_set(at + 1))).status() == 201
+    }
+
+    expect states() == "ffm"
+  })
+}
+
+test "a new star's name is refused if it's all ignored, or has a control character" {
+  with_server(() => {
+    (ann, _) = (add_member("ann"), add_past_campaign())
+    for bad in [`\u200b `, `SS\u0000Cyg`, `SS\u0001Cyg`] {
+      campaign = admin().post("/campaigns", ss_cyg.replace("SS Cyg", bad))
+      expect campaign.status() == 400 and campaign.text_at("field") == "star"
+      batch = upload(ann, [taken("B", 1)] + of_star(bad, [taken("V", 1)]))
+      expect batch.status() == 400 and batch.text_at("field") == "measurements[1].star"
+    }
+
+    expect ann.get("/measurements").int_at("items.size") == 0
+    expect upload(ann, of_star(`SS\tCyg`, full_set(1))).status() == 201 and states() == "fmm"
+  })
+}
+
+test "a NUL in a search, a title or an account's name is refused, and its field is named" {
+  with_server(() => {
+    replies = [
+      admin().get("/campaigns?star=SS%00Cyg"),
+      admin().get("/measurements?star=SS%00Cyg"),
+      admin().post("/campaigns", ss_cyg.replace("Outburst", `\u0000`)),
+      admin().post("/accounts", `{"name":"a\u0000","role":"volunteer"}`),
+    ]
+
+    expect replies.map(it => it.status()) == [400, 400, 400, 400]
+    expect replies.map(it => json.parse(it.body).at("field").opt_text() else "")
+      == ["star", "star", "title", "name"]
+  })
+}
+
 // ## Pledges
 
 fn pledge(volunteer: TestClient, first: Int, last: Int, campaign: Int = 1) -> Reply {
