@@ -76,9 +76,17 @@ pub data Model {
   promises: List<Promise> = [],
 }
 
-fn is_same_star(a: Str, b: Str) -> Bool {
-  a.replace(" ", "").lower_ascii() == b.replace(" ", "").lower_ascii()
+// This knows just the characters that model_run.tests uses. photometry.tests tries the rest.
+fn plain_name(star: Str) -> Text {
+  name = star.replace(" ", "").replace("\u{feff}", "").replace("\u{2212}", "-").lower_ascii()
+  if name.starts_with("v0") and name.size > 2 and name[2].is_digit() {
+    return plain_name("v{name[2..]}")
+  }
+
+  name
 }
+
+fn is_same_star(a: Str, b: Str) -> Bool { plain_name(a) == plain_name(b) }
 
 fn Upload.is_copy_of(self, other: Upload) -> Bool {
   @observer_id == other.observer_id

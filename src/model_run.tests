@@ -8,7 +8,7 @@ import server/scenarios { TestClient, kill, start, wait }
 import ./model { Campaign, Entry, Magnitudes, Model, Reading, Request, Schedule }
 
 // The first two are one star.
-const stars: List<Text> = ["SS Cyg", "ss  cyg", "Z Cam"]
+const stars: List<Text> = ["V339 Del-B", "\u{feff}v 0339  del\u{2212}b", "V3039 Del-B"]
 const uncertainties: List<Magnitudes> = [0.01, 0.02, 0.02, 0.03]
 
 // `clients` are in order of id: the coordinator, a researcher, and then volunteers.
