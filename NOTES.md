@@ -1,7 +1,7 @@
 # Notes
 
 ## Open questions
-None.
+- Should a withdrawal from before spellings were matched take the copies under other spellings? Nothing recorded whether it was of a batch, which leaves copies, and its observer may have been correcting the name. For now an upgrade withdraws nothing, so those copies count until the measurement is deleted again.
 
 ## Rules that must always hold
 1. A window is filled only by one observer's complete set: every filter, precise enough, inside the window or its grace, and taken within the allowed time.
@@ -24,6 +24,7 @@ None.
 18. A light curve's file shows its points as they stood at one moment, and is never cut short.
 19. A grace changes only which measurements count. The times that are shown, when a window is wanted or missed, and pledging, canceling and ending all ignore it, and a grace of 0 changes nothing.
 20. Restoring a batch lifts no other rejection, except one from a build that didn't record what was rejected.
+21. Spellings of one star give the same coverage and the same rejections, whenever they were stored.
 
 ## Other rules
 - A campaign's windows don't overlap, so one that's longer than its interval is refused.
@@ -35,6 +36,8 @@ None.
 - No pledge is needed to fill a window or be credited, and a pledge doesn't stop a window from being wanted.
 - Measurements count whenever they're uploaded, whether before the campaign was asked for or after it's over. One that's dated in the future is refused.
 - Times are RFC 3339, in the years 1800 to 2999. Magnitudes run from -30 to 40 and uncertainties from above 0 to 10, with at most six decimal places.
+- In a star's name, the number 0 keeps one zero, so V00 Del is V0 Del and not V Del. An ignored character parts a letter from a combining accent, as a space does.
+- A search takes any name that an older build could store, even one that a new campaign or measurement can't have. A NUL in a search, a title or an account's name gets 400, with its `field`.
 - If an observer has several sets in a window, the one that was finished first is shown.
 - An unfilled window is wanted in all of its filters, even if someone has part of a set.
 - A night runs from noon to noon on the caller's clock, which is UTC unless they say otherwise, and goes by its evening's date. Nothing checks that the star is up or the sky is dark.

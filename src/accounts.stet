@@ -17,7 +17,7 @@ pub fn add_routes(edit router: access.Router) {
   router.change("POST /accounts/:id/token", replace_token, key: :ignored)
 }
 
-type Name = Text where 1 <= it.char_count() <= 100
+type Name = Text where 1 <= it.char_count() <= 100, not it.has('\0'), "can't have a NUL"
 
 data NewAccount is Json { name: Name, role: Role }
 data Added is Json, Row { id: Int }

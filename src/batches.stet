@@ -11,7 +11,7 @@ import server/owned
 import server/row
 import server/verbs { Verbs }
 import ./access { Coordinator, Member, MemberOrCoordinator }
-import ./photometry { Filter, Magnitude, Measurement, Star, Uncertainty, star_key }
+import ./photometry { Filter, Magnitude, Measurement, SoughtStar, Star, Uncertainty, star_key }
 import ./schedule { Time }
 
 const max_batch_size = 10_000
@@ -110,7 +110,7 @@ const rejection_applies: Sql = """
 data MeasurementSearch is http.Query {
   batch_id: Int? = none,
   observer_id: Int? = none,
-  star: Star? = none,
+  star: SoughtStar? = none,
 }
 
 fn list_measurements(

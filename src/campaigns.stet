@@ -10,7 +10,7 @@ import server/row_ids { Id }
 import server/verbs { Verbs }
 import ./access { Campaigns, Member, MemberOrCoordinator, Researcher }
 import ./matching { Request }
-import ./photometry { Star, star_key }
+import ./photometry { SoughtStar, Star, star_key }
 import ./schedule { opening }
 
 pub fn add_routes(edit router: access.Router) {
@@ -33,7 +33,7 @@ pub fn find(edit tx: Tx, id: Int) -> Campaign {
   error.found(tx.find<Campaign>(access.campaigns(), id))
 }
 
-type Title = Text where 1 <= it.char_count() <= 200
+type Title = Text where 1 <= it.char_count() <= 200, not it.has('\0'), "can't have a NUL"
 data NewCampaign is Json { title: Title, star: Star, request: Request }
 
 fn add_campaign(researcher: Researcher, edit tx: Tx, new: NewCampaign) -> Created<Campaign> {
@@ -55,7 +55,7 @@ fn add_campaign(researcher: Researcher, edit tx: Tx, new: NewCampaign) -> Create
     """)))
 }
 
-data Search is http.Query { star: Star? = none }
+data Search is http.Query { star: SoughtStar? = none }
 
 fn list_campaigns(_: Member, search: Search, paging: owned.Wanted<100>) -> Page<Campaign> {
   var rows = access.campaigns()

@@ -230,5 +230,43 @@ pub Migrations is db.Schema {
           observer_id, star_key, taken_at, filter, magnitude, uncertainty, source, source_id)
         """,
     ).block_rollback(),
+
+    // This does to each stored key what `star_key` has begun to do, so the rule that keeps a
+    // campaign's key is set aside meanwhile. Of rejections that turn out to be the same, the
+    // earliest is kept. An older build would use the old keys, so it must not start.
+    db_rules.drop("campaign_only_shrinks"),
+    db.step(
+      "respell_star_keys",
+      """
+        create function respelled(key text) returns text language sql immutable
+        return regexp_replace(
+          regexp_replace(
+            regexp_replace(key, '[\\u00ad\\u200b-\\u200f\\u202a-\\u202e\\u2060-\\u2069\\ufeff]', '', 'g'),
+            '[\\u2010-\\u2015\\u2212]', '-', 'g'),
+          '^v0+(?=[0-9])', 'v');
+        delete from rejection where id in (
+          select id from (
+            select id, row_number() over (
+              partition by observer_id, respelled(star_key), taken_at, "filter", magnitude,
+                uncertainty, source, source_id
+              order by rejected_at, id) as turn
+            from rejection) numbered
+          where turn > 1);
+        update rejection set star_key = respelled(star_key) where star_key <> respelled(star_key);
+        update measurement set star_key = respelled(star_key) where star_key <> respelled(star_key);
+        update campaign set star_key = respelled(star_key) where star_key <> respelled(star_key);
+        drop function respelled
+        """,
+    ).block_rollback(),
+    db_rules.on_update(
+      "campaign_still_only_shrinks",
+      "campaign",
+      """
+        new.star_key = old.star_key and new.starts_at = old.starts_at
+        and new.interval_minutes = old.interval_minutes and new.window_minutes = old.window_minutes
+        and new.filters = old.filters and new.max_uncertainty = old.max_uncertainty
+        and new.max_spread_seconds = old.max_spread_seconds and new.window_count <= old.window_count
+        """,
+    ),
   ]
 }
