@@ -225,6 +225,17 @@ test "a quota counts what was withdrawn, but not what was refused or another's u
   })
 }
 
+test "sending a log again leaves room for new measurements" {
+  nearly_full: Sql = "update account set uploaded = 999994"
+  test_db.run(main, database.Migrations.steps, inserts: [nearly_full], () => {
+    for log in [full_set(1), full_set(1) + full_set(2), full_set(3)] {
+      expect upload(admin(), log).status() == 201
+    }
+
+    expect upload(admin(), [taken("B", 4)]).text_at("code") == "quota"
+  })
+}
+
 // ## Windows
 
 fn full_set(window: Int) -> List<Text> { [taken("B", window), taken("V", window, 10)] }
