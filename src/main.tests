@@ -236,6 +236,58 @@ test "sending a log again leaves room for new measurements" {
   })
 }
 
+// One of eight measurements that barely differ, and one of two ways to write it.
+type Variation = Int where 0 <= it <= 7
+data Drawn { variation: Variation, is_rewritten: Bool }
+
+fn Drawn.text(self) -> Text {
+  base = taken("B", 1)
+  text = [
+    base,
+    taken("V", 1),
+    taken("B", 2),
+    taken("V", 2),
+    base.replace("SS Cyg", "RS Cyg"),
+    base.replace("00.000Z", "00.000001Z"),
+    base.replace("11.9", "11.900001"),
+    base.replace("0.02", "0.019999"),
+  ][@variation]
+  if not @is_rewritten { return text }
+  text.replace(" Cyg", `\u200bcyg`).replace("11.9,", "11.900,").replace(`Z"`, `+00:00"`)
+}
+
+type DrawnBatch = List<Drawn> where 1 <= it.size <= 4
+type Fate = kept | withdrawn | rejected
+type Uploads = List<(DrawnBatch, Fate)> where 4 <= it.size <= 10
+type Room = Int where 0 <= it <= 8
+
+test "an upload is refused just if it needs more room than is left" (uploads: Uploads, room: Room) {
+  set_time_limit(5m)
+  with_server(() => {
+    (ann, bo) = (add_member("ann"), add_member("bo"))
+    expect status_of("update account set uploaded = {1_000_000 - room} where id = 2") == 204
+    var stored = List<Variation>()
+    for (batch, fate) in uploads {
+      sent = batch.map(it => it.text())
+      expect upload(bo, sent).status() == 201
+      reply = upload(ann, sent)
+      all = stored + batch.map(it => it.variation)
+      if Set.of(all).size > room {
+        expect reply.status() == 409 and reply.text_at("code") == "quota"
+        continue
+      }
+
+      expect reply.status() == 201
+      stored = all
+      if fate is :kept { continue }
+      deleter = if fate is :withdrawn { ann } else { admin() }
+      expect deleter.delete("/batches/{reply.int_at("id")}").status() == 204
+    }
+
+    expect ann.get("/measurements").int_at("items.size") == stored.size
+  })
+}
+
 // ## Windows
 
 fn full_set(window: Int) -> List<Text> { [taken("B", window), taken("V", window, 10)] }
