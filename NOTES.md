@@ -25,6 +25,7 @@
 19. A grace changes only which measurements count. The times that are shown, when a window is wanted or missed, and pledging, canceling and ending all ignore it, and a grace of 0 changes nothing.
 20. Restoring a batch lifts no other rejection, except one from a build that didn't record what was rejected.
 21. Spellings of one star give the same coverage and the same rejections, whenever they were stored.
+22. Sending copies never uses up an observer's room for new measurements.
 
 ## Other rules
 - A campaign's windows don't overlap, so one that's longer than its interval is refused.
@@ -53,4 +54,4 @@
 - A light curve's file has each name just as a coordinator entered it, even one that a spreadsheet would take for a formula.
 - A gap is a run of closed, unfilled windows. Of equally long ones, the earliest comes first.
 - A campaign has at most 10,000 windows, and lasts at most a hundred years. It can be ended, but not edited or deleted.
-- A batch has at most 10,000 measurements and 4 MiB. An account may upload a million measurements in all, counting withdrawn and rejected ones, and no route raises that. Campaigns, pledges and idempotency keys have no quota.
+- A batch has at most 10,000 measurements and 4 MiB. No route raises an account's allowances. Campaigns, pledges and idempotency keys have no quota.

@@ -133,6 +133,12 @@ pub fn count_upload(member: Member, size: Int) -> sql.Statement<sql.Returning<In
   "update {account} set uploaded = uploaded + {size} returning uploaded"
 }
 
+// The same, for how many of those were copies.
+pub fn count_copies(member: Member, size: Int) -> sql.Statement<sql.Returning<Int>> {
+  account = Accounts.writable(member.caller.owner())
+  "update {account} set copies = copies + {size} returning copies"
+}
+
 pub type Campaigns {}
 
 Campaigns is tables.OfMember {
@@ -209,6 +215,17 @@ pub fn withdraw(user: MemberOrCoordinator, chosen: sql.Where<Measurements>) -> s
 // Everyone's, whoever is calling. package.stet lets no other file but coverage.stet call this.
 pub fn measurements_for_matching() -> sql.Rows<Measurements> {
   Measurements.whole().shared().read_only()
+}
+
+pub type DistinctMeasurements {}
+
+DistinctMeasurements is tables.OfMember {
+  name = "distinct_measurement"
+  member_column = "observer_id"
+}
+
+pub fn own_distinct_measurements(member: Member) -> sql.Writable<DistinctMeasurements> {
+  DistinctMeasurements.writable(member.caller.owner())
 }
 
 pub type Rejections {}

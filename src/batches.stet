@@ -16,8 +16,10 @@ import ./schedule { Time }
 
 const max_batch_size = 10_000
 
-// This also bounds the memory that matching needs, since it reads one observer at a time.
-const max_uploaded = 1_000_000
+// An account's two allowances. They also bound the memory that matching needs, since it reads one
+// observer at a time.
+const max_distinct = 1_000_000
+const max_copies = 1_000_000
 
 pub fn add_routes(edit router: access.Router) {
   router.with(http.Options { max_body: 4 << 20, cpu: 2s }, group => {
@@ -53,12 +55,8 @@ fn upload(observer: Member, edit tx: Tx, new: NewBatch) -> Created<Batch> {
     fail error.with_field(error.bad_request("is in the future"), "measurements[{at}].taken_at")
   }
 
+  use_allowances(observer, edit tx, new.measurements)
   size = new.measurements.size
-  uploaded = row.required(tx.execute_one<Int>(access.count_upload(observer, size)))
-  if uploaded > max_uploaded {
-    fail error.conflict("an account may upload {max_uploaded} measurements", code: "quota")
-  }
-
   batch = row.required(
     tx.execute_one<Batch>(
       "insert into {access.own_batches(observer)} (size) values ({size}) returning *"
@@ -71,6 +69,44 @@ fn upload(observer: Member, edit tx: Tx, new: NewBatch) -> Created<Batch> {
 
   _ = tx.insert_all(access.own_measurements(observer), rows)
   Created(batch)
+}
+
+// What one observer's copies have in common.
+data CopyKey is Row {
+  star_key: Text,
+  taken_at: Time,
+  filter: Filter,
+  magnitude: Magnitude,
+  uncertainty: Uncertainty,
+}
+
+fn Sent.copy_key(self) -> CopyKey {
+  Sent { star, filter, taken_at, magnitude, uncertainty } = self
+  CopyKey { star_key: star_key(star), taken_at, filter, magnitude, uncertainty }
+}
+
+// Fails with 409 if there's no room for these.
+fn use_allowances(observer: Member, edit tx: Tx, sent: [Sent]) {
+  // This comes first, so that the observer's uploads take turns.
+  uploaded = row.required(tx.execute_one<Int>(access.count_upload(observer, sent.size)))
+
+  // A search for copies would conflict with other observers' uploads, whereas an insert doesn't.
+  added = tx.insert_all_new_and_count(
+    access.own_distinct_measurements(observer),
+    "observer_id, star_key, taken_at, filter, magnitude, uncertainty",
+    sent.map(it => it.copy_key()),
+  )
+  copies = row.required(tx.execute_one<Int>(access.count_copies(observer, sent.size - added)))
+  if uploaded - copies > max_distinct {
+    fail error.conflict("an account may upload {max_distinct} distinct measurements", code: "quota")
+  }
+
+  if copies > max_copies {
+    fail error.conflict(
+      "an account may upload {max_copies} copies, so send only new measurements",
+      code: "too_many_copies",
+    )
+  }
 }
 
 data BatchSearch is http.Query { observer_id: Int? = none }

@@ -11,9 +11,9 @@ import ./photometry { Measurement, star_key }
 import ./schedule { Run }
 import ./access
 
-// For the routes that match, since one observer may have a million measurements of a star.
-// That takes about a second and 230 MB.
-pub const route_limits = http.Options { cpu: 10s, memory: 512 << 20 }
+// For the routes that match, since one observer may have a million measurements of a star, and as
+// many copies. That takes a few seconds, and up to 500 MB.
+pub const route_limits = http.Options { cpu: 10s, memory: 768 << 20 }
 
 // Returns everyone who has a measurement that might serve one of these windows, in order of id.
 pub fn observers(edit tx: Tx, campaign: Campaign, windows: Run) -> List<Int> {

@@ -268,5 +268,24 @@ pub Migrations is db.Schema {
         and new.max_spread_seconds = old.max_spread_seconds and new.window_count <= old.window_count
         """,
     ),
+
+    // This has a row for each measurement, however many copies it has. `copies` is how many of an
+    // account's `uploaded` were there already. An older build would update neither, so it must not
+    // start.
+    db.step(
+      "count_copies",
+      """
+        create table distinct_measurement as
+        select distinct observer_id, star_key, taken_at, "filter", magnitude, uncertainty
+        from measurement;
+        alter table distinct_measurement
+        add primary key (observer_id, star_key, taken_at, filter, magnitude, uncertainty),
+        add foreign key (observer_id) references account;
+        alter table account add column copies bigint not null default 0;
+        update account set copies = uploaded - counted.size
+        from (select observer_id, count(*) as size from distinct_measurement group by 1) counted
+        where counted.observer_id = account.id
+        """,
+    ).block_rollback(),
   ]
 }

@@ -221,7 +221,7 @@ test "a quota counts what was withdrawn, but not what was refused or another's u
     expect upload(admin(), full_set(1) + full_set(2)).text_at("code") == "quota"
     added = upload(admin(), full_set(1) + [taken("B", 2)])
     expect admin().delete("/batches/{added.int_at("id")}").status() == 204
-    expect upload(admin(), [taken("B", 1)]).text_at("code") == "quota"
+    expect upload(admin(), [taken("B", 3)]).text_at("code") == "quota"
   })
 }
 
@@ -233,6 +233,31 @@ test "sending a log again leaves room for new measurements" {
     }
 
     expect upload(admin(), [taken("B", 4)]).text_at("code") == "quota"
+  })
+}
+
+// Uses up all but this much of account 2's allowances.
+fn leave_room(distinct: Int, copies: Int) {
+  expect status_of("""
+    update account set uploaded = {2_000_000 - distinct - copies}, copies = {1_000_000 - copies}
+    where id = 2
+    """)
+    == 204
+}
+
+test "uploads of one measurement at once make it new just once, and can't share the last copy" {
+  with_server(() => {
+    ann = add_member("ann")
+    leave_room(distinct: 2, copies: 1)
+    statuses =
+      simulate(only: [], () => tasks.map_index(3, _ => upload(ann, [taken("B", 1)]).status()))
+    expect statuses.sorted() == [201, 201, 409]
+
+    refused = upload(ann, full_set(1))
+    expect refused.text_at("code") == "too_many_copies"
+    expect refused.text_at("error").contains("send only new measurements")
+    expect upload(ann, [taken("B", 2)]).status() == 201
+    expect upload(ann, full_set(1)).text_at("code") == "quota"
   })
 }
 
@@ -261,19 +286,25 @@ type Fate = kept | withdrawn | rejected
 type Uploads = List<(DrawnBatch, Fate)> where 4 <= it.size <= 10
 type Room = Int where 0 <= it <= 8
 
-test "an upload is refused just if it needs more room than is left" (uploads: Uploads, room: Room) {
+test "an upload is refused just if it needs more room than is left" (
+  uploads: Uploads,
+  room: Room,
+  copy_room: Room,
+) {
   set_time_limit(5m)
   with_server(() => {
     (ann, bo) = (add_member("ann"), add_member("bo"))
-    expect status_of("update account set uploaded = {1_000_000 - room} where id = 2") == 204
+    leave_room(room, copy_room)
     var stored = List<Variation>()
     for (batch, fate) in uploads {
       sent = batch.map(it => it.text())
       expect upload(bo, sent).status() == 201
       reply = upload(ann, sent)
       all = stored + batch.map(it => it.variation)
-      if Set.of(all).size > room {
-        expect reply.status() == 409 and reply.text_at("code") == "quota"
+      distinct = Set.of(all).size
+      if distinct > room or all.size - distinct > copy_room {
+        expect reply.status() == 409
+        expect reply.text_at("code") == if distinct > room { "quota" } else { "too_many_copies" }
         continue
       }
 
@@ -890,6 +921,16 @@ test "an older build's campaigns, measurements and rejections match under any sp
     expect rejected() == [1, 2, 5, 6, 7, 8] and days_rejected() == "26 26 26 26 26 26"
     restore("/batches/1")
     expect states() == "ffm" and rejected().is_empty()
+  })
+}
+
+test "what an older build stored counts toward the right allowance, under any spelling" {
+  test_db.run(main, database.Migrations.steps[..23], inserts: [spelled_earlier], () => {
+    expect test_db.rows("select uploaded, copies from account order by id")
+      == [["0", "0"], ["8", "4"]]
+    ann = with_token("ann", admin().post("/accounts/2/token", "").text_at("token"))
+    leave_room(distinct: 0, copies: 2)
+    expect upload(ann, of_star("V0339 Del", full_set(2))).status() == 201
   })
 }
 
