@@ -129,6 +129,9 @@ fn context(request: Request, kind: Kind, time: Moment) -> (Moment, Moment) {
     }
   }
 
+  // With one filter, a measurement is a set by itself, so nothing else need be read.
+  claim if request.filters.size == 1 { result == (time, time + 1us) }
+
   window = request.window_at(time) else return (time, time + 1us)
   (from, until) = request.span(Run { first: window, last: window })
   spread = 1s * request.max_spread_seconds
