@@ -122,6 +122,7 @@ fn context(request: Request, kind: Kind, time: Moment) -> (Moment, Moment) {
     every other: Moment {
       if is_in_window(request, window, time)
           and is_in_window(request, window, other)
+          and request.filters.size > 1
           and (kind is :unused
             or (other.micros() - time.micros()).abs() <= request.max_spread_seconds * 1_000_000) {
         result.0 <= other < result.1
@@ -129,9 +130,11 @@ fn context(request: Request, kind: Kind, time: Moment) -> (Moment, Moment) {
     }
   }
 
-  // With one filter, a measurement is a set by itself, so nothing else need be read.
+  // With one filter, a measurement is a set by itself, so nothing else need be read. That's
+  // proved by `verdicts.one_filter_needs_no_others`.
   claim if request.filters.size == 1 { result == (time, time + 1us) }
 
+  if request.filters.size == 1 { return (time, time + 1us) }
   window = request.window_at(time) else return (time, time + 1us)
   (from, until) = request.span(Run { first: window, last: window })
   spread = 1s * request.max_spread_seconds

@@ -221,3 +221,22 @@ pub proof fn order_is_ignored(
 
   prove is_in_a_set(request, a, rejected, it) == is_in_a_set(request, b, rejected, it)
 }
+
+// With one filter, a measurement's verdict depends on nothing but its own copies and rejection.
+pub proof fn one_filter_needs_no_others(
+  request: Request,
+  uploads: [Upload],
+  rejected: Set<Measurement>,
+  it: Measurement,
+) {
+  require request.filters.size == 1
+  claim if judge(request, uploads, rejected).get(it) is some(reason) {
+    reason == first_fault(request, uploads, rejected, it)
+  }
+
+  if first_fault(request, uploads, rejected, it) is none
+      and request.window_at(it.taken_at) is some(window) {
+    prove is_complete_set(request, Visit { window, observer_id: it.observer_id }, [it])
+    prove is_in_a_set(request, uploads, rejected, it)
+  }
+}
