@@ -1626,6 +1626,22 @@ test "any name reads back from the file as it was entered" {
   })
 }
 
+test "a name that a spreadsheet would run gets an apostrophe, in the file alone" {
+  with_server(() => {
+    (name, cell) = each(
+      (`=HYPERLINK("x")`, `"'=HYPERLINK(""x"")"`),
+      ("@ann", "'@ann"),
+      ("Ann-Marie", "Ann-Marie"),
+      (" +1", "' +1"),
+    )
+    (rae, observer) = (ask_for(january.replace(`"B",`, "")), add_member(name))
+    _ = upload(observer, [exposure("V", "21:00", magnitude: "-0.5")])
+    expect rae.get("/campaigns/1/light-curve").text_at("items.0.observer_name") == name
+    expect file_of(rae)
+      == csv_header + "1,3,{cell},V,2027-01-01T21:00:00.000Z,2461407.375000,-0.500000,0.010000\r\n"
+  })
+}
+
 test "the file has just the caller's points, narrowed but never paged" {
   with_server(() => {
     (rae, ann, bo) = (ask_for(january), add_member("ann"), add_member("bo"))
