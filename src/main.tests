@@ -1642,6 +1642,37 @@ test "a name that a spreadsheet would run gets an apostrophe, in the file alone"
   })
 }
 
+// A name is some white space, perhaps one other character, and then any of either.
+data DrawnName { blanks: List<u8>, first: u8?, rest: [u8; 3] }
+
+fn drawn_from(chars: Str, picks: [u8]) -> Text {
+  choices = chars.char_list()
+  picks.map(pick => "{choices[Int(pick) % choices.size]}").join("")
+}
+
+test "no name in the file begins as a formula, and no other is changed" (drawn: [DrawnName; 8]) {
+  set_time_limit(5m)
+  (blanks, signs, others) = (" \t\r\n\u{b}\u{85}\u{a0}\u{2003}\u{3000}", "=+-@", `a1'",星`)
+  with_server(() => {
+    rae = ask_for(january.replace(`"B",`, ""))
+    var expected: List<Text> = ["observer_name"]
+    for it in drawn {
+      var name = drawn_from(blanks, it.blanks.first_items(3)), mark = ""
+      if it.first is some(pick) {
+        first = drawn_from(signs + others, [pick])
+        name += first + drawn_from(blanks + signs + others, it.rest)
+        if signs.contains(first) { mark = "'" }
+      }
+
+      if name.is_empty() { continue }
+      upload_log(add_member(name), "V 21:00")
+      expected.push(mark + name)
+    }
+
+    expect csv.rows(file_of(rae), ',').map(row => row[2]) == expected
+  })
+}
+
 test "the file has just the caller's points, narrowed but never paged" {
   with_server(() => {
     (rae, ann, bo) = (ask_for(january), add_member("ann"), add_member("bo"))
