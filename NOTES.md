@@ -51,7 +51,6 @@
 - A page of `GET /nights/:date` starts on no more campaigns after two seconds, so where it ends can differ from one request to the next.
 - A page of a light curve or of unused measurements is full unless it's the last, and the last has no `next`.
 - An empty `filter`, `observer_id`, `from` or `until` narrows nothing. A `from` that isn't before `until` matches nothing, and either is refused outside the years 1800 to 2999.
-- A light curve's file has each name just as a coordinator entered it, even one that a spreadsheet would take for a formula.
 - A gap is a run of closed, unfilled windows. Of equally long ones, the earliest comes first.
 - A campaign has at most 10,000 windows, and lasts at most a hundred years. It can be ended, but not edited or deleted.
 - A batch has at most 10,000 measurements and 4 MiB. No route raises an account's allowances. Campaigns, pledges and idempotency keys have no quota.

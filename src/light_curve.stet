@@ -4,6 +4,7 @@ import csv
 import error
 import format
 import json { Json }
+import unicode
 import server/db { Page, Tx }
 import server/http
 import server/verbs { Verbs }
@@ -159,14 +160,22 @@ fn download(
     fail error.conflict("a file may have {max_file_points} points", code: "too_many_points")
   }
 
-  // A writer for people would put a ' before some names and times.
+  // A writer for people would put a ' before some times too.
   var file = csv.Writer.for_programs(',')
   file.write_header<Entry>()
-  names = observer_names(edit tx, points)
+  var names = observer_names(edit tx, points)
+  for _, edit name in names { name = escape_formula(name) }
+
   for it in points {
     entry = entry_of(campaign.request, names, it.measurement)
     file.write_record(entry) catch _ { panic("an entry fits its own header") }
   }
 
   http.bytes(200, "text/csv; charset=utf-8", file.take_text().into_bytes())
+}
+
+// A spreadsheet takes a cell that begins with an apostrophe for text.
+fn escape_formula(name: Str) -> Text {
+  first = unicode.trim(name).get(0)
+  if first is some('=' | '+' | '-' | '@') { "'{name}" } else { name }
 }

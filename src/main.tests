@@ -1617,9 +1617,9 @@ test "the file quotes a name, and writes times and numbers as the JSON does" {
   })
 }
 
-test "any name reads back from the file as it was entered" {
+test "a name that's no formula reads back from the file as it was entered" {
   with_server(() => {
-    name = each("Åsa 星", "two\r\nlines", " spaced ", "=1+1")
+    name = each("Åsa 星", "two\r\nlines", " spaced ", "1+1=2")
     (rae, observer) = (ask_for(january), add_member(name))
     upload_log(observer, "B 21:00, V 21:04")
     expect csv.rows(file_of(rae), ',').map(row => row[2]) == ["observer_name", name, name]
@@ -1630,6 +1630,7 @@ test "a name that a spreadsheet would run gets an apostrophe, in the file alone"
   with_server(() => {
     (name, cell) = each(
       (`=HYPERLINK("x")`, `"'=HYPERLINK(""x"")"`),
+      ("=1+1", "'=1+1"),
       ("@ann", "'@ann"),
       ("Ann-Marie", "Ann-Marie"),
       (" +1", "' +1"),
