@@ -49,6 +49,9 @@ fn main() {
   // Transactions behave as if they ran one at a time, across all copies of the server. So what a
   // handler has checked is still true when it commits.
   var opened = db.open_from_settings(db.all_serializable())
+
+  // A transaction is idle while its rows are judged, which can take seconds for one observer's.
+  opened.idle_transaction_timeout = 10s
   opened.migrate<database.Migrations>()
 
   cores.each(config.core_count(port), _ => {
