@@ -262,10 +262,11 @@ pub Migrations is db.Schema {
       "campaign_still_only_shrinks",
       "campaign",
       """
-        new.star_key = old.star_key and new.starts_at = old.starts_at
+        new.window_count <= old.window_count
+        and new.star_key = old.star_key and new.starts_at = old.starts_at
         and new.interval_minutes = old.interval_minutes and new.window_minutes = old.window_minutes
         and new.filters = old.filters and new.max_uncertainty = old.max_uncertainty
-        and new.max_spread_seconds = old.max_spread_seconds and new.window_count <= old.window_count
+        and new.max_spread_seconds = old.max_spread_seconds
         """,
     ),
 
