@@ -237,6 +237,5 @@ pub proof fn one_filter_needs_no_others(
   if first_fault(request, uploads, rejected, it) is none
       and request.window_at(it.taken_at) is some(window) {
     prove is_complete_set(request, Visit { window, observer_id: it.observer_id }, [it])
-    prove is_in_a_set(request, uploads, rejected, it)
   }
 }
