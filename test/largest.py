@@ -62,7 +62,7 @@ def use_up_quota(hourly):
         last = upload(token, range(batch % 2, 10_000, 2), second=batch)
         if batch == 0:  # The rest are uploaded while this one is rejected.
             call(ADMIN, "DELETE", f"/batches/{last['id']}", status=204)
-    upload(token, [0], status=409)
+    assert upload(token, [0], second=100, status=409)["code"] == "quota"
     assert call(ADMIN, "GET", f"{hourly}/report")["windows_filled"] == 10_000
 
     # Only the last batch is inside these windows, so all of the million have to be read.
