@@ -1,10 +1,8 @@
 // These tests run the real server beside an empty database, on a simulated network and clock.
 import csv
 import json
-import keys { FakeKeys }
 import sql
 import tasks
-import time
 import unicode
 import server/access_test { Customer }
 import server/db { Schema }
@@ -14,31 +12,21 @@ import server/two_worlds
 import ./model
 import ./model_run
 import ./photometry { star_key }
+import ./scenes/helpers {
+  add_campaign, add_member, add_past_campaign, admin, admin_token, ask_for, credits, curve,
+  days_rejected, exposure, fields_of, file_of, full_set, january, leave_room, numbers_of, of_star,
+  pledge, rejected, restore, skip, ss_cyg, states, status_of, taken, times_of, unused, upload,
+  upload_log, wanted_nights, with_server, with_token, withdrawn,
+}
 
-with scenarios
+with helpers
 
-const admin_token: Str = "the admin's token for tests"
-
-// The test database accepts any client, so its password is empty.
-with Keys, KeyChecks =
-  FakeKeys.with_keys([("DATABASE_URL", "".bytes), ("ADMIN_TOKEN", admin_token.bytes)])
-
-fn with_server(scene: fn()) { test_db.run(main, database.Migrations.steps, scene) }
+// Only this file can name `main`. The database starts with these migrations and rows.
+pub fn run_main(steps: [db.Step], inserts: [Sql], scene: fn()) {
+  test_db.run(main, steps, inserts: inserts, scene)
+}
 
 // ## Accounts
-
-fn with_token(name: Str, token: Str) -> TestClient {
-  as_user(name).with_header("authorization", "Bearer {token}")
-}
-
-fn admin() -> TestClient { with_token("admin", admin_token) }
-
-// Accounts are numbered from 2, after the admin's.
-fn add_member(name: Str, role: Role = :volunteer) -> TestClient {
-  body = json.object().put("name", name).put("role", role).finish()
-  id = admin().post("/accounts", body).int_at("id")
-  with_token(name, admin().post("/accounts/{id}/token", "").text_at("token"))
-}
 
 test "only coordinators hand out tokens, and a new token ends the last one" {
   with_server(() => {
@@ -79,7 +67,7 @@ test "however it was stored, no token but ADMIN_TOKEN signs in as the admin" {
     insert into account (name, role) values ('cy', 'coordinator');
     update account set token_hash = sha256(convert_to('a token that was issued to ' || name, 'utf8'))
     """
-  test_db.run(main, database.Migrations.steps[..3], inserts: [issued_earlier], () => {
+  run_main(database.Migrations.steps[..3], [issued_earlier], () => {
     expect with_token("cy", "a token that was issued to cy").get("/accounts").status() == 200
     expect with_token("eve", "a token that was issued to admin").get("/accounts").status() == 401
     expect status_of("update account set token_hash = sha256('another') where id = 1") == 409
@@ -87,16 +75,6 @@ test "however it was stored, no token but ADMIN_TOKEN signs in as the admin" {
 }
 
 // ## Campaigns
-// A scene starts at 09:00 UTC on 2027-03-01. This campaign has a window from 20:00 to 04:00 on ten
-// nights. The first five are over by then, and the sixth opens that evening.
-const ss_cyg: Str = `
-  {"title":"Outburst watch","star":"SS Cyg","request":{
-    "schedule":{"starts_at":"2027-02-24T20:00:00Z","interval_minutes":1440,"window_minutes":480,
-      "window_count":10},
-    "filters":["B","V"],"max_uncertainty":0.02,"max_spread_seconds":600}}
-  `
-
-fn add_campaign(body: Str = ss_cyg) -> Int { admin().post("/campaigns", body).int_at("id") }
 
 test "researchers ask for campaigns, and every member can read them" {
   with_server(() => {
@@ -138,18 +116,6 @@ test "a campaign that makes no sense is refused" {
 }
 
 // ## Uploads
-
-// A measurement of SS Cyg, some minutes after one of its windows opens.
-fn taken(filter: Str, window: Int, minutes: Int = 0) -> Text {
-  first_opening = time.parse("2027-02-24T20:00:00Z") else panic("that's a time")
-  taken_at = first_opening + 24h * (window - 1) + 1m * minutes
-  `{"star":"SS Cyg","magnitude":11.9,"uncertainty":0.02,`
-    + "\"filter\":\"{filter}\",\"taken_at\":\"{taken_at}\"}"
-}
-
-fn upload(observer: TestClient, measurements: [Text]) -> Reply {
-  observer.post("/batches", `{"measurements":[` + measurements.join(",") + "]}")
-}
 
 test "uploads are listed for their observer and for coordinators" {
   with_server(() => {
@@ -206,7 +172,7 @@ test "a retry doesn't upload twice, even if a reply is lost" {
 
 test "two uploads at once can't both take the last of a quota" {
   nearly_full: Sql = "update account set uploaded = 999999"
-  test_db.run(main, database.Migrations.steps, inserts: [nearly_full], () => {
+  run_main(database.Migrations.steps, [nearly_full], () => {
     statuses = tasks.map_index(2, i => upload(admin(), [taken("B", i + 1)]).status())
     expect statuses.sorted() == [201, 409]
     expect admin().get("/measurements").int_at("items.size") == 1
@@ -215,7 +181,7 @@ test "two uploads at once can't both take the last of a quota" {
 
 test "a quota counts what was withdrawn, but not what was refused or another's uploads" {
   nearly_full: Sql = "update account set uploaded = 999997"
-  test_db.run(main, database.Migrations.steps, inserts: [nearly_full], () => {
+  run_main(database.Migrations.steps, [nearly_full], () => {
     ann = add_member("ann")
     expect upload(ann, full_set(1) + full_set(2)).status() == 201
     expect upload(admin(), full_set(1) + full_set(2)).text_at("code") == "quota"
@@ -227,22 +193,13 @@ test "a quota counts what was withdrawn, but not what was refused or another's u
 
 test "sending a log again leaves room for new measurements" {
   nearly_full: Sql = "update account set uploaded = 999994"
-  test_db.run(main, database.Migrations.steps, inserts: [nearly_full], () => {
+  run_main(database.Migrations.steps, [nearly_full], () => {
     for log in [full_set(1), full_set(1) + full_set(2), full_set(3)] {
       expect upload(admin(), log).status() == 201
     }
 
     expect upload(admin(), [taken("B", 4)]).text_at("code") == "quota"
   })
-}
-
-// Uses up all but this much of account 2's allowances.
-fn leave_room(distinct: Int, copies: Int) {
-  expect status_of("""
-    update account set uploaded = {2_000_000 - distinct - copies}, copies = {1_000_000 - copies}
-    where id = 2
-    """)
-    == 204
 }
 
 test "uploads of one measurement at once make it new just once, and can't share the last copy" {
@@ -320,17 +277,6 @@ test "an upload is refused just if it needs more room than is left" (
 }
 
 // ## Windows
-
-fn full_set(window: Int) -> List<Text> { [taken("B", window), taken("V", window, 10)] }
-
-// Returns a letter for each window: f if it's filled, m if it's missed and w if it's wanted.
-fn states(campaign: Int = 1) -> Text {
-  page = admin().get("/campaigns/{campaign}/windows")
-  var letters = ""
-  for at in 0..page.int_at("items.size") { letters.add(page.text_at("items.{at}.state")[..1]) }
-
-  letters
-}
 
 test "a window is filled by one observer's set, even if it comes in two batches" {
   with_server(() => {
@@ -424,10 +370,6 @@ test "batches give the same windows in any order, and when they're sent at once"
   })
 }
 
-fn of_star(star: Str, measurements: [Text]) -> List<Text> {
-  measurements.map(it => it.replace("SS Cyg", star))
-}
-
 // ## Withdrawals
 
 test "withdrawing half of a set reopens its window in every campaign that needed it" {
@@ -491,19 +433,6 @@ test "deleting a measurement of a withdrawn batch takes a copy that was uploaded
   })
 }
 
-// Returns this field of each measurement that has it, by id.
-fn times_of(field: Str) -> Map<Int, Text> {
-  var times = Map<Int, Text>()
-  for item in json.parse(admin().get("/measurements").body).at("items").items() {
-    if item.at(field).opt_text() is some(at) { times[item.at("id").int()] = at }
-  }
-
-  times
-}
-
-fn withdrawn() -> List<Int> { times_of("withdrawn_at").keys() }
-fn rejected() -> List<Int> { times_of("rejected_at").keys() }
-
 test "a copy that outlasts a withdrawal which it raced with also outlasts a retry" {
   with_server(() => {
     ann = add_member("ann")
@@ -534,7 +463,7 @@ test "an older build's withdrawal isn't a rejection, and repeating it takes only
     select id, observer_id, 'SS Cyg', 'sscyg', 'V', '2027-02-24T20:00:00Z', 11.9, 0.02 from batch;
     update measurement set withdrawn_at = '2027-02-27' where id = 1
     """
-  test_db.run(main, database.Migrations.steps[..7], inserts: [withdrawn_earlier], () => {
+  run_main(database.Migrations.steps[..7], [withdrawn_earlier], () => {
     ann = with_token("ann", admin().post("/accounts/2/token", "").text_at("token"))
     _ = (add_past_campaign(), upload(ann, [taken("B", 1)]))
     expect rejected().is_empty()
@@ -588,19 +517,6 @@ test "nobody but a coordinator can delete another's data" {
 }
 
 // ## Rejections
-
-// Its three windows have all closed.
-fn add_past_campaign() -> Int { add_campaign(ss_cyg.replace(":10}", ":3}")) }
-
-// Returns whom the report credits and with how many windows, as in "ann:2 bo:1".
-fn credits() -> Text {
-  var listed = List<Text>()
-  for credit in json.parse(admin().get("/campaigns/1/report").body).at("credits").items() {
-    listed.push("{credit.at("name").text()}:{credit.at("windows").int()}")
-  }
-
-  listed.join(" ")
-}
 
 test "a rejected batch stays out when the log is sent again, whether before or after" {
   with_server(() => {
@@ -730,11 +646,6 @@ test "rejecting again keeps the first time, unless it was restored in between" {
   })
 }
 
-// Returns the day of the month on which each rejected measurement was rejected, in order of id.
-fn days_rejected() -> Text {
-  times_of("rejected_at").values().map(at => copy at[8..10]).join(" ")
-}
-
 // Batch 1 has set 1, and is rejected on the first. Batch 2 adds set 2, and is rejected a day later.
 fn reject_two_batches() {
   (ann, _) = (add_member("ann"), add_past_campaign())
@@ -742,8 +653,6 @@ fn reject_two_batches() {
   skip(day)
   _ = (upload(ann, full_set(1) + full_set(2)), admin().delete("/batches/2"))
 }
-
-fn restore(path: Str) { expect admin().post("{path}/restore", "").status() == 204 }
 
 test "restoring a batch leaves an earlier batch's rejection" {
   with_server(() => {
@@ -783,7 +692,7 @@ test "any batch with a copy lifts an older build's rejection, but not one that w
       observer_id, star_key, "filter", taken_at, magnitude, uncertainty, rejected_at)
     values (2, 'sscyg', 'V', '2027-02-24T20:00:00Z', 11.9, 0.02, '2027-02-27')
     """
-  test_db.run(main, database.Migrations.steps[..23], inserts: [rejected_earlier], () => {
+  run_main(database.Migrations.steps[..23], [rejected_earlier], () => {
     is_repeated = each(false, true)
     if is_repeated { expect admin().delete("/batches/1").status() == 204 }
 
@@ -910,7 +819,7 @@ const spelled_earlier: Sql = """
   """
 
 test "an older build's campaigns, measurements and rejections match under any spelling" {
-  test_db.run(main, database.Migrations.steps[..23], inserts: [spelled_earlier], () => {
+  run_main(database.Migrations.steps[..23], [spelled_earlier], () => {
     for at, star in ["V0339 Del", "\u{200b}"] {
       expect admin().get("/campaigns").text_at("items.{at}.star") == star
       expect admin().get("/campaigns/{at + 1}").text_at("star") == star
@@ -925,7 +834,7 @@ test "an older build's campaigns, measurements and rejections match under any sp
 }
 
 test "what an older build stored counts toward the right allowance, under any spelling" {
-  test_db.run(main, database.Migrations.steps[..23], inserts: [spelled_earlier], () => {
+  run_main(database.Migrations.steps[..23], [spelled_earlier], () => {
     expect test_db.rows("select uploaded, copies from account order by id")
       == [["0", "0"], ["8", "4"]]
     ann = with_token("ann", admin().post("/accounts/2/token", "").text_at("token"))
@@ -946,7 +855,7 @@ test "whatever key an older build stored, it becomes the one that its name is gi
       union select 'v0' || chr(code) || '1' from generate_series(65270, 65310) code) names (name)
     """
   set_time_limit(120s)
-  test_db.run(main, database.Migrations.steps[..23], inserts: [odd_names], () => {
+  run_main(database.Migrations.steps[..23], [odd_names], () => {
     var compared = 0
     for row in test_db.rows("select star, star_key from measurement") {
       [some(name), some(key)] = row else panic("neither can be null")
@@ -962,18 +871,6 @@ test "whatever key an older build stored, it becomes the one that its name is gi
 }
 
 // ## Pledges
-
-fn pledge(volunteer: TestClient, first: Int, last: Int, campaign: Int = 1) -> Reply {
-  body = json.object().put("first_window", first).put("last_window", last).finish()
-  volunteer.post("/campaigns/{campaign}/pledges", body)
-}
-
-// Time passes quickest while the server is off.
-fn skip(time: Duration) {
-  kill()
-  wait(time)
-  start([])
-}
 
 test "a pledge is for windows that exist, haven't closed and aren't already that volunteer's" {
   with_server(() => {
@@ -1049,24 +946,6 @@ test "a window that's open can be pledged and given up until the minute that it 
 }
 
 // ## What's wanted
-
-fn numbers_of(windows: json.Node) -> Text {
-  var numbers = List<Text>()
-  for window in windows.items() { numbers.push("{window.at("number").int()}") }
-
-  numbers.join(",")
-}
-
-// Returns each wanted night's day of the month and its windows, as in "1:6 2:7,8".
-fn wanted_nights(query: Str = "") -> Text {
-  reply = admin().get("/campaigns/1/wanted{query}")
-  var listed = List<Text>()
-  for night in json.parse(reply.body).at("nights").items() {
-    listed.push("{night.at("night").text()[8..]}:{numbers_of(night.at("windows"))}")
-  }
-
-  listed.join(" ")
-}
 
 test "a night is wanted until its window is filled or closes, and again after a withdrawal" {
   with_server(() => {
@@ -1227,7 +1106,7 @@ test "each of over a thousand observers is credited" {
     select id, observer_id, 'SS Cyg', 'sscyg', 'V', '2027-02-24T20:00:00Z', 11.9, 0.02 from batch
     """
   set_time_limit(120s)
-  test_db.run(main, database.Migrations.steps, inserts: [crowd], () => {
+  run_main(database.Migrations.steps, [crowd], () => {
     _ = add_campaign(ss_cyg.replace(`["B","V"]`, `["V"]`))
     expect admin().get("/campaigns/1/report").int_at("credits.size") == 1001
   })
@@ -1318,68 +1197,6 @@ test "a campaign that's ended before it starts has nothing left, even a pledge s
 }
 
 // ## Light curves
-// This campaign has a window from 18:00 to 06:00 on the first three nights of 2027.
-const january: Str = `
-  {"title":"New year","star":"SS Cyg","request":{
-    "schedule":{"starts_at":"2027-01-01T18:00:00Z","interval_minutes":1440,"window_minutes":720,
-      "window_count":3},
-    "filters":["B","V"],"max_uncertainty":0.02,"max_spread_seconds":600}}
-  `
-
-// Returns the campaign's researcher, who is account 2.
-fn ask_for(campaign: Str) -> TestClient {
-  rae = add_member("rae", :researcher)
-  expect rae.post("/campaigns", campaign).status() == 201
-  rae
-}
-
-fn exposure(
-  filter: Str,
-  clock: Str,
-  date: Str = "2027-01-01",
-  magnitude: Str = "12",
-  uncertainty: Str = "0.01",
-) -> Text {
-  seconds = if clock.size == 5 { ":00" } else { "" }
-  "\{\"star\":\"SS Cyg\",\"filter\":\"{filter}\",\"taken_at\":\"{date}T{clock}{seconds}Z\","
-    + "\"magnitude\":{magnitude},\"uncertainty\":{uncertainty}}"
-}
-
-// Uploads a log such as "B 21:00, V 21:04".
-fn upload_log(observer: TestClient, log: Str, star: Str = "SS Cyg", date: Str = "2027-01-01") {
-  exposures = log.split_text(", ").map(line => {
-    [filter, clock] = line.words().list() else panic("a line has a filter and a time")
-    exposure(filter, clock, date)
-  })
-
-  expect upload(observer, of_star(star, exposures)).status() == 201
-}
-
-// Follows a list to its end, and returns these fields of each entry, as in "ann B, bo V". `list`
-// ends in its query.
-fn fields_of(reader: TestClient, list: Str, fields: [Str]) -> Text {
-  var lines = List<Text>(), after = ""
-  loop {
-    page = json.parse(reader.get("/campaigns/1/{list}{after}").body)
-    for item in page.at("items").items() {
-      lines.push(fields.map(field => item.at(field).json().replace(`"`, "")).join(" "))
-    }
-
-    after = "&after={page.at("next").opt_text() else break}"
-  }
-
-  lines.join(", ")
-}
-
-// Returns the points as a log, in `upload_log`'s form.
-fn curve(query: Str = "") -> Text {
-  fields_of(admin(), "light-curve?{query}", ["filter", "taken_at"])
-    .replace("2027-01-01T", "")
-    .replace(":00.000Z", "")
-    .replace(".000Z", "")
-}
-
-fn unused() -> Text { fields_of(admin(), "unused?", ["filter", "reason"]) }
 
 test "the light curve has every set's measurements, though the windows list shows only one set" {
   with_server(() => {
@@ -1593,10 +1410,6 @@ test "a page of either list has a limit of 1 to 1,000, and follows a real `next`
 const csv_header: Str =
   "window,observer_id,observer_name,filter,taken_at,jd,magnitude,uncertainty\r\n"
 
-fn file_of(reader: TestClient, query: Str = "") -> Text {
-  reader.get("/campaigns/1/light-curve.csv?{query}").body
-}
-
 test "the file quotes a name, and writes times and numbers as the JSON does" {
   with_server(() => {
     (rae, ann) = (ask_for(january), add_member(`Ann "Vega", Jr.`))
@@ -1771,7 +1584,7 @@ test "a campaign that an older build saved has no grace" {
       (1, 1, 'SS Cyg', 'sscyg', 'B', '2027-01-04T05:58Z', 12, 0.01),
       (1, 1, 'SS Cyg', 'sscyg', 'V', '2027-01-04T05:59Z', 12, 0.01)
     """
-  test_db.run(main, database.Migrations.steps[..21], inserts: [saved_earlier], () => {
+  run_main(database.Migrations.steps[..21], [saved_earlier], () => {
     expect admin().get("/campaigns/1").int_at("request.grace_seconds") == 0
     expect states() == "mmf"
     expect admin().get("/campaigns/1/report").body
@@ -1940,15 +1753,6 @@ test "a campaign that's ended during a grace keeps all of that grace, and no lat
 }
 
 // ## The database's own rules
-
-// Sends a statement as a faulty route might, and returns the status that its caller would get.
-fn status_of(statement: sql.Statement) -> Int {
-  with db.Pool = db.new_pool(), Db = test_db.of_scene() {
-    db.transaction(tx => tx.execute(statement)) catch e { return e.status }
-  }
-
-  204
-}
 
 test "no statement can erase a window that has opened, or the pledge of one that has closed" {
   with_server(() => {

@@ -1,0 +1,223 @@
+// What the tests of the whole server share. Each runs it beside an empty database, on a simulated
+// network and clock.
+import json
+import sql
+import time
+import server/db { Db, Schema }
+import server/scenarios { Reply, TestClient, as_user, kill, start, wait }
+import server/test_db
+import ../access { Role }
+import ../database
+import ../main { run_main }
+
+// ## The server
+
+pub fn with_server(scene: fn()) { run_main(database.Migrations.steps, [], scene) }
+
+// Time passes quickest while the server is off.
+pub fn skip(time: Duration) {
+  kill()
+  wait(time)
+  start([])
+}
+
+// Sends a statement as a faulty route might, and returns the status that its caller would get.
+pub fn status_of(statement: sql.Statement) -> Int {
+  with db.Pool = db.new_pool(), Db = test_db.of_scene() {
+    db.transaction(tx => tx.execute(statement)) catch e { return e.status }
+  }
+
+  204
+}
+
+// ## Members
+
+pub fn with_token(name: Str, token: Str) -> TestClient {
+  as_user(name).with_header("authorization", "Bearer {token}")
+}
+
+pub fn admin() -> TestClient { with_token("admin", admin_token) }
+
+// Accounts are numbered from 2, after the admin's.
+pub fn add_member(name: Str, role: Role = :volunteer) -> TestClient {
+  body = json.object().put("name", name).put("role", role).finish()
+  id = admin().post("/accounts", body).int_at("id")
+  with_token(name, admin().post("/accounts/{id}/token", "").text_at("token"))
+}
+
+// ## Campaigns
+
+// A scene starts at 09:00 UTC on 2027-03-01. This campaign has a window from 20:00 to 04:00 on ten
+// nights. The first five are over by then, and the sixth opens that evening.
+pub const ss_cyg: Str = `
+  {"title":"Outburst watch","star":"SS Cyg","request":{
+    "schedule":{"starts_at":"2027-02-24T20:00:00Z","interval_minutes":1440,"window_minutes":480,
+      "window_count":10},
+    "filters":["B","V"],"max_uncertainty":0.02,"max_spread_seconds":600}}
+  `
+
+// This campaign has a window from 18:00 to 06:00 on the first three nights of 2027.
+pub const january: Str = `
+  {"title":"New year","star":"SS Cyg","request":{
+    "schedule":{"starts_at":"2027-01-01T18:00:00Z","interval_minutes":1440,"window_minutes":720,
+      "window_count":3},
+    "filters":["B","V"],"max_uncertainty":0.02,"max_spread_seconds":600}}
+  `
+
+pub fn add_campaign(body: Str = ss_cyg) -> Int { admin().post("/campaigns", body).int_at("id") }
+
+// Its three windows have all closed.
+pub fn add_past_campaign() -> Int { add_campaign(ss_cyg.replace(":10}", ":3}")) }
+
+// Returns the campaign's researcher, who is account 2.
+pub fn ask_for(campaign: Str) -> TestClient {
+  rae = add_member("rae", :researcher)
+  expect rae.post("/campaigns", campaign).status() == 201
+  rae
+}
+
+pub fn pledge(volunteer: TestClient, first: Int, last: Int, campaign: Int = 1) -> Reply {
+  body = json.object().put("first_window", first).put("last_window", last).finish()
+  volunteer.post("/campaigns/{campaign}/pledges", body)
+}
+
+// ## Measurements
+
+// A measurement of SS Cyg, some minutes after one of its windows opens.
+pub fn taken(filter: Str, window: Int, minutes: Int = 0) -> Text {
+  first_opening = time.parse("2027-02-24T20:00:00Z") else panic("that's a time")
+  taken_at = first_opening + 24h * (window - 1) + 1m * minutes
+  `{"star":"SS Cyg","magnitude":11.9,"uncertainty":0.02,`
+    + "\"filter\":\"{filter}\",\"taken_at\":\"{taken_at}\"}"
+}
+
+pub fn exposure(
+  filter: Str,
+  clock: Str,
+  date: Str = "2027-01-01",
+  magnitude: Str = "12",
+  uncertainty: Str = "0.01",
+) -> Text {
+  seconds = if clock.size == 5 { ":00" } else { "" }
+  "\{\"star\":\"SS Cyg\",\"filter\":\"{filter}\",\"taken_at\":\"{date}T{clock}{seconds}Z\","
+    + "\"magnitude\":{magnitude},\"uncertainty\":{uncertainty}}"
+}
+
+pub fn full_set(window: Int) -> List<Text> { [taken("B", window), taken("V", window, 10)] }
+
+pub fn of_star(star: Str, measurements: [Text]) -> List<Text> {
+  measurements.map(it => it.replace("SS Cyg", star))
+}
+
+pub fn upload(observer: TestClient, measurements: [Text]) -> Reply {
+  observer.post("/batches", `{"measurements":[` + measurements.join(",") + "]}")
+}
+
+// Uploads a log such as "B 21:00, V 21:04".
+pub fn upload_log(observer: TestClient, log: Str, star: Str = "SS Cyg", date: Str = "2027-01-01") {
+  exposures = log.split_text(", ").map(line => {
+    [filter, clock] = line.words().list() else panic("a line has a filter and a time")
+    exposure(filter, clock, date)
+  })
+
+  expect upload(observer, of_star(star, exposures)).status() == 201
+}
+
+// Uses up all but this much of account 2's allowances.
+pub fn leave_room(distinct: Int, copies: Int) {
+  expect status_of("""
+    update account set uploaded = {2_000_000 - distinct - copies}, copies = {1_000_000 - copies}
+    where id = 2
+    """)
+    == 204
+}
+
+pub fn restore(path: Str) { expect admin().post("{path}/restore", "").status() == 204 }
+
+// ## Reading back
+
+// Returns a letter for each window: f if it's filled, m if it's missed and w if it's wanted.
+pub fn states(campaign: Int = 1) -> Text {
+  page = admin().get("/campaigns/{campaign}/windows")
+  var letters = ""
+  for at in 0..page.int_at("items.size") { letters.add(page.text_at("items.{at}.state")[..1]) }
+
+  letters
+}
+
+// Returns whom the report credits and with how many windows, as in "ann:2 bo:1".
+pub fn credits() -> Text {
+  var listed = List<Text>()
+  for credit in json.parse(admin().get("/campaigns/1/report").body).at("credits").items() {
+    listed.push("{credit.at("name").text()}:{credit.at("windows").int()}")
+  }
+
+  listed.join(" ")
+}
+
+// Returns this field of each measurement that has it, by id.
+pub fn times_of(field: Str) -> Map<Int, Text> {
+  var times = Map<Int, Text>()
+  for item in json.parse(admin().get("/measurements").body).at("items").items() {
+    if item.at(field).opt_text() is some(at) { times[item.at("id").int()] = at }
+  }
+
+  times
+}
+
+pub fn withdrawn() -> List<Int> { times_of("withdrawn_at").keys() }
+
+pub fn rejected() -> List<Int> { times_of("rejected_at").keys() }
+
+// Returns the day of the month on which each rejected measurement was rejected, in order of id.
+pub fn days_rejected() -> Text {
+  times_of("rejected_at").values().map(at => copy at[8..10]).join(" ")
+}
+
+pub fn numbers_of(windows: json.Node) -> Text {
+  var numbers = List<Text>()
+  for window in windows.items() { numbers.push("{window.at("number").int()}") }
+
+  numbers.join(",")
+}
+
+// Returns each wanted night's day of the month and its windows, as in "1:6 2:7,8".
+pub fn wanted_nights(query: Str = "") -> Text {
+  reply = admin().get("/campaigns/1/wanted{query}")
+  var listed = List<Text>()
+  for night in json.parse(reply.body).at("nights").items() {
+    listed.push("{night.at("night").text()[8..]}:{numbers_of(night.at("windows"))}")
+  }
+
+  listed.join(" ")
+}
+
+// Follows a list to its end, and returns these fields of each entry, as in "ann B, bo V". `list`
+// ends in its query.
+pub fn fields_of(reader: TestClient, list: Str, fields: [Str]) -> Text {
+  var lines = List<Text>(), after = ""
+  loop {
+    page = json.parse(reader.get("/campaigns/1/{list}{after}").body)
+    for item in page.at("items").items() {
+      lines.push(fields.map(field => item.at(field).json().replace(`"`, "")).join(" "))
+    }
+
+    after = "&after={page.at("next").opt_text() else break}"
+  }
+
+  lines.join(", ")
+}
+
+// Returns the points as a log, in `upload_log`'s form.
+pub fn curve(query: Str = "") -> Text {
+  fields_of(admin(), "light-curve?{query}", ["filter", "taken_at"])
+    .replace("2027-01-01T", "")
+    .replace(":00.000Z", "")
+    .replace(".000Z", "")
+}
+
+pub fn unused() -> Text { fields_of(admin(), "unused?", ["filter", "reason"]) }
+
+pub fn file_of(reader: TestClient, query: Str = "") -> Text {
+  reader.get("/campaigns/1/light-curve.csv?{query}").body
+}
