@@ -13,9 +13,9 @@ import ./model
 import ./model_run
 import ./photometry { star_key }
 import ./scenes/helpers {
-  add_campaign, add_member, add_past_campaign, admin, admin_token, ask_for, credits, curve,
+  add_campaign, add_member, admin, admin_token, Campaign, add_researcher, finished, credits, curve,
   days_rejected, exposure, fields_of, file_of, full_set, january, leave_room, numbers_of, of_star,
-  pledge, rejected, restore, skip, ss_cyg, states, status_of, taken, times_of, unused, upload,
+  pledge, rejected, restore, skip, running, states, status_of, taken, times_of, unused, upload,
   upload_log, wanted_nights, with_server, with_token, withdrawn,
 }
 
@@ -30,7 +30,7 @@ pub fn run_main(steps: [db.Step], inserts: [Sql], scene: fn()) {
 
 test "only coordinators hand out tokens, and a new token ends the last one" {
   with_server(() => {
-    (rae, cy) = (add_member("rae", :researcher), add_member("cy", :coordinator))
+    (rae, cy) = (add_researcher(), add_member("cy", :coordinator))
     expect anonymous().post("/accounts/2/token", "").status() == 401
     expect rae.post("/accounts/2/token", "").status() == 403
     expect rae.post("/accounts", `{"name":"me","role":"coordinator"}`).status() == 403
@@ -78,12 +78,12 @@ test "however it was stored, no token but ADMIN_TOKEN signs in as the admin" {
 
 test "researchers ask for campaigns, and every member can read them" {
   with_server(() => {
-    (rae, ann) = (add_member("rae", :researcher), add_member("ann"))
-    expect ann.post("/campaigns", ss_cyg).status() == 403
-    added = rae.post("/campaigns", ss_cyg)
+    (rae, ann) = (add_researcher(), add_member("ann"))
+    expect ann.post("/campaigns", running.body()).status() == 403
+    added = rae.post("/campaigns", running.body())
     expect added.status() == 201 and added.int_at("researcher_id") == 2
     expect added.json_at("request.filters") == `["B","V"]`
-    _ = add_campaign(ss_cyg.replace("SS Cyg", "Z Cam"))
+    _ = add_campaign(Campaign { ..running, star: "Z Cam" })
 
     expect ann.get("/campaigns/1").body == added.body
     expect ann.get("/campaigns").int_at("items.size") == 2
@@ -95,20 +95,20 @@ test "researchers ask for campaigns, and every member can read them" {
 
 test "a campaign that makes no sense is refused" {
   with_server(() => {
-    for (good, bad) in [
-      (`"window_minutes":480`, `"window_minutes":1441`),
-      (`"window_count":10`, `"window_count":0`),
-      (`"window_count":10`, `"window_count":10001`),
-      (`"interval_minutes":1440`, `"interval_minutes":6000000`),
-      (`["B","V"]`, `[]`),
-      (`["B","V"]`, `["V","V"]`),
-      (`["B","V"]`, `["Q"]`),
-      ("0.02", "0"),
-      ("600", "-1"),
-      ("2027", "9999"),
-      ("SS Cyg", " "),
+    for bad in [
+      Campaign { ..running, window_minutes: 1441 },
+      Campaign { ..running, window_count: 0 },
+      Campaign { ..running, window_count: 10_001 },
+      Campaign { ..running, interval_minutes: 6_000_000 },
+      Campaign { ..running, filters: [] },
+      Campaign { ..running, filters: ["V", "V"] },
+      Campaign { ..running, filters: ["Q"] },
+      Campaign { ..running, max_uncertainty: "0" },
+      Campaign { ..running, max_spread_seconds: -1 },
+      Campaign { ..running, starts_at: "9999-02-24T20:00:00Z" },
+      Campaign { ..running, star: " " },
     ] {
-      expect admin().post("/campaigns", ss_cyg.replace(good, bad)).status() == 400
+      expect admin().post("/campaigns", bad.body()).status() == 400
     }
 
     expect admin().get("/campaigns").int_at("items.size") == 0
@@ -280,7 +280,7 @@ test "an upload is refused just if it needs more room than is left" (
 
 test "a window is filled by one observer's set, even if it comes in two batches" {
   with_server(() => {
-    (ann, bo, _) = (add_member("ann"), add_member("bo"), add_campaign())
+    (ann, bo, _) = (add_member("ann"), add_member("bo"), add_campaign(running))
     _ = upload(ann, [taken("B", 2)])
     _ = upload(bo, [taken("V", 2, 5)])
     expect states() == "mmmmmwwwww"
@@ -298,7 +298,7 @@ test "a window is filled by one observer's set, even if it comes in two batches"
 
 test "only the right star counts, precisely and close enough together, inside a window" {
   with_server(() => {
-    _ = add_campaign()
+    _ = add_campaign(running)
     _ = upload(admin(), [
       taken("B", 1),
       taken("V", 1).replace("SS Cyg", "ss cyg"),
@@ -317,7 +317,7 @@ test "only the right star counts, precisely and close enough together, inside a 
 
 test "a page of windows has sets from its first microsecond to its last, from every observer" {
   with_server(() => {
-    _ = add_campaign()
+    _ = add_campaign(running)
     at_opening = [taken("B", 2), taken("V", 2)]
     at_closing = [taken("B", 2, 479), taken("V", 2, 479).replace(":00.000Z", ":59.999999Z")]
     in_next = [taken("B", 3), taken("V", 3)]
@@ -332,9 +332,9 @@ test "a page of windows has sets from its first microsecond to its last, from ev
 
 test "a measurement serves several campaigns, even one that's asked for later" {
   with_server(() => {
-    before = add_campaign()
+    before = add_campaign(running)
     _ = upload(admin(), full_set(1) + [taken("V", 3)])
-    after = add_campaign(ss_cyg.replace(`["B","V"]`, `["V"]`))
+    after = add_campaign(Campaign { ..running, filters: ["V"] })
     expect states(before) == "fmmmmwwwww" and states(after) == "fmfmmwwwww"
   })
 }
@@ -350,7 +350,7 @@ test "batches give the same windows in any order, and when they're sent at once"
 
     // Each way has a star and a campaign of its own.
     for star in ["forward", "backward", "at once"] {
-      _ = add_campaign(ss_cyg.replace("SS Cyg", star))
+      _ = add_campaign(Campaign { ..running, star })
     }
 
     for (who, batch) in batches { _ = upload(observers[who], of_star("forward", batch)) }
@@ -375,7 +375,7 @@ test "batches give the same windows in any order, and when they're sent at once"
 test "withdrawing half of a set reopens its window in every campaign that needed it" {
   with_server(() => {
     ann = add_member("ann")
-    (both, v_only) = (add_campaign(), add_campaign(ss_cyg.replace(`["B","V"]`, `["V"]`)))
+    (both, v_only) = (add_campaign(running), add_campaign(Campaign { ..running, filters: ["V"] }))
     _ = upload(ann, full_set(1) + full_set(2))
     expect ann.delete("/measurements/1").status() == 204  // B in the first window
     expect ann.delete("/measurements/4").status() == 204  // V in the second
@@ -388,7 +388,7 @@ test "withdrawing half of a set reopens its window in every campaign that needed
 
 test "a window stays filled until its last set is withdrawn" {
   with_server(() => {
-    (ann, bo, _) = (add_member("ann"), add_member("bo"), add_campaign())
+    (ann, bo, _) = (add_member("ann"), add_member("bo"), add_campaign(running))
     for observer in [ann, bo] { _ = upload(observer, full_set(1)) }
 
     expect admin().delete("/measurements/1").status() == 204
@@ -400,7 +400,7 @@ test "a window stays filled until its last set is withdrawn" {
 
 test "a withdrawn measurement takes its copies along, but a withdrawn batch doesn't" {
   with_server(() => {
-    (ann, _) = (add_member("ann"), add_campaign())
+    (ann, _) = (add_member("ann"), add_campaign(running))
     _ = upload(ann, full_set(1) + full_set(2) + full_set(3))
     _ = upload(ann, full_set(1) + full_set(2))
     expect ann.delete("/measurements/1").status() == 204
@@ -412,7 +412,7 @@ test "a withdrawn measurement takes its copies along, but a withdrawn batch does
 
 test "repeating a withdrawal leaves a copy that was uploaded since" {
   with_server(() => {
-    (ann, _) = (add_member("ann"), add_past_campaign())
+    (ann, _) = (add_member("ann"), add_campaign(finished))
     _ = upload(ann, full_set(1))
     expect ann.delete("/measurements/2").status() == 204
     _ = upload(ann, full_set(1)[1..])
@@ -423,7 +423,7 @@ test "repeating a withdrawal leaves a copy that was uploaded since" {
 
 test "deleting a measurement of a withdrawn batch takes a copy that was uploaded before that" {
   with_server(() => {
-    (ann, _) = (add_member("ann"), add_past_campaign())
+    (ann, _) = (add_member("ann"), add_campaign(finished))
     for _ in 0..2 { _ = upload(ann, full_set(1)) }
 
     expect ann.delete("/batches/1").status() == 204
@@ -465,7 +465,7 @@ test "an older build's withdrawal isn't a rejection, and repeating it takes only
     """
   run_main(database.Migrations.steps[..7], [withdrawn_earlier], () => {
     ann = with_token("ann", admin().post("/accounts/2/token", "").text_at("token"))
-    _ = (add_past_campaign(), upload(ann, [taken("B", 1)]))
+    _ = (add_campaign(finished), upload(ann, [taken("B", 1)]))
     expect rejected().is_empty()
     expect admin().post("/batches/1/restore", "").status() == 204 and withdrawn() == [1]
 
@@ -507,8 +507,8 @@ test "a measurement that differs in any one way isn't a copy, and stays" {
 
 test "nobody but a coordinator can delete another's data" {
   with_server(() => {
-    (ann, rae) = (add_member("ann"), add_member("rae", :researcher))
-    _ = rae.post("/campaigns", ss_cyg)
+    (ann, rae) = (add_member("ann"), add_researcher())
+    _ = add_campaign(running, by: rae)
     _ = upload(ann, full_set(1))
     expect rae.delete("/batches/1").status() == 404
       and rae.delete("/measurements/1").status() == 404
@@ -520,7 +520,7 @@ test "nobody but a coordinator can delete another's data" {
 
 test "a rejected batch stays out when the log is sent again, whether before or after" {
   with_server(() => {
-    (ann, _) = (add_member("ann"), add_past_campaign())
+    (ann, _) = (add_member("ann"), add_campaign(finished))
     is_rejected_first = each(true, false)
     _ = upload(ann, full_set(1) + full_set(2))
     if is_rejected_first { expect admin().delete("/batches/1").status() == 204 }
@@ -541,7 +541,7 @@ test "a rejected batch stays out when the log is sent again, whether before or a
 
 test "a rejection leaves another observer's identical set, and a corrected measurement" {
   with_server(() => {
-    (ann, bo, _) = (add_member("ann"), add_member("bo"), add_past_campaign())
+    (ann, bo, _) = (add_member("ann"), add_member("bo"), add_campaign(finished))
     for observer in [ann, bo] { _ = upload(observer, full_set(1)) }
 
     expect admin().delete("/measurements/2").status() == 204
@@ -553,8 +553,8 @@ test "a rejection leaves another observer's identical set, and a corrected measu
 
 test "a rejection holds from a window's first microsecond to its last, for its own star only" {
   with_server(() => {
-    (ann, _) = (add_member("ann"), add_campaign())
-    _ = add_campaign(ss_cyg.replace("SS Cyg", "Z Cam"))
+    (ann, _) = (add_member("ann"), add_campaign(running))
+    _ = add_campaign(Campaign { ..running, star: "Z Cam" })
     for campaign in 1..=2 { _ = pledge(ann, 6, 6, campaign) }
 
     skip(day)
@@ -569,7 +569,7 @@ test "a rejection holds from a window's first microsecond to its last, for its o
 
 test "a coordinator who deletes their own data only withdraws it" {
   with_server(() => {
-    (coordinator, _) = (each(admin(), add_member("cy", :coordinator)), add_past_campaign())
+    (coordinator, _) = (each(admin(), add_member("cy", :coordinator)), add_campaign(finished))
     _ = upload(coordinator, full_set(1))
     expect coordinator.delete(each("/batches/1", "/measurements/2")).status() == 204
     expect states() == "mmm"
@@ -580,7 +580,7 @@ test "a coordinator who deletes their own data only withdraws it" {
 
 test "a copy that arrives during its rejection doesn't count" {
   with_server(() => {
-    (ann, cy, _) = (add_member("ann"), add_member("cy", :coordinator), add_past_campaign())
+    (ann, cy, _) = (add_member("ann"), add_member("cy", :coordinator), add_campaign(finished))
     _ = upload(ann, full_set(1))
     statuses = simulate(only: [], () => {
       tasks.map_index(3, i => match i {
@@ -597,7 +597,7 @@ test "a copy that arrives during its rejection doesn't count" {
 
 test "only a coordinator can restore a batch, and what its observer withdrew stays out" {
   with_server(() => {
-    (ann, rae, _) = (add_member("ann"), add_member("rae", :researcher), add_past_campaign())
+    (ann, rae, _) = (add_member("ann"), add_researcher(), add_campaign(finished))
     _ = upload(ann, full_set(1) + full_set(2))
     expect admin().delete("/batches/1").status() == 204
     expect ann.delete("/measurements/4").status() == 204
@@ -614,7 +614,7 @@ test "only a coordinator can restore a batch, and what its observer withdrew sta
 
 test "a withdrawn batch can be rejected, and restoring it brings back only its copies" {
   with_server(() => {
-    (ann, _) = (add_member("ann"), add_past_campaign())
+    (ann, _) = (add_member("ann"), add_campaign(finished))
     _ = upload(ann, full_set(1))
     for caller in [ann, admin()] { expect caller.delete("/batches/1").status() == 204 }
 
@@ -648,7 +648,7 @@ test "rejecting again keeps the first time, unless it was restored in between" {
 
 // Batch 1 has set 1, and is rejected on the first. Batch 2 adds set 2, and is rejected a day later.
 fn reject_two_batches() {
-  (ann, _) = (add_member("ann"), add_past_campaign())
+  (ann, _) = (add_member("ann"), add_campaign(finished))
   _ = (upload(ann, full_set(1)), admin().delete("/batches/1"))
   skip(day)
   _ = (upload(ann, full_set(1) + full_set(2)), admin().delete("/batches/2"))
@@ -720,7 +720,7 @@ test "a rejection that arrives during another batch's restore stands" {
 
 test "an upload and a withdrawal that arrive during a restore both take effect" {
   with_server(() => {
-    (ann, _) = (add_member("ann"), add_past_campaign())
+    (ann, _) = (add_member("ann"), add_campaign(finished))
     _ = (upload(ann, full_set(1) + full_set(2)), admin().delete("/batches/1"))
     statuses = simulate(only: [], () => {
       tasks.map_index(3, i => match i {
@@ -737,14 +737,9 @@ test "an upload and a withdrawal that arrive during a restore both take effect" 
 
 // ## Stars' names
 
-// `star` is written as in JSON.
-fn add_campaign_on(star: Str) -> Int {
-  add_campaign(ss_cyg.replace(":10}", ":3}").replace("SS Cyg", star))
-}
-
 test "leading zeros after a V don't make another star, but other zeros do" {
   with_server(() => {
-    (ann, _) = (add_member("ann"), add_campaign_on("V339 Del"))
+    (ann, _) = (add_member("ann"), add_campaign(Campaign { ..finished, star: "V339 Del" }))
     _ = upload(ann, of_star("V0339 Del", full_set(1)) + of_star(`\ufeffv 00339del`, full_set(2)))
     _ = upload(ann, of_star("V3390 Del", full_set(3)) + of_star("V3039 Del", full_set(3)))
     expect states() == "ffm"
@@ -756,7 +751,7 @@ test "leading zeros after a V don't make another star, but other zeros do" {
 
 test "a minus sign or an unseen character doesn't make another star, but a missing hyphen does" {
   with_server(() => {
-    (ann, _) = (add_member("ann"), add_campaign_on("ASASSN-14cl"))
+    (ann, _) = (add_member("ann"), add_campaign(Campaign { ..finished, star: "ASASSN-14cl" }))
     for at, star in [`ASASSN\u221214cl`, `ASASSN-\u200b14cl`, "ASASSN14cl"] {
       expect upload(ann, of_star(star, full_set(at + 1))).status() == 201
     }
@@ -767,11 +762,15 @@ test "a minus sign or an unseen character doesn't make another star, but a missi
 
 test "a new star's name is refused if it's all ignored, or has a control character" {
   with_server(() => {
-    (ann, _) = (add_member("ann"), add_past_campaign())
-    for bad in [`\u200b `, `SS\u0000Cyg`, `SS\u0001Cyg`] {
-      campaign = admin().post("/campaigns", ss_cyg.replace("SS Cyg", bad))
+    (ann, _) = (add_member("ann"), add_campaign(finished))
+    for bad in ["\u{200b} ", "SS\0Cyg", "SS\u{1}Cyg"] {
+      campaign = admin().post("/campaigns", Campaign { ..running, star: bad }.body())
       expect campaign.status() == 400 and campaign.text_at("field") == "star"
-      batch = upload(ann, [taken("B", 1)] + of_star(bad, [taken("V", 1)]))
+      batch = upload(
+        ann,
+        [taken("B", 1)]
+          + of_star(bad.replace("\0", `\u0000`).replace("\u{1}", `\u0001`), [taken("V", 1)]),
+      )
       expect batch.status() == 400 and batch.text_at("field") == "measurements[1].star"
     }
 
@@ -785,7 +784,7 @@ test "a NUL in a search, a title or an account's name is refused, and its field 
     replies = [
       admin().get("/campaigns?star=SS%00Cyg"),
       admin().get("/measurements?star=SS%00Cyg"),
-      admin().post("/campaigns", ss_cyg.replace("Outburst", `\u0000`)),
+      admin().post("/campaigns", Campaign { ..running, title: "\0 watch" }.body()),
       admin().post("/accounts", `{"name":"a\u0000","role":"volunteer"}`),
     ]
 
@@ -874,7 +873,7 @@ test "whatever key an older build stored, it becomes the one that its name is gi
 
 test "a pledge is for windows that exist, haven't closed and aren't already that volunteer's" {
   with_server(() => {
-    (ann, bo, _) = (add_member("ann"), add_member("bo"), add_campaign())
+    (ann, bo, _) = (add_member("ann"), add_member("bo"), add_campaign(running))
     for (first, last) in [(0, 7), (8, 7), (9, 11)] {
       expect pledge(ann, first, last).status() == 400
     }
@@ -893,14 +892,14 @@ test "a pledge is for windows that exist, haven't closed and aren't already that
 
 test "of two overlapping pledges that are sent at once, one is refused" {
   with_server(() => {
-    (ann, _) = (add_member("ann"), add_campaign())
+    (ann, _) = (add_member("ann"), add_campaign(running))
     expect tasks.map_index(2, i => pledge(ann, 6 + i, 8).status()).sorted() == [201, 409]
   })
 }
 
 test "a pledge is kept only by the volunteer's own sets, however late they're uploaded" {
   with_server(() => {
-    (ann, bo, _) = (add_member("ann"), add_member("bo"), add_campaign())
+    (ann, bo, _) = (add_member("ann"), add_member("bo"), add_campaign(running))
     _ = pledge(ann, 6, 10)
     expect ann.get("/pledges/1").json_at("missed") == "[]"
 
@@ -916,7 +915,7 @@ test "a pledge is kept only by the volunteer's own sets, however late they're up
 
 test "canceling gives up the windows that are left, and can't erase a missed one" {
   with_server(() => {
-    (ann, _) = (add_member("ann"), add_campaign())
+    (ann, _) = (add_member("ann"), add_campaign(running))
     for (first, last) in [(6, 6), (7, 8), (9, 10)] { _ = pledge(ann, first, last) }
 
     skip(day * 2)
@@ -932,7 +931,7 @@ test "canceling gives up the windows that are left, and can't erase a missed one
 
 test "a window that's open can be pledged and given up until the minute that it closes" {
   with_server(() => {
-    (ann, bo, _) = (add_member("ann"), add_member("bo"), add_campaign())
+    (ann, bo, _) = (add_member("ann"), add_member("bo"), add_campaign(running))
     skip(19h - 1m)
     expect pledge(ann, 6, 7).status() == 201 and pledge(bo, 6, 7).status() == 201
     expect ann.post("/pledges/1/cancel", "").status() == 204
@@ -949,7 +948,7 @@ test "a window that's open can be pledged and given up until the minute that it 
 
 test "a night is wanted until its window is filled or closes, and again after a withdrawal" {
   with_server(() => {
-    (ann, _) = (add_member("ann"), add_campaign())
+    (ann, _) = (add_member("ann"), add_campaign(running))
     expect wanted_nights() == "01:6 02:7 03:8 04:9 05:10"
 
     skip(36h)  // It's now an hour into the seventh window.
@@ -972,7 +971,13 @@ test "a night is wanted until its window is filled or closes, and again after a 
 
 test "a long window is listed under each night that's left, by the observer's clock" {
   with_server(() => {
-    _ = add_campaign(ss_cyg.replace("1440", "4320").replace("480", "4320").replace(":10}", ":3}"))
+    _ = add_campaign(Campaign {
+      ..running,
+      interval_minutes: 4320,
+      window_minutes: 4320,
+      window_count: 3,
+    })
+
     expect wanted_nights() == "28:2 01:2 02:2,3 03:3 04:3 05:3"
     expect wanted_nights("?utc_offset_minutes=-480") == "28:2 01:2 02:3 03:3 04:3"
     expect admin().get("/campaigns/1/wanted?utc_offset_minutes=900").status() == 400
@@ -982,8 +987,8 @@ test "a long window is listed under each night that's left, by the observer's cl
 test "a night shows what each campaign wants, and how many have pledged it" {
   with_server(() => {
     (ann, bo) = (add_member("ann"), add_member("bo"))
-    _ = add_campaign()
-    _ = add_campaign(ss_cyg.replace("SS Cyg", "Z Cam").replace("1440", "2880"))
+    _ = add_campaign(running)
+    _ = add_campaign(Campaign { ..running, star: "Z Cam", interval_minutes: 2880 })
     _ = (pledge(ann, 6, 7), pledge(bo, 7, 8), pledge(bo, 5, 10, campaign: 2))
 
     tonight = ann.get("/nights/2027-03-01")
@@ -1004,7 +1009,7 @@ test "a night shows what each campaign wants, and how many have pledged it" {
 
 test "a night runs from noon to noon on the caller's clock" {
   with_server(() => {
-    _ = add_campaign()
+    _ = add_campaign(running)
 
     // Eight hours east of Greenwich a window closes just at noon, and eight hours west one opens.
     for (offset, expected) in [
@@ -1039,9 +1044,9 @@ test "a night's pages have each campaign once, however long they take together" 
     var expected = List<Int>()
     for at in 0..count {
       if at % 3 == 2 {
-        _ = add_campaign(ss_cyg.replace("1440", "2880"))
+        _ = add_campaign(Campaign { ..running, interval_minutes: 2880 })
       } else {
-        expected.push(add_campaign())
+        expected.push(add_campaign(running))
       }
     }
 
@@ -1065,7 +1070,7 @@ test "a night's pages have each campaign once, however long they take together" 
 test "the report has the unmet pledges, the longest gaps and whom to credit" {
   with_server(() => {
     (ann, bo, cy) = (add_member("ann"), add_member("bo"), add_member("cy"))
-    _ = add_campaign()
+    _ = add_campaign(running)
     _ = (pledge(ann, 6, 7), pledge(bo, 7, 7), pledge(cy, 8, 10))
     skip(day * 3)  // Eight windows have closed.
     _ = upload(ann, full_set(2))
@@ -1107,7 +1112,7 @@ test "each of over a thousand observers is credited" {
     """
   set_time_limit(120s)
   run_main(database.Migrations.steps, [crowd], () => {
-    _ = add_campaign(ss_cyg.replace(`["B","V"]`, `["V"]`))
+    _ = add_campaign(Campaign { ..running, filters: ["V"] })
     expect admin().get("/campaigns/1/report").int_at("credits.size") == 1001
   })
 }
@@ -1116,7 +1121,7 @@ test "a report or a search has only its own campaign's pledges" {
   with_server(() => {
     ann = add_member("ann")
     for campaign in 1..=3 {
-      _ = add_campaign()
+      _ = add_campaign(running)
       _ = pledge(ann, 6, 7, campaign)
     }
 
@@ -1133,8 +1138,8 @@ test "a report or a search has only its own campaign's pledges" {
 
 test "only coordinators see a report or the accounts" {
   with_server(() => {
-    rae = add_member("rae", :researcher)
-    _ = rae.post("/campaigns", ss_cyg)
+    rae = add_researcher()
+    _ = add_campaign(running, by: rae)
     expect rae.get("/campaigns/1/report").status() == 403 and rae.get("/accounts").status() == 403
     expect admin().get("/accounts").json_at("items.1")
       == `{"id":2,"name":"rae","role":"researcher"}`
@@ -1145,9 +1150,8 @@ test "only coordinators see a report or the accounts" {
 
 test "its researcher can end a campaign, and nobody is held to the windows that it drops" {
   with_server(() => {
-    (rae, sam, ann) =
-      (add_member("rae", :researcher), add_member("sam", :researcher), add_member("ann"))
-    _ = (rae.post("/campaigns", ss_cyg), add_campaign())
+    (rae, sam, ann) = (add_researcher(), add_member("sam", :researcher), add_member("ann"))
+    _ = (add_campaign(running, by: rae), add_campaign(running))
     _ = (pledge(ann, 6, 8), pledge(ann, 9, 10), pledge(ann, 6, 10, campaign: 2))
     skip(36h)
     expect sam.post("/campaigns/1/end", "").status() == 403
@@ -1165,7 +1169,7 @@ test "ending a campaign keeps a pledge of the window that's open, and leaves oth
   with_server(() => {
     ann = add_member("ann")
     for campaign in 1..=3 {
-      _ = add_campaign()
+      _ = add_campaign(running)
       _ = (pledge(ann, 7, 8, campaign), pledge(ann, 9, 10, campaign))
     }
 
@@ -1180,8 +1184,8 @@ test "ending a campaign keeps a pledge of the window that's open, and leaves oth
 
 test "a campaign that's ended before it starts has nothing left, even a pledge sent at that moment" {
   with_server(() => {
-    (rae, ann) = (add_member("rae", :researcher), add_member("ann"))
-    _ = rae.post("/campaigns", ss_cyg.replace("2027", "2028"))
+    (rae, ann) = (add_researcher(), add_member("ann"))
+    _ = add_campaign(Campaign { ..running, starts_at: "2028-02-24T20:00:00Z" }, by: rae)
     statuses = tasks.map_index(2, i => {
       if i == 0 {
         pledge(ann, 1, 3).status()
@@ -1200,7 +1204,8 @@ test "a campaign that's ended before it starts has nothing left, even a pledge s
 
 test "the light curve has every set's measurements, though the windows list shows only one set" {
   with_server(() => {
-    (_, ann) = (ask_for(january), add_member("ann"))
+    _ = add_campaign(january, by: add_researcher())
+    ann = add_member("ann")
     upload_log(ann, "B 21:00, V 21:04, V 21:10, V 21:10:01")
     expect fields_of(admin(), "light-curve?", ["window", "jd"])
       == "1 2461407.375000, 1 2461407.377778, 1 2461407.381944"
@@ -1219,7 +1224,8 @@ test "the light curve has every set's measurements, though the windows list show
 
 test "a point's whole set has to be within the spread" {
   with_server(() => {
-    (_, ann) = (ask_for(january.replace(`"V"]`, `"V","R"]`)), add_member("ann"))
+    _ = add_campaign(Campaign { ..january, filters: ["B", "V", "R"] }, by: add_researcher())
+    ann = add_member("ann")
     upload_log(ann, "B 21:00, V 21:08, R 21:16")
     expect curve() == "" and unused() == "B too_far_apart, V too_far_apart, R too_far_apart"
 
@@ -1230,7 +1236,8 @@ test "a point's whole set has to be within the spread" {
 
 test "an unused measurement has its window, if any, and the first reason that applies" {
   with_server(() => {
-    (_, ann, bo) = (ask_for(january), add_member("ann"), add_member("bo"))
+    _ = add_campaign(january, by: add_researcher())
+    (ann, bo) = (add_member("ann"), add_member("bo"))
     _ = upload(ann, [
       exposure("R", "12:00", uncertainty: "0.05"),
       exposure("V", "17:59", uncertainty: "0.05"),
@@ -1250,7 +1257,8 @@ test "an unused measurement has its window, if any, and the first reason that ap
 
 test "copies make one entry, as they're withdrawn, rejected and restored" {
   with_server(() => {
-    (_, ann) = (ask_for(january), add_member("ann"))
+    _ = add_campaign(january, by: add_researcher())
+    ann = add_member("ann")
     upload_log(ann, "B 21:00, V 21:04")
     upload_log(ann, "B 21:00, V 21:04", star: "ss cyg")
     _ = ann.delete("/batches/1")
@@ -1274,7 +1282,8 @@ fn whose(reader: TestClient, list: Str) -> Text {
 
 test "its researcher gets everyone's points, but only coordinators get another's unused ones" {
   with_server(() => {
-    (rae, ann, bo) = (ask_for(january), add_member("ann"), add_member("bo"))
+    (rae, ann, bo) = (add_researcher(), add_member("ann"), add_member("bo"))
+    _ = add_campaign(january, by: rae)
     for observer in [bo, ann] { upload_log(observer, "B 21:00, V 21:04, V 23:00") }
 
     expect whose(rae, "light-curve?") == "ann B, bo B, ann V, bo V"
@@ -1295,7 +1304,8 @@ test "its researcher gets everyone's points, but only coordinators get another's
 
 test "a `next` keeps its place when its own entry is withdrawn, and earlier ones are added" {
   with_server(() => {
-    (_, ann) = (ask_for(january), add_member("ann"))
+    _ = add_campaign(january, by: add_researcher())
+    ann = add_member("ann")
     upload_log(ann, "B 21:00, V 21:01, B 21:02, V 21:03")
     first = admin().get("/campaigns/1/light-curve?limit=2")
     expect first.int_at("items.size") == 2
@@ -1310,7 +1320,8 @@ test "a `next` keeps its place when its own entry is withdrawn, and earlier ones
 
 test "ties go by filter code, magnitude and uncertainty, even across pages" {
   with_server(() => {
-    (_, ann) = (ask_for(january.replace(`"B","V"`, `"U","B","R"`)), add_member("ann"))
+    _ = add_campaign(Campaign { ..january, filters: ["U", "B", "R"] }, by: add_researcher())
+    ann = add_member("ann")
     _ = upload(ann, [
       exposure("U", "21:00", magnitude: "-1"),
       exposure("R", "21:00", magnitude: "10", uncertainty: "0.02"),
@@ -1328,7 +1339,8 @@ test "ties go by filter code, magnitude and uncertainty, even across pages" {
 
 test "narrowing to one microsecond changes no verdict, however far off the rest of a set is" {
   with_server(() => {
-    (_, ann) = (ask_for(january), add_member("ann"))
+    _ = add_campaign(january, by: add_researcher())
+    ann = add_member("ann")
     upload_log(ann, "V 18:00, V 20:50, B 21:00, V 21:10, V 23:59")
     for clock in ["18:00", "20:50", "21:10", "23:59"] {
       query = "filter=V&from=2027-01-01T{clock}:00Z&until=2027-01-01T{clock}:00.000001Z"
@@ -1341,7 +1353,8 @@ test "narrowing to one microsecond changes no verdict, however far off the rest 
 
 test "a point has just its eight fields, and an unused one adds a reason, even from 1800" {
   with_server(() => {
-    (_, ann) = (ask_for(january.replace(`"B",`, "")), add_member("ann"))
+    _ = add_campaign(Campaign { ..january, filters: ["V"] }, by: add_researcher())
+    ann = add_member("ann")
     _ = upload(ann, [exposure("V", "21:00"), exposure("V", "00:00", "1800-01-01")])
     expect ann.get("/campaigns/1/light-curve?limit=1").body
       == `{"items":[{"window":1,"observer_id":3,"observer_name":"ann","filter":"V",`
@@ -1356,7 +1369,8 @@ test "a point has just its eight fields, and an unused one adds a reason, even f
 
 test "the earliest and the latest times that can be stored are listed" {
   with_server(() => {
-    (_, ann) = (ask_for(january), add_member("ann"))
+    _ = add_campaign(january, by: add_researcher())
+    ann = add_member("ann")
     expect upload(ann, [exposure("V", "23:59:59.999999", "1799-12-31")]).status() == 400
     _ = upload(ann, [exposure("V", "00:00", "1800-01-01"), exposure("B", "21:00")])
     expect status_of("update measurement set taken_at = '2999-12-31T23:59:59.999999Z' where id = 2")
@@ -1368,7 +1382,7 @@ test "the earliest and the latest times that can be stored are listed" {
 
 test "a measurement in a window that its campaign dropped is outside the windows" {
   with_server(() => {
-    (ann, _) = (add_member("ann"), add_campaign())
+    (ann, _) = (add_member("ann"), add_campaign(running))
     _ = admin().post("/campaigns/1/end", "")
     skip(day)
     _ = upload(ann, full_set(5) + full_set(6))
@@ -1380,7 +1394,8 @@ test "a measurement in a window that its campaign dropped is outside the windows
 
 test "a malformed value is named, and an unknown campaign has no light curve" {
   with_server(() => {
-    rae = ask_for(january)
+    rae = add_researcher()
+    _ = add_campaign(january, by: rae)
     route = each("light-curve", "unused", "light-curve.csv")
     expect rae.get("/campaigns/2/{route}").status() == 404
     expect anonymous().get("/campaigns/1/{route}").status() == 401
@@ -1399,7 +1414,8 @@ test "a malformed value is named, and an unknown campaign has no light curve" {
 
 test "a page of either list has a limit of 1 to 1,000, and follows a real `next`" {
   with_server(() => {
-    (rae, list) = (ask_for(january), each("light-curve", "unused"))
+    (rae, list) = (add_researcher(), each("light-curve", "unused"))
+    _ = add_campaign(january, by: rae)
     for (field, value) in [("limit", "0"), ("limit", "1001"), ("after", "1"), ("after", "e30")] {
       reply = rae.get("/campaigns/1/{list}?{field}={value}")
       expect reply.status() == 400 and reply.text_at("field") == field
@@ -1412,7 +1428,8 @@ const csv_header: Str =
 
 test "the file quotes a name, and writes times and numbers as the JSON does" {
   with_server(() => {
-    (rae, ann) = (ask_for(january), add_member(`Ann "Vega", Jr.`))
+    (rae, ann) = (add_researcher(), add_member(`Ann "Vega", Jr.`))
+    _ = add_campaign(january, by: rae)
     _ = upload(ann, [
       exposure("B", "21:00", magnitude: "12.41", uncertainty: "0.015"),
       exposure("V", "21:00:00.0432", magnitude: "-0.5", uncertainty: "0.02"),
@@ -1433,7 +1450,8 @@ test "the file quotes a name, and writes times and numbers as the JSON does" {
 test "a name that's no formula reads back from the file as it was entered" {
   with_server(() => {
     name = each("Åsa 星", "two\r\nlines", " spaced ", "1+1=2")
-    (rae, observer) = (ask_for(january), add_member(name))
+    (rae, observer) = (add_researcher(), add_member(name))
+    _ = add_campaign(january, by: rae)
     upload_log(observer, "B 21:00, V 21:04")
     expect csv.rows(file_of(rae), ',').map(row => row[2]) == ["observer_name", name, name]
   })
@@ -1448,7 +1466,8 @@ test "a name that a spreadsheet would run gets an apostrophe, in the file alone"
       ("Ann-Marie", "Ann-Marie"),
       (" +1", "' +1"),
     )
-    (rae, observer) = (ask_for(january.replace(`"B",`, "")), add_member(name))
+    (rae, observer) = (add_researcher(), add_member(name))
+    _ = add_campaign(Campaign { ..january, filters: ["V"] }, by: rae)
     _ = upload(observer, [exposure("V", "21:00", magnitude: "-0.5")])
     expect rae.get("/campaigns/1/light-curve").text_at("items.0.observer_name") == name
     expect file_of(rae)
@@ -1468,7 +1487,8 @@ test "no name in the file begins as a formula, and no other is changed" (drawn: 
   set_time_limit(5m)
   (blanks, signs, others) = (" \t\r\n\u{b}\u{85}\u{a0}\u{2003}\u{3000}", "=+-@", `a1'",星`)
   with_server(() => {
-    rae = ask_for(january.replace(`"B",`, ""))
+    rae = add_researcher()
+    _ = add_campaign(Campaign { ..january, filters: ["V"] }, by: rae)
     var expected: List<Text> = ["observer_name"]
     for it in drawn {
       var name = drawn_from(blanks, it.blanks.first_items(3)), mark = ""
@@ -1489,7 +1509,8 @@ test "no name in the file begins as a formula, and no other is changed" (drawn: 
 
 test "the file has just the caller's points, narrowed but never paged" {
   with_server(() => {
-    (rae, ann, bo) = (ask_for(january), add_member("ann"), add_member("bo"))
+    (rae, ann, bo) = (add_researcher(), add_member("ann"), add_member("bo"))
+    _ = add_campaign(january, by: rae)
     for observer in [bo, ann] { upload_log(observer, "B 21:00, V 21:04, V 23:00") }
 
     for (reader, query, expected) in [
@@ -1509,7 +1530,8 @@ test "the file has just the caller's points, narrowed but never paged" {
 // A slow database spreads out the file's statements, and the change comes between each two in turn.
 test "the file shows one moment, though everyone's data changes while it's read" {
   with_server(() => {
-    (rae, ann, bo) = (ask_for(january), add_member("ann"), add_member("bo"))
+    (rae, ann, bo) = (add_researcher(), add_member("ann"), add_member("bo"))
+    _ = add_campaign(january, by: rae)
     var sizes = Set<Int>()
     for turn in 0..16 {
       for observer in [ann, bo] { upload_log(observer, "B 21:00, V 21:04") }
@@ -1534,18 +1556,17 @@ test "the file shows one moment, though everyone's data changes while it's read"
 
 // ## Grace
 
-fn with_grace(campaign: Str, seconds: Str = "300") -> Text {
-  campaign.replace(`"filters"`, "\"grace_seconds\":{seconds},\"filters\"")
-}
+const with_grace = Campaign { ..january, grace_seconds: "300" }
+
+// For a campaign that's still to come, since a scene starts at 09:00 on this day.
+const this_evening: Str = "2027-03-01T18:00:00Z"
 
 test "a grace is shown wherever its request is, and is 0 if it's left out" {
   with_server(() => {
-    for (body, seconds) in [
-      (copy january, 0),
-      (with_grace(january, "0"), 0),
-      (with_grace(january, "3600"), 3600),
-    ] {
-      added = admin().post("/campaigns", body.replace("2027-01", "2027-03"))
+    cases: List<(Text?, Int)> = [(none, 0), ("0", 0), ("3600", 3600)]
+    for (grace_seconds, seconds) in cases {
+      campaign = Campaign { ..january, starts_at: this_evening, grace_seconds }
+      added = admin().post("/campaigns", campaign.body())
       (id, field) = (added.int_at("id"), "request.grace_seconds")
       expect added.status() == 201 and added.int_at(field) == seconds
       expect admin().get("/campaigns/{id}").int_at(field) == seconds
@@ -1559,7 +1580,7 @@ test "a grace is shown wherever its request is, and is 0 if it's left out" {
 test "a grace that isn't a whole number from 0 to 3,600 is refused, and is named" {
   with_server(() => {
     for bad in ["-1", "3601", "1.5", `"300"`, "null", "true", "[300]", "99999999999999999999"] {
-      refused = admin().post("/campaigns", with_grace(january, bad))
+      refused = admin().post("/campaigns", Campaign { ..january, grace_seconds: bad }.body())
       expect refused.status() == 400 and refused.text_at("field") == "request.grace_seconds"
     }
 
@@ -1608,7 +1629,8 @@ fn reasons_of(reader: TestClient) -> Text {
 
 test "a set that ends in the grace fills its window, but not in a campaign that has none" {
   with_server(() => {
-    (rae, ann) = (ask_for(with_grace(january)), add_member("ann"))
+    (rae, ann) = (add_researcher(), add_member("ann"))
+    _ = add_campaign(with_grace, by: rae)
     upload_log(ann, "B 05:58, V 06:02", date: morning)
     expect states() == "fmm" and credits() == "ann:1"
     windows = ann.get("/campaigns/1/windows")
@@ -1629,7 +1651,8 @@ test "a set that ends in the grace fills its window, but not in a campaign that 
 
 test "narrowing to either side of a window's closing changes no verdict" {
   with_server(() => {
-    (rae, ann, bo) = (ask_for(with_grace(january)), add_member("ann"), add_member("bo"))
+    (rae, ann, bo) = (add_researcher(), add_member("ann"), add_member("bo"))
+    _ = add_campaign(with_grace, by: rae)
     upload_log(ann, "B 05:58, V 06:02", date: morning)
     upload_log(bo, "B 01:00, V 06:02", date: morning)
     for side in ["from", "until"] {
@@ -1642,7 +1665,8 @@ test "narrowing to either side of a window's closing changes no verdict" {
 
 test "a whole set may be in the grace, to its last microsecond, and there's none before a window" {
   with_server(() => {
-    (_, ann, bo) = (ask_for(with_grace(january)), add_member("ann"), add_member("bo"))
+    _ = add_campaign(with_grace, by: add_researcher())
+    (ann, bo) = (add_member("ann"), add_member("bo"))
     upload_log(ann, "B 06:00, V 06:04:59.999999", date: morning)
     upload_log(bo, "B 06:00, V 06:05, B 17:59, V 18:01", date: morning)
     expect fields_of(ann, "windows?limit=1", ["state"]) == "filled, missed, missed"
@@ -1654,7 +1678,8 @@ test "a whole set may be in the grace, to its last microsecond, and there's none
 
 test "a set that uses the grace still needs one observer, the precision and the spread" {
   with_server(() => {
-    (_, ann, bo) = (ask_for(with_grace(january)), add_member("ann"), add_member("bo"))
+    _ = add_campaign(with_grace, by: add_researcher())
+    (ann, bo) = (add_member("ann"), add_member("bo"))
     upload_log(ann, "B 05:52, V 06:02:01", date: morning)
     _ = upload(bo, [exposure("B", "06:01", morning, uncertainty: "0.021")])
     upload_log(bo, "V 06:02", date: morning)
@@ -1666,7 +1691,8 @@ test "a set that uses the grace still needs one observer, the precision and the 
 
 test "a page's last window has its grace, until what's in it is withdrawn or rejected" {
   with_server(() => {
-    (_, ann) = (ask_for(with_grace(january)), add_member("ann"))
+    _ = add_campaign(with_grace, by: add_researcher())
+    ann = add_member("ann")
     for date in [morning, "2027-01-04"] { upload_log(ann, "B 06:01, V 06:03", date: date) }
 
     expect fields_of(ann, "windows?limit=1", ["state"]) == "filled, missed, filled"
@@ -1682,10 +1708,9 @@ test "a page's last window has its grace, until what's in it is withdrawn or rej
   })
 }
 
-// This is in March, since a scene starts at 09:00 on the first of that month.
 test "a window in its grace has closed, though a set that's taken then keeps a pledge" {
   with_server(() => {
-    _ = ask_for(with_grace(january.replace("2027-01", "2027-03")))
+    _ = add_campaign(Campaign { ..with_grace, starts_at: this_evening }, by: add_researcher())
     (ann, bo) = (add_member("ann"), add_member("bo"))
     skip(3h)
     expect pledge(ann, 1, 2).status() == 201
@@ -1710,14 +1735,12 @@ test "a window in its grace has closed, though a set that's taken then keeps a p
 }
 
 // Its windows open at 18:00, 18:30 and 19:00, and each closes two minutes before the next.
-fn half_hourly() -> Text {
-  with_grace(january.replace("1440", "30").replace("720", "28"))
-}
+const half_hourly = Campaign { ..with_grace, interval_minutes: 30, window_minutes: 28 }
 
 test "once the next window opens, a measurement serves that one alone" {
   with_server(() => {
-    (_, ann, bo, cy) =
-      (ask_for(half_hourly()), add_member("ann"), add_member("bo"), add_member("cy"))
+    _ = add_campaign(half_hourly, by: add_researcher())
+    (ann, bo, cy) = (add_member("ann"), add_member("bo"), add_member("cy"))
     upload_log(ann, "B 18:30, V 18:32")
     upload_log(bo, "B 18:27, V 18:30")
     expect states() == "mfm" and credits() == "ann:1" and windows_of_points() == "2, 2"
@@ -1731,7 +1754,8 @@ test "once the next window opens, a measurement serves that one alone" {
 
 test "the last window has its whole grace, and a page after it is still empty" {
   with_server(() => {
-    (_, ann) = (ask_for(half_hourly()), add_member("ann"))
+    _ = add_campaign(half_hourly, by: add_researcher())
+    ann = add_member("ann")
     upload_log(ann, "B 19:31, V 19:32, V 19:33")
     expect states() == "mmf" and windows_of_points() == "3, 3"
     expect reasons_of(ann) == "null outside_windows"
@@ -1741,7 +1765,8 @@ test "the last window has its whole grace, and a page after it is still empty" {
 
 test "a campaign that's ended during a grace keeps all of that grace, and no later window's" {
   with_server(() => {
-    (rae, ann) = (ask_for(half_hourly().replace("2027-01", "2027-03")), add_member("ann"))
+    (rae, ann) = (add_researcher(), add_member("ann"))
+    _ = add_campaign(Campaign { ..half_hourly, starts_at: this_evening }, by: rae)
     skip(9h + 29m)
     expect rae.post("/campaigns/1/end", "").int_at("request.schedule.window_count") == 1
 
@@ -1756,7 +1781,8 @@ test "a campaign that's ended during a grace keeps all of that grace, and no lat
 
 test "no statement can erase a window that has opened, or the pledge of one that has closed" {
   with_server(() => {
-    (ann, bo, _, _) = (add_member("ann"), add_member("bo"), add_campaign(), add_campaign())
+    (ann, bo, _, _) =
+      (add_member("ann"), add_member("bo"), add_campaign(running), add_campaign(running))
     _ = (pledge(ann, 6, 8), pledge(ann, 9, 9), pledge(bo, 7, 7))
     skip(35h)  // The seventh window has just opened.
     expect status_of("update campaign set window_count = 6 where id = 2") == 409
@@ -1772,7 +1798,7 @@ test "no statement can erase a window that has opened, or the pledge of one that
 
 test "no statement can move or extend a pledge, or leave it past its campaign's end" {
   with_server(() => {
-    (ann, _, _) = (add_member("ann"), add_campaign(), add_campaign())
+    (ann, _, _) = (add_member("ann"), add_campaign(running), add_campaign(running))
     _ = pledge(ann, 6, 8)
     expect status_of("update pledge set first_window = 7") == 500
     expect status_of("update pledge set last_window = 9") == 500
@@ -1785,7 +1811,7 @@ test "no statement can move or extend a pledge, or leave it past its campaign's 
 
 test "no statement can give a campaign another star, or delete it with its missed windows" {
   with_server(() => {
-    _ = (add_campaign(), upload(admin(), full_set(1)))
+    _ = (add_campaign(running), upload(admin(), full_set(1)))
     statuses = [status_of("update campaign set star = 'Z Cam'"), status_of("delete from campaign")]
     expect statuses == [500, 500]
     expect states() == "fmmmmwwwww"
@@ -1794,7 +1820,7 @@ test "no statement can give a campaign another star, or delete it with its misse
 
 test "no column of a campaign can be edited, including any that's added later" {
   with_server(() => {
-    _ = (add_member("rae", :researcher), add_campaign())
+    _ = (add_researcher(), add_campaign(running))
     tried: List<(Text, Int)> = [
       ("id", status_of("update campaign set id = 2")),
       ("researcher_id", status_of("update campaign set researcher_id = 2")),
@@ -1821,7 +1847,7 @@ test "no column of a campaign can be edited, including any that's added later" {
 
 test "a cancel and the campaign's end that are sent at once leave just what has closed" {
   with_server(() => {
-    (ann, bo, _) = (add_member("ann"), add_member("bo"), add_campaign())
+    (ann, bo, _) = (add_member("ann"), add_member("bo"), add_campaign(running))
     _ = (pledge(ann, 6, 10), pledge(bo, 6, 10))
     skip(36h)  // The seventh window is open.
     calls = [(ann, "/pledges/1/cancel"), (admin(), "/campaigns/1/end"), (bo, "/pledges/2/cancel")]
@@ -1910,7 +1936,7 @@ test "windows, credits and unmet pledges agree with a plain list of what stands"
 ) {
   set_time_limit(5m)
   with_server(() => {
-    (observers, _) = ([add_member("ann"), add_member("bo")], add_campaign())
+    (observers, _) = ([add_member("ann"), add_member("bo")], add_campaign(running))
     for observer in observers { _ = pledge(observer, 6, 8) }
 
     skip(day * 3)
@@ -1976,7 +2002,7 @@ test "rejections that overlap, and are restored in any order, agree with the mod
 fn set_up_member(name: Str) -> Customer {
   member = add_member(name, :researcher)
   for _ in 0..2 {
-    campaign = member.post("/campaigns", ss_cyg.replace("SS Cyg", name)).int_at("id")
+    campaign = add_campaign(Campaign { ..running, star: name }, by: member)
     _ = pledge(member, 6, 7, campaign)
     _ = upload(member, of_star(name, full_set(1)))
   }
@@ -2007,11 +2033,11 @@ test "each route keeps members apart" {
 test "no write is saved once the token that began it has been replaced" {
   with_server(() => {
     cy = add_member("cy", :coordinator)
-    _ = (add_campaign(), pledge(cy, 6, 7), upload(cy, full_set(1)))
+    _ = (add_campaign(running), pledge(cy, 6, 7), upload(cy, full_set(1)))
     writes: List<(Text, Text, Text)> = [
       ("POST", "/accounts", `{"name":"eve","role":"coordinator"}`),
       ("POST", "/accounts/2/token", `{}`),
-      ("POST", "/campaigns", ss_cyg),
+      ("POST", "/campaigns", running.body()),
       ("POST", "/campaigns/1/pledges", `{"first_window":8,"last_window":9}`),
       ("POST", "/pledges/1/cancel", `{}`),
       ("POST", "/campaigns/1/end", `{}`),
@@ -2039,7 +2065,7 @@ test "no write is saved once the token that began it has been replaced" {
 
 test "nobody can name another member in an upload or a pledge, or cancel their pledge" {
   with_server(() => {
-    (ann, bo, _) = (add_member("ann"), add_member("bo"), add_campaign())
+    (ann, bo, _) = (add_member("ann"), add_member("bo"), add_campaign(running))
     (as_ann, caller) = (`{"observer_id":2,`, each(bo, admin()))
     expect upload(caller, [taken("B", 1).replace("\{", as_ann)]).status() == 400
     expect caller.post("/batches", as_ann + `"measurements":[` + taken("B", 1) + "]}").status()
@@ -2058,8 +2084,8 @@ test "nobody can name another member in an upload or a pledge, or cancel their p
 test "a member can tell that windows are pledged, but not by whom" {
   set_time_limit(5m)
   two_worlds.run(with_server, worlds => {
-    (ann, bo, rae) = (add_member("ann"), add_member("bo"), add_member("rae", :researcher))
-    _ = (rae.post("/campaigns", ss_cyg), pledge(bo, 7, 9))
+    (ann, bo, rae) = (add_member("ann"), add_member("bo"), add_researcher())
+    _ = (add_campaign(running, by: rae), pledge(bo, 7, 9))
     _ = worlds.secretly_either(
       owner: ann,
       outsiders: [bo, rae, anonymous()],
@@ -2074,8 +2100,8 @@ test "a member can tell that windows are pledged, but not by whom" {
 test "a member can't tell what another has uploaded, until it's part of a complete set" {
   set_time_limit(5m)
   two_worlds.run(with_server, worlds => {
-    (ann, bo, rae) = (add_member("ann"), add_member("bo"), add_member("rae", :researcher))
-    _ = (rae.post("/campaigns", ss_cyg), upload(bo, [taken("V", 1)]))
+    (ann, bo, rae) = (add_member("ann"), add_member("bo"), add_researcher())
+    _ = (add_campaign(running, by: rae), upload(bo, [taken("V", 1)]))
     _ = worlds.secretly_either(
       owner: ann,
       outsiders: [bo, rae, anonymous()],
@@ -2105,7 +2131,8 @@ fn every_page(reader: TestClient) -> List<Text> {
 // They come before, among and after the points, so each `next` has its chance to give one away.
 test "unused measurements make no difference to anyone else's pages or file" {
   with_server(() => {
-    (rae, ann, bo) = (ask_for(january), add_member("ann"), add_member("bo"))
+    (rae, ann, bo) = (add_researcher(), add_member("ann"), add_member("bo"))
+    _ = add_campaign(january, by: rae)
     for observer in [ann, bo] { upload_log(observer, "B 21:00, V 21:04, B 23:00, V 23:04") }
 
     before = [rae, bo].map(every_page)

@@ -45,35 +45,63 @@ pub fn add_member(name: Str, role: Role = :volunteer) -> TestClient {
   with_token(name, admin().post("/accounts/{id}/token", "").text_at("token"))
 }
 
+pub fn add_researcher() -> TestClient { add_member("rae", :researcher) }
+
 // ## Campaigns
+
+// What a researcher asks for. Unlike the server's own type, it can hold values that are refused.
+pub data Campaign {
+  title: Text = "Outburst watch",
+  star: Text = "SS Cyg",
+  starts_at: Text,
+  interval_minutes: Int = 1440,
+  window_minutes: Int,
+  window_count: Int,
+  filters: List<Text> = ["B", "V"],
+  max_uncertainty: Text = "0.02",  // as JSON
+  max_spread_seconds: Int = 600,
+  grace_seconds: Text? = none,  // as JSON, or none to leave it out
+}
+
+pub fn Campaign.body(self) -> Text {
+  schedule = json.object()
+    .put("starts_at", @starts_at)
+    .put("interval_minutes", @interval_minutes)
+    .put("window_minutes", @window_minutes)
+    .put("window_count", @window_count)
+  var request = json
+    .object()
+    .object("schedule", schedule)
+    .put("filters", @filters)
+    .raw("max_uncertainty", @max_uncertainty)
+    .put("max_spread_seconds", @max_spread_seconds)
+  if @grace_seconds is some(seconds) { request = request.raw("grace_seconds", seconds) }
+  json.object().put("title", @title).put("star", @star).object("request", request).finish()
+}
 
 // A scene starts at 09:00 UTC on 2027-03-01. This campaign has a window from 20:00 to 04:00 on ten
 // nights. The first five are over by then, and the sixth opens that evening.
-pub const ss_cyg: Str = `
-  {"title":"Outburst watch","star":"SS Cyg","request":{
-    "schedule":{"starts_at":"2027-02-24T20:00:00Z","interval_minutes":1440,"window_minutes":480,
-      "window_count":10},
-    "filters":["B","V"],"max_uncertainty":0.02,"max_spread_seconds":600}}
-  `
+pub const running = Campaign {
+  starts_at: "2027-02-24T20:00:00Z",
+  window_minutes: 480,
+  window_count: 10,
+}
 
-// This campaign has a window from 18:00 to 06:00 on the first three nights of 2027.
-pub const january: Str = `
-  {"title":"New year","star":"SS Cyg","request":{
-    "schedule":{"starts_at":"2027-01-01T18:00:00Z","interval_minutes":1440,"window_minutes":720,
-      "window_count":3},
-    "filters":["B","V"],"max_uncertainty":0.02,"max_spread_seconds":600}}
-  `
+// This has just the first three of those windows, so all of its windows have closed.
+pub const finished = Campaign { ..running, window_count: 3 }
 
-pub fn add_campaign(body: Str = ss_cyg) -> Int { admin().post("/campaigns", body).int_at("id") }
+// This has a window from 18:00 to 06:00 on the first three nights of 2027.
+pub const january = Campaign {
+  starts_at: "2027-01-01T18:00:00Z",
+  window_minutes: 720,
+  window_count: 3,
+}
 
-// Its three windows have all closed.
-pub fn add_past_campaign() -> Int { add_campaign(ss_cyg.replace(":10}", ":3}")) }
-
-// Returns the campaign's researcher, who is account 2.
-pub fn ask_for(campaign: Str) -> TestClient {
-  rae = add_member("rae", :researcher)
-  expect rae.post("/campaigns", campaign).status() == 201
-  rae
+// Returns its id.
+pub fn add_campaign(campaign: Campaign, by: TestClient = admin()) -> Int {
+  reply = by.post("/campaigns", campaign.body())
+  expect reply.status() == 201
+  reply.int_at("id")
 }
 
 pub fn pledge(volunteer: TestClient, first: Int, last: Int, campaign: Int = 1) -> Reply {
