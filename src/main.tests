@@ -14,9 +14,9 @@ import ./model_run
 import ./photometry { star_key }
 import ./scenes/helpers {
   add_campaign, add_member, admin, admin_token, Campaign, add_researcher, finished, credits, curve,
-  days_rejected, exposure, fields_of, file_of, full_set, january, leave_room, numbers_of, of_star,
-  pledge, rejected, restore, skip, running, states, status_of, taken, times_of, unused, upload,
-  upload_log, wanted_nights, with_server, with_token, withdrawn,
+  days_rejected, Sent, batch_body, opening, utc, fields_of, file_of, full_set, january, leave_room,
+  numbers_of, of_star, pledge, rejected, restore, skip, running, states, status_of, taken, times_of,
+  unused, upload, upload_log, wanted_nights, with_server, with_token, withdrawn,
 }
 
 with helpers
@@ -120,9 +120,9 @@ test "a campaign that makes no sense is refused" {
 test "uploads are listed for their observer and for coordinators" {
   with_server(() => {
     (ann, bo) = (add_member("ann"), add_member("bo"))
-    added = upload(ann, [taken("B", 1), taken("V", 1).replace("SS Cyg", "Z Cam")])
+    added = upload(ann, [taken("B", opening(1)), taken("V", opening(1), star: "Z Cam")])
     expect added.status() == 201 and added.int_at("size") == 2
-    _ = upload(bo, [taken("V", 2)])
+    _ = upload(bo, [taken("V", opening(2))])
 
     expect ann.get("/batches").json_at("items") == "[{added.body}]"
     expect ann.get("/measurements").int_at("items.size") == 2
@@ -138,12 +138,12 @@ test "one bad measurement refuses its whole batch, and is named" {
   with_server(() => {
     ann = add_member("ann")
     for (bad, field) in [
-      (taken("V", 6), "taken_at"),
-      (taken("Q", 1), "filter"),
-      (taken("V", 1).replace("0.02", "0"), "uncertainty"),
-      (taken("V", 1).replace("11.9", "99.999"), "magnitude"),
+      (taken("V", opening(6)), "taken_at"),
+      (taken("Q", opening(1)), "filter"),
+      (taken("V", opening(1), uncertainty: "0"), "uncertainty"),
+      (taken("V", opening(1), magnitude: "99.999"), "magnitude"),
     ] {
-      refused = upload(ann, [taken("B", 1), bad])
+      refused = upload(ann, [taken("B", opening(1)), bad])
       expect refused.status() == 400 and refused.text_at("field") == "measurements[1].{field}"
     }
 
@@ -155,17 +155,17 @@ test "one bad measurement refuses its whole batch, and is named" {
 test "a measurement is refused until the second that it was taken" {
   with_server(() => {
     skip(11h - 1s)  // The sixth window is about to open.
-    expect upload(admin(), [taken("B", 6)]).status() == 400
+    expect upload(admin(), [taken("B", opening(6))]).status() == 400
     wait(1s)
-    expect upload(admin(), [taken("B", 6)]).status() == 201
+    expect upload(admin(), [taken("B", opening(6))]).status() == 201
   })
 }
 
 test "a retry doesn't upload twice, even if a reply is lost" {
   with_server(() => {
     ann = add_member("ann").with_header("idempotency-key", "k")
-    _ = simulate(only: [:lost_reply], () => upload(ann, [taken("B", 1)]))
-    expect upload(ann, [taken("B", 1)]).status() == 201
+    _ = simulate(only: [:lost_reply], () => upload(ann, [taken("B", opening(1))]))
+    expect upload(ann, [taken("B", opening(1))]).status() == 201
     expect ann.get("/measurements").int_at("items.size") == 1
   })
 }
@@ -173,7 +173,7 @@ test "a retry doesn't upload twice, even if a reply is lost" {
 test "two uploads at once can't both take the last of a quota" {
   nearly_full: Sql = "update account set uploaded = 999999"
   run_main(database.Migrations.steps, [nearly_full], () => {
-    statuses = tasks.map_index(2, i => upload(admin(), [taken("B", i + 1)]).status())
+    statuses = tasks.map_index(2, i => upload(admin(), [taken("B", opening(i + 1))]).status())
     expect statuses.sorted() == [201, 409]
     expect admin().get("/measurements").int_at("items.size") == 1
   })
@@ -185,9 +185,9 @@ test "a quota counts what was withdrawn, but not what was refused or another's u
     ann = add_member("ann")
     expect upload(ann, full_set(1) + full_set(2)).status() == 201
     expect upload(admin(), full_set(1) + full_set(2)).text_at("code") == "quota"
-    added = upload(admin(), full_set(1) + [taken("B", 2)])
+    added = upload(admin(), full_set(1) + [taken("B", opening(2))])
     expect admin().delete("/batches/{added.int_at("id")}").status() == 204
-    expect upload(admin(), [taken("B", 3)]).text_at("code") == "quota"
+    expect upload(admin(), [taken("B", opening(3))]).text_at("code") == "quota"
   })
 }
 
@@ -198,7 +198,7 @@ test "sending a log again leaves room for new measurements" {
       expect upload(admin(), log).status() == 201
     }
 
-    expect upload(admin(), [taken("B", 4)]).text_at("code") == "quota"
+    expect upload(admin(), [taken("B", opening(4))]).text_at("code") == "quota"
   })
 }
 
@@ -206,14 +206,16 @@ test "uploads of one measurement at once make it new just once, and can't share 
   with_server(() => {
     ann = add_member("ann")
     leave_room(distinct: 2, copies: 1)
-    statuses =
-      simulate(only: [], () => tasks.map_index(3, _ => upload(ann, [taken("B", 1)]).status()))
+    statuses = simulate(
+      only: [],
+      () => tasks.map_index(3, _ => upload(ann, [taken("B", opening(1))]).status()),
+    )
     expect statuses.sorted() == [201, 201, 409]
 
     refused = upload(ann, full_set(1))
     expect refused.text_at("code") == "too_many_copies"
     expect refused.text_at("error").contains("send only new measurements")
-    expect upload(ann, [taken("B", 2)]).status() == 201
+    expect upload(ann, [taken("B", opening(2))]).status() == 201
     expect upload(ann, full_set(1)).text_at("code") == "quota"
   })
 }
@@ -222,20 +224,25 @@ test "uploads of one measurement at once make it new just once, and can't share 
 type Variation = Int where 0 <= it <= 7
 data Drawn { variation: Variation, is_rewritten: Bool }
 
-fn Drawn.text(self) -> Text {
-  base = taken("B", 1)
-  text = [
+fn Drawn.sent(self) -> Sent {
+  base = taken("B", opening(1))
+  sent = [
     base,
-    taken("V", 1),
-    taken("B", 2),
-    taken("V", 2),
-    base.replace("SS Cyg", "RS Cyg"),
-    base.replace("00.000Z", "00.000001Z"),
-    base.replace("11.9", "11.900001"),
-    base.replace("0.02", "0.019999"),
+    taken("V", opening(1)),
+    taken("B", opening(2)),
+    taken("V", opening(2)),
+    Sent { ..base, star: "RS Cyg" },
+    Sent { ..base, taken_at: base.taken_at + 1us },
+    Sent { ..base, magnitude: "11.900001" },
+    Sent { ..base, uncertainty: "0.019999" },
   ][@variation]
-  if not @is_rewritten { return text }
-  text.replace(" Cyg", `\u200bcyg`).replace("11.9,", "11.900,").replace(`Z"`, `+00:00"`)
+  if not @is_rewritten { return sent }
+  Sent {
+    ..sent,
+    star: "{sent.star[..2]}\u{200b}cyg",
+    magnitude: if sent.magnitude == "11.9" { "11.900" } else { sent.magnitude },
+    utc_offset_hours: 0,
+  }
 }
 
 type DrawnBatch = List<Drawn> where 1 <= it.size <= 4
@@ -254,7 +261,7 @@ test "an upload is refused just if it needs more room than is left" (
     leave_room(room, copy_room)
     var stored = List<Variation>()
     for (batch, fate) in uploads {
-      sent = batch.map(it => it.text())
+      sent = batch.map(it => it.sent())
       expect upload(bo, sent).status() == 201
       reply = upload(ann, sent)
       all = stored + batch.map(it => it.variation)
@@ -281,11 +288,11 @@ test "an upload is refused just if it needs more room than is left" (
 test "a window is filled by one observer's set, even if it comes in two batches" {
   with_server(() => {
     (ann, bo, _) = (add_member("ann"), add_member("bo"), add_campaign(running))
-    _ = upload(ann, [taken("B", 2)])
-    _ = upload(bo, [taken("V", 2, 5)])
+    _ = upload(ann, [taken("B", opening(2))])
+    _ = upload(bo, [taken("V", opening(2) + 5m)])
     expect states() == "mmmmmwwwww"
 
-    _ = upload(ann, [taken("V", 2, 10)])
+    _ = upload(ann, [taken("V", opening(2) + 10m)])
     expect states() == "mfmmmwwwww"
     page = bo.get("/campaigns/1/windows?after=1&limit=1")
     expect page.text_at("items.0.opens_at") == "2027-02-25T20:00:00.000Z"
@@ -300,16 +307,16 @@ test "only the right star counts, precisely and close enough together, inside a 
   with_server(() => {
     _ = add_campaign(running)
     _ = upload(admin(), [
-      taken("B", 1),
-      taken("V", 1).replace("SS Cyg", "ss cyg"),
-      taken("B", 2),
-      taken("V", 2).replace("SS Cyg", "RS Cyg"),
-      taken("B", 3),
-      taken("V", 3).replace("0.02", "0.021"),
-      taken("B", 4),
-      taken("V", 4, 11),
-      taken("B", 5, 479),
-      taken("V", 5, 480),
+      taken("B", opening(1)),
+      taken("V", opening(1), star: "ss cyg"),
+      taken("B", opening(2)),
+      taken("V", opening(2), star: "RS Cyg"),
+      taken("B", opening(3)),
+      taken("V", opening(3), uncertainty: "0.021"),
+      taken("B", opening(4)),
+      taken("V", opening(4) + 11m),
+      taken("B", opening(5) + 479m),
+      taken("V", opening(5) + 480m),
     ])
     expect states() == "fmmmmwwwww"
   })
@@ -318,9 +325,9 @@ test "only the right star counts, precisely and close enough together, inside a 
 test "a page of windows has sets from its first microsecond to its last, from every observer" {
   with_server(() => {
     _ = add_campaign(running)
-    at_opening = [taken("B", 2), taken("V", 2)]
-    at_closing = [taken("B", 2, 479), taken("V", 2, 479).replace(":00.000Z", ":59.999999Z")]
-    in_next = [taken("B", 3), taken("V", 3)]
+    at_opening = [taken("B", opening(2)), taken("V", opening(2))]
+    at_closing = [taken("B", opening(2) + 479m), taken("V", opening(2) + 480m - 1us)]
+    in_next = [taken("B", opening(3)), taken("V", opening(3))]
     for at in 0..6 {
       _ = upload(add_member("ann"), (if at % 2 == 0 { at_opening } else { at_closing }) + in_next)
     }
@@ -333,7 +340,7 @@ test "a page of windows has sets from its first microsecond to its last, from ev
 test "a measurement serves several campaigns, even one that's asked for later" {
   with_server(() => {
     before = add_campaign(running)
-    _ = upload(admin(), full_set(1) + [taken("V", 3)])
+    _ = upload(admin(), full_set(1) + [taken("V", opening(3))])
     after = add_campaign(Campaign { ..running, filters: ["V"] })
     expect states(before) == "fmmmmwwwww" and states(after) == "fmfmmwwwww"
   })
@@ -342,9 +349,9 @@ test "a measurement serves several campaigns, even one that's asked for later" {
 test "batches give the same windows in any order, and when they're sent at once" {
   with_server(() => {
     observers = [add_member("ann"), add_member("bo")]
-    batches: List<(Int, List<Text>)> = [
-      (0, [taken("B", 1, 4), taken("V", 2)]),
-      (0, [taken("V", 1, 8), taken("B", 1, 4).replace("11.9", "12.1")]),
+    batches: List<(Int, List<Sent>)> = [
+      (0, [taken("B", opening(1) + 4m), taken("V", opening(2))]),
+      (0, [taken("V", opening(1) + 8m), taken("B", opening(1) + 4m, magnitude: "12.1")]),
       (1, full_set(1)),
     ]
 
@@ -436,13 +443,13 @@ test "deleting a measurement of a withdrawn batch takes a copy that was uploaded
 test "a copy that outlasts a withdrawal which it raced with also outlasts a retry" {
   with_server(() => {
     ann = add_member("ann")
-    _ = upload(ann, [taken("V", 1)])
+    _ = upload(ann, [taken("V", opening(1))])
 
     // An upload takes more round trips, so it can begin first and still be saved last.
     set_peer("sql", :slow(20ms))
     delay = 10ms * each(0..8)
     statuses = tasks.map_index(2, i => {
-      if i == 0 { return upload(ann, [taken("V", 1)]).status() }
+      if i == 0 { return upload(ann, [taken("V", opening(1))]).status() }
       wait(delay)
       ann.delete("/measurements/1").status()
     })
@@ -465,7 +472,7 @@ test "an older build's withdrawal isn't a rejection, and repeating it takes only
     """
   run_main(database.Migrations.steps[..7], [withdrawn_earlier], () => {
     ann = with_token("ann", admin().post("/accounts/2/token", "").text_at("token"))
-    _ = (add_campaign(finished), upload(ann, [taken("B", 1)]))
+    _ = (add_campaign(finished), upload(ann, [taken("B", opening(1))]))
     expect rejected().is_empty()
     expect admin().post("/batches/1/restore", "").status() == 204 and withdrawn() == [1]
 
@@ -477,15 +484,15 @@ test "an older build's withdrawal isn't a rejection, and repeating it takes only
 test "a measurement that differs in any one way isn't a copy, and stays" {
   with_server(() => {
     (ann, bo) = (add_member("ann"), add_member("bo"))
-    original = taken("B", 1)
+    original = taken("B", opening(1))
     _ = upload(ann, [
       original,
-      original.replace("SS Cyg", "sscyg").replace("11.9", "11.900"),  // only written another way
-      original.replace("SS Cyg", "Z Cam"),
-      original.replace("11.9", "11.900001"),
-      original.replace("0.02", "0.019999"),
-      original.replace("00.000Z", "00.000001Z"),
-      taken("V", 1),
+      Sent { ..original, star: "sscyg", magnitude: "11.900" },  // only written another way
+      Sent { ..original, star: "Z Cam" },
+      Sent { ..original, magnitude: "11.900001" },
+      Sent { ..original, uncertainty: "0.019999" },
+      Sent { ..original, taken_at: original.taken_at + 1us },
+      taken("V", opening(1)),
     ])
     _ = upload(bo, [original])
 
@@ -526,7 +533,7 @@ test "a rejected batch stays out when the log is sent again, whether before or a
     if is_rejected_first { expect admin().delete("/batches/1").status() == 204 }
 
     log = of_star("ss cyg", full_set(1) + full_set(2) + full_set(3))
-    again = upload(ann, log.map(it => it.replace("T20:", "T22:").replace(".000Z", "+02:00")))
+    again = upload(ann, log.map(it => Sent { ..it, utc_offset_hours: 2 }))
     expect again.status() == 201 and again.int_at("size") == 6
     if not is_rejected_first { expect admin().delete("/batches/1").status() == 204 }
 
@@ -546,7 +553,7 @@ test "a rejection leaves another observer's identical set, and a corrected measu
 
     expect admin().delete("/measurements/2").status() == 204
     expect states() == "fmm" and credits() == "bo:1"
-    _ = upload(ann, [taken("V", 1, 10).replace("11.9", "11.95")])
+    _ = upload(ann, [taken("V", opening(1) + 10m, magnitude: "11.95")])
     expect credits() == "ann:1 bo:1"
   })
 }
@@ -558,8 +565,8 @@ test "a rejection holds from a window's first microsecond to its last, for its o
     for campaign in 1..=2 { _ = pledge(ann, 6, 6, campaign) }
 
     skip(day)
-    at_opening = [taken("B", 6), taken("V", 6)]
-    at_closing = [taken("B", 6, 479), taken("V", 6, 479).replace(":00.000Z", ":59.999999Z")]
+    at_opening = [taken("B", opening(6)), taken("V", opening(6))]
+    at_closing = [taken("B", opening(6) + 479m), taken("V", opening(6) + 480m - 1us)]
     set = each(at_opening, at_closing)
     _ = (upload(ann, set), upload(ann, of_star("Z Cam", set)))
     expect admin().delete("/measurements/2").status() == 204
@@ -637,7 +644,7 @@ test "restoring gets 204 even if nothing was rejected, and 404 for an unknown id
 
 test "rejecting again keeps the first time, unless it was restored in between" {
   with_server(() => {
-    _ = upload(add_member("ann"), full_set(1) + [taken("B", 2)])
+    _ = upload(add_member("ann"), full_set(1) + [taken("B", opening(2))])
     _ = (admin().delete("/measurements/1"), admin().delete("/measurements/2"))
     skip(day)
     _ = (admin().post("/measurements/2/restore", ""), admin().delete("/batches/1"))
@@ -740,7 +747,7 @@ test "an upload and a withdrawal that arrive during a restore both take effect" 
 test "leading zeros after a V don't make another star, but other zeros do" {
   with_server(() => {
     (ann, _) = (add_member("ann"), add_campaign(Campaign { ..finished, star: "V339 Del" }))
-    _ = upload(ann, of_star("V0339 Del", full_set(1)) + of_star(`\ufeffv 00339del`, full_set(2)))
+    _ = upload(ann, of_star("V0339 Del", full_set(1)) + of_star("\u{feff}v 00339del", full_set(2)))
     _ = upload(ann, of_star("V3390 Del", full_set(3)) + of_star("V3039 Del", full_set(3)))
     expect states() == "ffm"
     expect ann.get("/campaigns?star=V0339%20Del").text_at("items.0.star") == "V339 Del"
@@ -752,7 +759,7 @@ test "leading zeros after a V don't make another star, but other zeros do" {
 test "a minus sign or an unseen character doesn't make another star, but a missing hyphen does" {
   with_server(() => {
     (ann, _) = (add_member("ann"), add_campaign(Campaign { ..finished, star: "ASASSN-14cl" }))
-    for at, star in [`ASASSN\u221214cl`, `ASASSN-\u200b14cl`, "ASASSN14cl"] {
+    for at, star in ["ASASSN\u{2212}14cl", "ASASSN-\u{200b}14cl", "ASASSN14cl"] {
       expect upload(ann, of_star(star, full_set(at + 1))).status() == 201
     }
 
@@ -766,16 +773,12 @@ test "a new star's name is refused if it's all ignored, or has a control charact
     for bad in ["\u{200b} ", "SS\0Cyg", "SS\u{1}Cyg"] {
       campaign = admin().post("/campaigns", Campaign { ..running, star: bad }.body())
       expect campaign.status() == 400 and campaign.text_at("field") == "star"
-      batch = upload(
-        ann,
-        [taken("B", 1)]
-          + of_star(bad.replace("\0", `\u0000`).replace("\u{1}", `\u0001`), [taken("V", 1)]),
-      )
+      batch = upload(ann, [taken("B", opening(1)), taken("V", opening(1), star: bad)])
       expect batch.status() == 400 and batch.text_at("field") == "measurements[1].star"
     }
 
     expect ann.get("/measurements").int_at("items.size") == 0
-    expect upload(ann, of_star(`SS\tCyg`, full_set(1))).status() == 201 and states() == "fmm"
+    expect upload(ann, of_star("SS\tCyg", full_set(1))).status() == 201 and states() == "fmm"
   })
 }
 
@@ -952,11 +955,11 @@ test "a night is wanted until its window is filled or closes, and again after a 
     expect wanted_nights() == "01:6 02:7 03:8 04:9 05:10"
 
     skip(36h)  // It's now an hour into the seventh window.
-    _ = upload(ann, [taken("B", 7)])
+    _ = upload(ann, [taken("B", opening(7))])
     expect wanted_nights() == "02:7 03:8 04:9 05:10"
     expect ann.get("/campaigns/1/wanted").json_at("filters") == `["B","V"]`
 
-    _ = upload(ann, [taken("V", 7, 5)])
+    _ = upload(ann, [taken("V", opening(7) + 5m)])
     expect wanted_nights() == "03:8 04:9 05:10"
     expect ann.get("/nights/2027-03-02").int_at("items.size") == 0
 
@@ -1075,7 +1078,7 @@ test "the report has the unmet pledges, the longest gaps and whom to credit" {
     skip(day * 3)  // Eight windows have closed.
     _ = upload(ann, full_set(2))
     _ = upload(bo, full_set(2) + full_set(7))
-    _ = upload(cy, [taken("V", 8)])
+    _ = upload(cy, [taken("V", opening(8))])
 
     reply = admin().get("/campaigns/1/report")
     expect reply.int_at("windows_filled") == 2 and reply.int_at("windows_missed") == 6
@@ -1239,12 +1242,12 @@ test "an unused measurement has its window, if any, and the first reason that ap
     _ = add_campaign(january, by: add_researcher())
     (ann, bo) = (add_member("ann"), add_member("bo"))
     _ = upload(ann, [
-      exposure("R", "12:00", uncertainty: "0.05"),
-      exposure("V", "17:59", uncertainty: "0.05"),
-      exposure("B", "21:00", uncertainty: "0.021"),
-      exposure("V", "21:01"),
-      exposure("B", "05:59", "2027-01-03"),
-      exposure("V", "06:00", "2027-01-03"),
+      taken("R", utc("12:00"), uncertainty: "0.05"),
+      taken("V", utc("17:59"), uncertainty: "0.05"),
+      taken("B", utc("21:00"), uncertainty: "0.021"),
+      taken("V", utc("21:01")),
+      taken("B", utc("05:59", "2027-01-03")),
+      taken("V", utc("06:00", "2027-01-03")),
     ])
     upload_log(bo, "B 21:02")
     expect curve() == ""
@@ -1323,11 +1326,11 @@ test "ties go by filter code, magnitude and uncertainty, even across pages" {
     _ = add_campaign(Campaign { ..january, filters: ["U", "B", "R"] }, by: add_researcher())
     ann = add_member("ann")
     _ = upload(ann, [
-      exposure("U", "21:00", magnitude: "-1"),
-      exposure("R", "21:00", magnitude: "10", uncertainty: "0.02"),
-      exposure("R", "21:00", magnitude: "10"),
-      exposure("R", "21:00", magnitude: "9", uncertainty: "0.02"),
-      exposure("B", "21:00"),
+      taken("U", utc("21:00"), magnitude: "-1", uncertainty: "0.01"),
+      taken("R", utc("21:00"), magnitude: "10", uncertainty: "0.02"),
+      taken("R", utc("21:00"), magnitude: "10", uncertainty: "0.01"),
+      taken("R", utc("21:00"), magnitude: "9", uncertainty: "0.02"),
+      taken("B", utc("21:00"), magnitude: "12", uncertainty: "0.01"),
     ])
     for limit in [1, 2, 1000] {
       expect fields_of(ann, "light-curve?limit={limit}", ["filter", "magnitude", "uncertainty"])
@@ -1355,7 +1358,8 @@ test "a point has just its eight fields, and an unused one adds a reason, even f
   with_server(() => {
     _ = add_campaign(Campaign { ..january, filters: ["V"] }, by: add_researcher())
     ann = add_member("ann")
-    _ = upload(ann, [exposure("V", "21:00"), exposure("V", "00:00", "1800-01-01")])
+    point = taken("V", utc("21:00"), magnitude: "12", uncertainty: "0.01")
+    _ = upload(ann, [point, Sent { ..point, taken_at: utc("00:00", "1800-01-01") }])
     expect ann.get("/campaigns/1/light-curve?limit=1").body
       == `{"items":[{"window":1,"observer_id":3,"observer_name":"ann","filter":"V",`
         + `"taken_at":"2027-01-01T21:00:00.000Z","jd":2461407.375000,`
@@ -1371,8 +1375,8 @@ test "the earliest and the latest times that can be stored are listed" {
   with_server(() => {
     _ = add_campaign(january, by: add_researcher())
     ann = add_member("ann")
-    expect upload(ann, [exposure("V", "23:59:59.999999", "1799-12-31")]).status() == 400
-    _ = upload(ann, [exposure("V", "00:00", "1800-01-01"), exposure("B", "21:00")])
+    expect upload(ann, [taken("V", utc("23:59:59.999999", "1799-12-31"))]).status() == 400
+    _ = upload(ann, [taken("V", utc("00:00", "1800-01-01")), taken("B", utc("21:00"))])
     expect status_of("update measurement set taken_at = '2999-12-31T23:59:59.999999Z' where id = 2")
       == 204
     expect fields_of(ann, "unused?limit=1", ["taken_at"])
@@ -1431,8 +1435,8 @@ test "the file quotes a name, and writes times and numbers as the JSON does" {
     (rae, ann) = (add_researcher(), add_member(`Ann "Vega", Jr.`))
     _ = add_campaign(january, by: rae)
     _ = upload(ann, [
-      exposure("B", "21:00", magnitude: "12.41", uncertainty: "0.015"),
-      exposure("V", "21:00:00.0432", magnitude: "-0.5", uncertainty: "0.02"),
+      taken("B", utc("21:00"), magnitude: "12.41", uncertainty: "0.015"),
+      taken("V", utc("21:00:00.0432"), magnitude: "-0.5", uncertainty: "0.02"),
     ])
     reply = admin().get("/campaigns/1/light-curve.csv")
     expect reply.header("content-type") == "text/csv; charset=utf-8"
@@ -1468,7 +1472,7 @@ test "a name that a spreadsheet would run gets an apostrophe, in the file alone"
     )
     (rae, observer) = (add_researcher(), add_member(name))
     _ = add_campaign(Campaign { ..january, filters: ["V"] }, by: rae)
-    _ = upload(observer, [exposure("V", "21:00", magnitude: "-0.5")])
+    _ = upload(observer, [taken("V", utc("21:00"), magnitude: "-0.5", uncertainty: "0.01")])
     expect rae.get("/campaigns/1/light-curve").text_at("items.0.observer_name") == name
     expect file_of(rae)
       == csv_header + "1,3,{cell},V,2027-01-01T21:00:00.000Z,2461407.375000,-0.500000,0.010000\r\n"
@@ -1681,7 +1685,7 @@ test "a set that uses the grace still needs one observer, the precision and the 
     _ = add_campaign(with_grace, by: add_researcher())
     (ann, bo) = (add_member("ann"), add_member("bo"))
     upload_log(ann, "B 05:52, V 06:02:01", date: morning)
-    _ = upload(bo, [exposure("B", "06:01", morning, uncertainty: "0.021")])
+    _ = upload(bo, [taken("B", utc("06:01", morning), uncertainty: "0.021")])
     upload_log(bo, "V 06:02", date: morning)
     expect states() == "mmm"
     expect reasons_of(ann) == "1 too_far_apart, 1 too_far_apart"
@@ -1926,7 +1930,9 @@ fn expect_to_match(rows: [ModelRow]) {
 }
 
 fn send(observer: TestClient, who: Who, exposures: [Exposure], edit rows: List<ModelRow>) {
-  sent = exposures.map(it => taken(if it.is_blue { "B" } else { "V" }, it.window, it.step * 10))
+  sent = exposures.map(
+    it => taken(if it.is_blue { "B" } else { "V" }, opening(it.window) + 10m * it.step)
+  )
   batch = upload(observer, sent).int_at("id")
   for exposure in exposures { rows.push(ModelRow { who, batch, exposure }) }
 }
@@ -2041,7 +2047,7 @@ test "no write is saved once the token that began it has been replaced" {
       ("POST", "/campaigns/1/pledges", `{"first_window":8,"last_window":9}`),
       ("POST", "/pledges/1/cancel", `{}`),
       ("POST", "/campaigns/1/end", `{}`),
-      ("POST", "/batches", `{"measurements":[` + taken("B", 2) + "]}"),
+      ("POST", "/batches", batch_body([taken("B", opening(2))])),
       ("DELETE", "/measurements/1", `{}`),
       ("DELETE", "/batches/1", `{}`),
       ("POST", "/measurements/1/restore", `{}`),
@@ -2063,16 +2069,20 @@ test "no write is saved once the token that began it has been replaced" {
   })
 }
 
+// Adds Ann's id to a JSON object.
+fn as_ann(object: Str) -> Text { `{"observer_id":2,` + object[1..] }
+
 test "nobody can name another member in an upload or a pledge, or cancel their pledge" {
   with_server(() => {
     (ann, bo, _) = (add_member("ann"), add_member("bo"), add_campaign(running))
-    (as_ann, caller) = (`{"observer_id":2,`, each(bo, admin()))
-    expect upload(caller, [taken("B", 1).replace("\{", as_ann)]).status() == 400
-    expect caller.post("/batches", as_ann + `"measurements":[` + taken("B", 1) + "]}").status()
-      == 400
-    expect caller.post("/campaigns/1/pledges", as_ann + `"first_window":6,"last_window":6}`)
-        .status()
-      == 400
+    (sent, caller) = (taken("B", opening(1)), each(bo, admin()))
+    for (path, body) in [
+      ("/batches", `{"measurements":[` + as_ann(sent.body()) + "]}"),
+      ("/batches", as_ann(batch_body([sent]))),
+      ("/campaigns/1/pledges", as_ann(`{"first_window":6,"last_window":6}`)),
+    ] {
+      expect caller.post(path, body).status() == 400
+    }
 
     _ = pledge(ann, 7, 7)
     expect caller.post("/pledges/1/cancel", "").status() == 404
@@ -2101,12 +2111,12 @@ test "a member can't tell what another has uploaded, until it's part of a comple
   set_time_limit(5m)
   two_worlds.run(with_server, worlds => {
     (ann, bo, rae) = (add_member("ann"), add_member("bo"), add_researcher())
-    _ = (add_campaign(running, by: rae), upload(bo, [taken("V", 1)]))
+    _ = (add_campaign(running, by: rae), upload(bo, [taken("V", opening(1))]))
     _ = worlds.secretly_either(
       owner: ann,
       outsiders: [bo, rae, anonymous()],
-      () => upload(ann, [taken("B", 1)]),
-      () => upload(ann, of_star("Z Cam", [taken("R", 2)])),
+      () => upload(ann, [taken("B", opening(1))]),
+      () => upload(ann, of_star("Z Cam", [taken("R", opening(2))])),
     )
     worlds.also_get(["/measurements?observer_id=2", "/measurements?star=zcam"])
   })
@@ -2141,7 +2151,7 @@ test "unused measurements make no difference to anyone else's pages or file" {
     upload_log(ann, "B 21:03")
     _ = admin().delete("/batches/4")
     upload_log(ann, "V 12:00, V 19:00, R 21:00, V 22:00, V 22:01, V 22:02, V 22:03, V 23:59")
-    _ = upload(ann, [exposure("V", "23:04", uncertainty: "0.5")])
+    _ = upload(ann, [taken("V", utc("23:04"), uncertainty: "0.5")])
     upload_log(add_member("cy"), "V 21:01, V 23:30")
     expect [rae, bo].map(every_page) == before
   })

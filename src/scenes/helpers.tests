@@ -111,44 +111,77 @@ pub fn pledge(volunteer: TestClient, first: Int, last: Int, campaign: Int = 1) -
 
 // ## Measurements
 
-// A measurement of SS Cyg, some minutes after one of its windows opens.
-pub fn taken(filter: Str, window: Int, minutes: Int = 0) -> Text {
-  first_opening = time.parse("2027-02-24T20:00:00Z") else panic("that's a time")
-  taken_at = first_opening + 24h * (window - 1) + 1m * minutes
-  `{"star":"SS Cyg","magnitude":11.9,"uncertainty":0.02,`
-    + "\"filter\":\"{filter}\",\"taken_at\":\"{taken_at}\"}"
+// A measurement as it's written in an upload, so that a test can write one in several ways.
+pub data Sent {
+  star: Text,
+  filter: Text,
+  taken_at: Moment,
+  magnitude: Text,
+  uncertainty: Text,
+  utc_offset_hours: u8? = none,  // to write its time with, in place of a Z
 }
 
-pub fn exposure(
+pub fn Sent.body(self) -> Text {
+  var written_time = "{@taken_at}"
+  if @utc_offset_hours is some(hours) {
+    local = "{@taken_at + 1h * Int(hours)}"
+    written_time = "{local.trim_suffix("Z")}+{hours.zero_pad(2)}:00"
+  }
+
+  json.object()
+    .put("star", @star)
+    .put("filter", @filter)
+    .put("taken_at", written_time)
+    .raw("magnitude", @magnitude)
+    .raw("uncertainty", @uncertainty)
+    .finish()
+}
+
+// By default it's just precise enough for the campaigns above.
+pub fn taken(
   filter: Str,
-  clock: Str,
-  date: Str = "2027-01-01",
-  magnitude: Str = "12",
-  uncertainty: Str = "0.01",
-) -> Text {
+  taken_at: Moment,
+  star: Str = "SS Cyg",
+  magnitude: Str = "11.9",
+  uncertainty: Str = "0.02",
+) -> Sent {
+  Sent { star, filter, taken_at, magnitude, uncertainty }
+}
+
+// `clock` may leave out its seconds. By default, the date is that of `january`'s first evening.
+pub fn utc(clock: Str, date: Str = "2027-01-01") -> Moment {
   seconds = if clock.size == 5 { ":00" } else { "" }
-  "\{\"star\":\"SS Cyg\",\"filter\":\"{filter}\",\"taken_at\":\"{date}T{clock}{seconds}Z\","
-    + "\"magnitude\":{magnitude},\"uncertainty\":{uncertainty}}"
+  time.parse("{date}T{clock}{seconds}Z") else panic("that's a time")
 }
 
-pub fn full_set(window: Int) -> List<Text> { [taken("B", window), taken("V", window, 10)] }
+// Returns when this window of `running` or `finished` opens.
+pub fn opening(window: Int) -> Moment { utc("20:00", "2027-02-24") + 24h * (window - 1) }
 
-pub fn of_star(star: Str, measurements: [Text]) -> List<Text> {
-  measurements.map(it => it.replace("SS Cyg", star))
+// Returns a set that fills this window of `running` or `finished`.
+pub fn full_set(window: Int) -> List<Sent> {
+  [taken("B", opening(window)), taken("V", opening(window) + 10m)]
 }
 
-pub fn upload(observer: TestClient, measurements: [Text]) -> Reply {
-  observer.post("/batches", `{"measurements":[` + measurements.join(",") + "]}")
+pub fn of_star(star: Str, measurements: [Sent]) -> List<Sent> {
+  measurements.map(it => Sent { ..it, star })
+}
+
+pub fn batch_body(measurements: [Sent]) -> Text {
+  json.object().raw_list("measurements", measurements.map(it => it.body())).finish()
+}
+
+pub fn upload(observer: TestClient, measurements: [Sent]) -> Reply {
+  observer.post("/batches", batch_body(measurements))
 }
 
 // Uploads a log such as "B 21:00, V 21:04".
 pub fn upload_log(observer: TestClient, log: Str, star: Str = "SS Cyg", date: Str = "2027-01-01") {
-  exposures = log.split_text(", ").map(line => {
+  measurements = log.split_text(", ").map(line => {
     [filter, clock] = line.words().list() else panic("a line has a filter and a time")
-    exposure(filter, clock, date)
+    taken(filter, utc(clock, date), star)
   })
 
-  expect upload(observer, of_star(star, exposures)).status() == 201
+  expect upload(observer, measurements).status() == 201
 }
 
 // Uses up all but this much of account 2's allowances.
