@@ -14,9 +14,10 @@ import ./model_run
 import ./photometry { star_key }
 import ./scenes/helpers {
   add_campaign, add_member, admin, admin_token, Campaign, add_researcher, finished, credits, curve,
-  days_rejected, Sent, batch_body, opening, utc, fields_of, file_of, full_set, january, leave_room,
-  numbers_of, of_star, pledge, rejected, restore, skip, running, states, status_of, taken, times_of,
-  unused, upload, upload_log, wanted_nights, with_server, with_token, withdrawn,
+  days_rejected, Sent, batch_body, pages, after_upgrade, with_rows, with_new_token, opening, utc,
+  fields_of, file_of, full_set, january, leave_room, numbers_of, of_star, pledge, rejected, restore,
+  skip, running, states, status_of, taken, times_of, unused, upload, upload_log, wanted_nights,
+  with_server, with_token, withdrawn,
 }
 
 with helpers
@@ -67,7 +68,7 @@ test "however it was stored, no token but ADMIN_TOKEN signs in as the admin" {
     insert into account (name, role) values ('cy', 'coordinator');
     update account set token_hash = sha256(convert_to('a token that was issued to ' || name, 'utf8'))
     """
-  run_main(database.Migrations.steps[..3], [issued_earlier], () => {
+  after_upgrade(:before_create_campaign, issued_earlier, () => {
     expect with_token("cy", "a token that was issued to cy").get("/accounts").status() == 200
     expect with_token("eve", "a token that was issued to admin").get("/accounts").status() == 401
     expect status_of("update account set token_hash = sha256('another') where id = 1") == 409
@@ -171,8 +172,8 @@ test "a retry doesn't upload twice, even if a reply is lost" {
 }
 
 test "two uploads at once can't both take the last of a quota" {
-  nearly_full: Sql = "update account set uploaded = 999999"
-  run_main(database.Migrations.steps, [nearly_full], () => {
+  with_server(() => {
+    leave_room(account_id: 1, distinct: 1)
     statuses = tasks.map_index(2, i => upload(admin(), [taken("B", opening(i + 1))]).status())
     expect statuses.sorted() == [201, 409]
     expect admin().get("/measurements").int_at("items.size") == 1
@@ -180,8 +181,8 @@ test "two uploads at once can't both take the last of a quota" {
 }
 
 test "a quota counts what was withdrawn, but not what was refused or another's uploads" {
-  nearly_full: Sql = "update account set uploaded = 999997"
-  run_main(database.Migrations.steps, [nearly_full], () => {
+  with_server(() => {
+    leave_room(account_id: 1, distinct: 3)
     ann = add_member("ann")
     expect upload(ann, full_set(1) + full_set(2)).status() == 201
     expect upload(admin(), full_set(1) + full_set(2)).text_at("code") == "quota"
@@ -192,8 +193,8 @@ test "a quota counts what was withdrawn, but not what was refused or another's u
 }
 
 test "sending a log again leaves room for new measurements" {
-  nearly_full: Sql = "update account set uploaded = 999994"
-  run_main(database.Migrations.steps, [nearly_full], () => {
+  with_server(() => {
+    leave_room(account_id: 1, distinct: 6)
     for log in [full_set(1), full_set(1) + full_set(2), full_set(3)] {
       expect upload(admin(), log).status() == 201
     }
@@ -205,7 +206,7 @@ test "sending a log again leaves room for new measurements" {
 test "uploads of one measurement at once make it new just once, and can't share the last copy" {
   with_server(() => {
     ann = add_member("ann")
-    leave_room(distinct: 2, copies: 1)
+    leave_room(account_id: 2, distinct: 2, copies: 1)
     statuses = simulate(
       only: [],
       () => tasks.map_index(3, _ => upload(ann, [taken("B", opening(1))]).status()),
@@ -258,7 +259,7 @@ test "an upload is refused just if it needs more room than is left" (
   set_time_limit(5m)
   with_server(() => {
     (ann, bo) = (add_member("ann"), add_member("bo"))
-    leave_room(room, copy_room)
+    leave_room(account_id: 2, distinct: room, copies: copy_room)
     var stored = List<Variation>()
     for (batch, fate) in uploads {
       sent = batch.map(it => it.sent())
@@ -470,8 +471,8 @@ test "an older build's withdrawal isn't a rejection, and repeating it takes only
     select id, observer_id, 'SS Cyg', 'sscyg', 'V', '2027-02-24T20:00:00Z', 11.9, 0.02 from batch;
     update measurement set withdrawn_at = '2027-02-27' where id = 1
     """
-  run_main(database.Migrations.steps[..7], [withdrawn_earlier], () => {
-    ann = with_token("ann", admin().post("/accounts/2/token", "").text_at("token"))
+  after_upgrade(:before_create_pledge, withdrawn_earlier, () => {
+    ann = with_new_token("ann", account_id: 2)
     _ = (add_campaign(finished), upload(ann, [taken("B", opening(1))]))
     expect rejected().is_empty()
     expect admin().post("/batches/1/restore", "").status() == 204 and withdrawn() == [1]
@@ -699,7 +700,7 @@ test "any batch with a copy lifts an older build's rejection, but not one that w
       observer_id, star_key, "filter", taken_at, magnitude, uncertainty, rejected_at)
     values (2, 'sscyg', 'V', '2027-02-24T20:00:00Z', 11.9, 0.02, '2027-02-27')
     """
-  run_main(database.Migrations.steps[..23], [rejected_earlier], () => {
+  after_upgrade(:before_add_rejection_source, rejected_earlier, () => {
     is_repeated = each(false, true)
     if is_repeated { expect admin().delete("/batches/1").status() == 204 }
 
@@ -821,7 +822,7 @@ const spelled_earlier: Sql = """
   """
 
 test "an older build's campaigns, measurements and rejections match under any spelling" {
-  run_main(database.Migrations.steps[..23], [spelled_earlier], () => {
+  after_upgrade(:before_add_rejection_source, spelled_earlier, () => {
     for at, star in ["V0339 Del", "\u{200b}"] {
       expect admin().get("/campaigns").text_at("items.{at}.star") == star
       expect admin().get("/campaigns/{at + 1}").text_at("star") == star
@@ -836,11 +837,11 @@ test "an older build's campaigns, measurements and rejections match under any sp
 }
 
 test "what an older build stored counts toward the right allowance, under any spelling" {
-  run_main(database.Migrations.steps[..23], [spelled_earlier], () => {
+  after_upgrade(:before_add_rejection_source, spelled_earlier, () => {
     expect test_db.rows("select uploaded, copies from account order by id")
       == [["0", "0"], ["8", "4"]]
-    ann = with_token("ann", admin().post("/accounts/2/token", "").text_at("token"))
-    leave_room(distinct: 0, copies: 2)
+    ann = with_new_token("ann", account_id: 2)
+    leave_room(account_id: 2, distinct: 0, copies: 2)
     expect upload(ann, of_star("V0339 Del", full_set(2))).status() == 201
   })
 }
@@ -857,7 +858,7 @@ test "whatever key an older build stored, it becomes the one that its name is gi
       union select 'v0' || chr(code) || '1' from generate_series(65270, 65310) code) names (name)
     """
   set_time_limit(120s)
-  run_main(database.Migrations.steps[..23], [odd_names], () => {
+  after_upgrade(:before_add_rejection_source, odd_names, () => {
     var compared = 0
     for row in test_db.rows("select star, star_key from measurement") {
       [some(name), some(key)] = row else panic("neither can be null")
@@ -1054,14 +1055,11 @@ test "a night's pages have each campaign once, however long they take together" 
     }
 
     set_peer("sql", :slow(1ms * delay))
-    var listed = List<Int>(), after = ""
-    loop {
-      reply = admin().get("/nights/2027-03-01?after={after}")
-      expect reply.status() == 200
-      page = json.parse(reply.body)
-      for item in page.at("items").items() { listed.push(item.at("campaign").at("id").int()) }
-
-      after = page.at("next").opt_text() else break
+    var listed = List<Int>()
+    for page in pages(admin(), "/nights/2027-03-01?", after: "") {
+      for item in json.parse(page).at("items").items() {
+        listed.push(item.at("campaign").at("id").int())
+      }
     }
 
     expect listed == expected
@@ -1114,7 +1112,7 @@ test "each of over a thousand observers is credited" {
     select id, observer_id, 'SS Cyg', 'sscyg', 'V', '2027-02-24T20:00:00Z', 11.9, 0.02 from batch
     """
   set_time_limit(120s)
-  run_main(database.Migrations.steps, [crowd], () => {
+  with_rows(crowd, () => {
     _ = add_campaign(Campaign { ..running, filters: ["V"] })
     expect admin().get("/campaigns/1/report").int_at("credits.size") == 1001
   })
@@ -1609,7 +1607,7 @@ test "a campaign that an older build saved has no grace" {
       (1, 1, 'SS Cyg', 'sscyg', 'B', '2027-01-04T05:58Z', 12, 0.01),
       (1, 1, 'SS Cyg', 'sscyg', 'V', '2027-01-04T05:59Z', 12, 0.01)
     """
-  run_main(database.Migrations.steps[..21], [saved_earlier], () => {
+  after_upgrade(:before_add_grace, saved_earlier, () => {
     expect admin().get("/campaigns/1").int_at("request.grace_seconds") == 0
     expect states() == "mmf"
     expect admin().get("/campaigns/1/report").body
@@ -2055,7 +2053,7 @@ test "no write is saved once the token that began it has been replaced" {
     ]
 
     statuses = writes.map(((method, path, body)) => {
-      thief = with_token("thief", admin().post("/accounts/2/token", "").text_at("token"))
+      thief = with_new_token("thief", account_id: 2)
       replies = tasks.map_index(2, i => {
         if i == 0 { return thief.with_slow_body(1s).call(method, path, body) }
         wait(300ms)
@@ -2126,12 +2124,7 @@ fn every_page(reader: TestClient) -> List<Text> {
   var bodies: List<Text> = [file_of(reader)]
   for list in ["light-curve", "unused"] {
     for query in ["limit=1", "limit=2&observer_id=3", "limit=4&filter=V", "limit=8"] {
-      var after = ""
-      loop {
-        body = reader.get("/campaigns/1/{list}?{query}&after={after}").body
-        bodies.push(body)
-        after = json.parse(body).at("next").opt_text() else break
-      }
+      bodies.append(pages(reader, "/campaigns/1/{list}?{query}", after: ""))
     }
   }
 

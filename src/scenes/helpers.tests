@@ -14,6 +14,24 @@ import ../main { run_main }
 
 pub fn with_server(scene: fn()) { run_main(database.Migrations.steps, [], scene) }
 
+// The same, on a database that already has the rows that this adds.
+pub fn with_rows(inserts: Sql, scene: fn()) {
+  run_main(database.Migrations.steps, [inserts], scene)
+}
+
+// Each of these is named for the first migration that it lacked, and had run this many.
+pub table OlderBuild          | migrations: Int {
+  before_create_campaign      | 3
+  before_create_pledge        | 7
+  before_add_grace            | 21
+  before_add_rejection_source | 23
+}
+
+// The same, on a database where an older build left the rows. The server upgrades it as it starts.
+pub fn after_upgrade(from: OlderBuild, inserts: Sql, scene: fn()) {
+  run_main(database.Migrations.steps[..from.migrations], [inserts], scene)
+}
+
 // Time passes quickest while the server is off.
 pub fn skip(time: Duration) {
   kill()
@@ -38,11 +56,15 @@ pub fn with_token(name: Str, token: Str) -> TestClient {
 
 pub fn admin() -> TestClient { with_token("admin", admin_token) }
 
+// Ends the account's last token, and returns a client who has its new one.
+pub fn with_new_token(name: Str, account_id: Int) -> TestClient {
+  with_token(name, admin().post("/accounts/{account_id}/token", "").text_at("token"))
+}
+
 // Accounts are numbered from 2, after the admin's.
 pub fn add_member(name: Str, role: Role = :volunteer) -> TestClient {
   body = json.object().put("name", name).put("role", role).finish()
-  id = admin().post("/accounts", body).int_at("id")
-  with_token(name, admin().post("/accounts/{id}/token", "").text_at("token"))
+  with_new_token(name, admin().post("/accounts", body).int_at("id"))
 }
 
 pub fn add_researcher() -> TestClient { add_member("rae", :researcher) }
@@ -184,11 +206,13 @@ pub fn upload_log(observer: TestClient, log: Str, star: Str = "SS Cyg", date: St
   expect upload(observer, measurements).status() == 201
 }
 
-// Uses up all but this much of account 2's allowances.
-pub fn leave_room(distinct: Int, copies: Int) {
+const allowance = 1_000_000
+
+// Uses up all but this much of an account's allowances.
+pub fn leave_room(account_id: Int, distinct: Int, copies: Int = allowance) {
   expect status_of("""
-    update account set uploaded = {2_000_000 - distinct - copies}, copies = {1_000_000 - copies}
-    where id = 2
+    update account set uploaded = {2 * allowance - distinct - copies}, copies = {allowance - copies}
+    where id = {account_id}
     """)
     == 204
 }
@@ -253,17 +277,27 @@ pub fn wanted_nights(query: Str = "") -> Text {
   listed.join(" ")
 }
 
-// Follows a list to its end, and returns these fields of each entry, as in "ann B, bo V". `list`
-// ends in its query.
-pub fn fields_of(reader: TestClient, list: Str, fields: [Str]) -> Text {
-  var lines = List<Text>(), after = ""
+// Follows a list to its end, and returns each page's body. `path` ends in its query, and the first
+// request adds `after` to that, if it's given.
+pub fn pages(reader: TestClient, path: Str, after: Str? = none) -> List<Text> {
+  var bodies = List<Text>(), url = copy path
+  if after is some(place) { url.add("&after={place}") }
   loop {
-    page = json.parse(reader.get("/campaigns/1/{list}{after}").body)
-    for item in page.at("items").items() {
+    reply = reader.get(url)
+    expect reply.status() == 200
+    bodies.push(reply.body)
+    url = "{path}&after={json.parse(reply.body).at("next").opt_text() else return bodies}"
+  }
+}
+
+// Returns these fields of each entry in one of campaign 1's lists, as in "ann B, bo V". `list` ends
+// in its query.
+pub fn fields_of(reader: TestClient, list: Str, fields: [Str]) -> Text {
+  var lines = List<Text>()
+  for page in pages(reader, "/campaigns/1/{list}") {
+    for item in json.parse(page).at("items").items() {
       lines.push(fields.map(field => item.at(field).json().replace(`"`, "")).join(" "))
     }
-
-    after = "&after={page.at("next").opt_text() else break}"
   }
 
   lines.join(", ")
