@@ -1,23 +1,24 @@
-// These tests run the real server beside an empty database, on a simulated network and clock.
+// Tests that cover every route. Each feature's own are in scenes/, with the helpers that they
+// share.
 import csv
 import json
 import sql
 import tasks
 import unicode
 import server/access_test { Customer }
-import server/db { Schema }
-import server/scenarios { Reply, TestClient, anonymous, as_user, day, kill, set_peer, start, wait }
+import server/db
+import server/scenarios { TestClient, anonymous, day, set_peer, wait }
 import server/test_db
 import server/two_worlds
 import ./model
 import ./model_run
 import ./photometry { star_key }
 import ./scenes/helpers {
-  add_campaign, add_member, admin, admin_token, Campaign, add_researcher, finished, credits, curve,
-  days_rejected, Sent, batch_body, pages, after_upgrade, with_rows, with_new_token, opening, utc,
-  fields_of, file_of, full_set, january, leave_room, numbers_of, of_star, pledge, rejected, restore,
-  skip, running, states, status_of, taken, times_of, unused, upload, upload_log, wanted_nights,
-  with_server, with_token, withdrawn,
+  Campaign, Sent, add_campaign, add_member, add_researcher, admin, after_upgrade, batch_body,
+  credits, curve, days_rejected, fields_of, file_of, finished, full_set, january, leave_room,
+  numbers_of, of_star, opening, pages, pledge, rejected, restore, running, skip, states, status_of,
+  taken, times_of, unused, upload, upload_log, utc, wanted_nights, with_new_token, with_rows,
+  with_server, withdrawn,
 }
 
 with helpers
@@ -25,357 +26,6 @@ with helpers
 // Only this file can name `main`. The database starts with these migrations and rows.
 pub fn run_main(steps: [db.Step], inserts: [Sql], scene: fn()) {
   test_db.run(main, steps, inserts: inserts, scene)
-}
-
-// ## Accounts
-
-test "only coordinators hand out tokens, and a new token ends the last one" {
-  with_server(() => {
-    (rae, cy) = (add_researcher(), add_member("cy", :coordinator))
-    expect anonymous().post("/accounts/2/token", "").status() == 401
-    expect rae.post("/accounts/2/token", "").status() == 403
-    expect rae.post("/accounts", `{"name":"me","role":"coordinator"}`).status() == 403
-    expect cy.post("/accounts/9/token", "").status() == 404
-    expect cy.post("/accounts/2/token", "").status() == 201
-    expect rae.post("/accounts/2/token", "").status() == 401
-  })
-}
-
-test "a request that was begun with a stolen token can't undo its replacement" {
-  with_server(() => {
-    thief = add_member("cy", :coordinator).with_slow_body(1s)
-    replies = tasks.map_index(2, i => {
-      if i == 0 { return thief.post("/accounts/2/token", `{}`) }
-      wait(300ms)
-      admin().post("/accounts/2/token", "")
-    })
-
-    expect replies[0].status() == 401
-    expect with_token("cy", replies[1].text_at("token")).get("/accounts").status() == 200
-  })
-}
-
-test "no token is issued for the admin, since that couldn't end the one in ADMIN_TOKEN" {
-  with_server(() => {
-    expect each(admin(), add_member("cy", :coordinator)).post("/accounts/1/token", "").status()
-      == 409
-    expect admin().get("/accounts").status() == 200
-  })
-}
-
-test "however it was stored, no token but ADMIN_TOKEN signs in as the admin" {
-  issued_earlier: Sql = """
-    insert into account (name, role) values ('cy', 'coordinator');
-    update account set token_hash = sha256(convert_to('a token that was issued to ' || name, 'utf8'))
-    """
-  after_upgrade(:before_create_campaign, issued_earlier, () => {
-    expect with_token("cy", "a token that was issued to cy").get("/accounts").status() == 200
-    expect with_token("eve", "a token that was issued to admin").get("/accounts").status() == 401
-    expect status_of("update account set token_hash = sha256('another') where id = 1") == 409
-  })
-}
-
-// ## Campaigns
-
-test "researchers ask for campaigns, and every member can read them" {
-  with_server(() => {
-    (rae, ann) = (add_researcher(), add_member("ann"))
-    expect ann.post("/campaigns", running.body()).status() == 403
-    added = rae.post("/campaigns", running.body())
-    expect added.status() == 201 and added.int_at("researcher_id") == 2
-    expect added.json_at("request.filters") == `["B","V"]`
-    _ = add_campaign(Campaign { ..running, star: "Z Cam" })
-
-    expect ann.get("/campaigns/1").body == added.body
-    expect ann.get("/campaigns").int_at("items.size") == 2
-    expect ann.get("/campaigns?star=sscyg").json_at("items") == "[{added.body}]"
-    expect ann.get("/campaigns/3").status() == 404
-    expect anonymous().get("/campaigns").status() == 401
-  })
-}
-
-test "a campaign that makes no sense is refused" {
-  with_server(() => {
-    for bad in [
-      Campaign { ..running, window_minutes: 1441 },
-      Campaign { ..running, window_count: 0 },
-      Campaign { ..running, window_count: 10_001 },
-      Campaign { ..running, interval_minutes: 6_000_000 },
-      Campaign { ..running, filters: [] },
-      Campaign { ..running, filters: ["V", "V"] },
-      Campaign { ..running, filters: ["Q"] },
-      Campaign { ..running, max_uncertainty: "0" },
-      Campaign { ..running, max_spread_seconds: -1 },
-      Campaign { ..running, starts_at: "9999-02-24T20:00:00Z" },
-      Campaign { ..running, star: " " },
-    ] {
-      expect admin().post("/campaigns", bad.body()).status() == 400
-    }
-
-    expect admin().get("/campaigns").int_at("items.size") == 0
-  })
-}
-
-// ## Uploads
-
-test "uploads are listed for their observer and for coordinators" {
-  with_server(() => {
-    (ann, bo) = (add_member("ann"), add_member("bo"))
-    added = upload(ann, [taken("B", opening(1)), taken("V", opening(1), star: "Z Cam")])
-    expect added.status() == 201 and added.int_at("size") == 2
-    _ = upload(bo, [taken("V", opening(2))])
-
-    expect ann.get("/batches").json_at("items") == "[{added.body}]"
-    expect ann.get("/measurements").int_at("items.size") == 2
-    expect ann.get("/measurements?star=zcam").text_at("items.0.filter") == "V"
-    expect bo.get("/measurements?batch_id=1").int_at("items.size") == 0
-    expect admin().get("/measurements").int_at("items.size") == 3
-    expect admin().get("/measurements?observer_id=3").int_at("items.size") == 1
-    expect admin().get("/batches?observer_id=3").int_at("items.size") == 1
-  })
-}
-
-test "one bad measurement refuses its whole batch, and is named" {
-  with_server(() => {
-    ann = add_member("ann")
-    for (bad, field) in [
-      (taken("V", opening(6)), "taken_at"),
-      (taken("Q", opening(1)), "filter"),
-      (taken("V", opening(1), uncertainty: "0"), "uncertainty"),
-      (taken("V", opening(1), magnitude: "99.999"), "magnitude"),
-    ] {
-      refused = upload(ann, [taken("B", opening(1)), bad])
-      expect refused.status() == 400 and refused.text_at("field") == "measurements[1].{field}"
-    }
-
-    expect upload(ann, []).status() == 400
-    expect ann.get("/measurements").int_at("items.size") == 0
-  })
-}
-
-test "a measurement is refused until the second that it was taken" {
-  with_server(() => {
-    skip(11h - 1s)  // The sixth window is about to open.
-    expect upload(admin(), [taken("B", opening(6))]).status() == 400
-    wait(1s)
-    expect upload(admin(), [taken("B", opening(6))]).status() == 201
-  })
-}
-
-test "a retry doesn't upload twice, even if a reply is lost" {
-  with_server(() => {
-    ann = add_member("ann").with_header("idempotency-key", "k")
-    _ = simulate(only: [:lost_reply], () => upload(ann, [taken("B", opening(1))]))
-    expect upload(ann, [taken("B", opening(1))]).status() == 201
-    expect ann.get("/measurements").int_at("items.size") == 1
-  })
-}
-
-test "two uploads at once can't both take the last of a quota" {
-  with_server(() => {
-    leave_room(account_id: 1, distinct: 1)
-    statuses = tasks.map_index(2, i => upload(admin(), [taken("B", opening(i + 1))]).status())
-    expect statuses.sorted() == [201, 409]
-    expect admin().get("/measurements").int_at("items.size") == 1
-  })
-}
-
-test "a quota counts what was withdrawn, but not what was refused or another's uploads" {
-  with_server(() => {
-    leave_room(account_id: 1, distinct: 3)
-    ann = add_member("ann")
-    expect upload(ann, full_set(1) + full_set(2)).status() == 201
-    expect upload(admin(), full_set(1) + full_set(2)).text_at("code") == "quota"
-    added = upload(admin(), full_set(1) + [taken("B", opening(2))])
-    expect admin().delete("/batches/{added.int_at("id")}").status() == 204
-    expect upload(admin(), [taken("B", opening(3))]).text_at("code") == "quota"
-  })
-}
-
-test "sending a log again leaves room for new measurements" {
-  with_server(() => {
-    leave_room(account_id: 1, distinct: 6)
-    for log in [full_set(1), full_set(1) + full_set(2), full_set(3)] {
-      expect upload(admin(), log).status() == 201
-    }
-
-    expect upload(admin(), [taken("B", opening(4))]).text_at("code") == "quota"
-  })
-}
-
-test "uploads of one measurement at once make it new just once, and can't share the last copy" {
-  with_server(() => {
-    ann = add_member("ann")
-    leave_room(account_id: 2, distinct: 2, copies: 1)
-    statuses = simulate(
-      only: [],
-      () => tasks.map_index(3, _ => upload(ann, [taken("B", opening(1))]).status()),
-    )
-    expect statuses.sorted() == [201, 201, 409]
-
-    refused = upload(ann, full_set(1))
-    expect refused.text_at("code") == "too_many_copies"
-    expect refused.text_at("error").contains("send only new measurements")
-    expect upload(ann, [taken("B", opening(2))]).status() == 201
-    expect upload(ann, full_set(1)).text_at("code") == "quota"
-  })
-}
-
-// One of eight measurements that barely differ, and one of two ways to write it.
-type Variation = Int where 0 <= it <= 7
-data Drawn { variation: Variation, is_rewritten: Bool }
-
-fn Drawn.sent(self) -> Sent {
-  base = taken("B", opening(1))
-  sent = [
-    base,
-    taken("V", opening(1)),
-    taken("B", opening(2)),
-    taken("V", opening(2)),
-    Sent { ..base, star: "RS Cyg" },
-    Sent { ..base, taken_at: base.taken_at + 1us },
-    Sent { ..base, magnitude: "11.900001" },
-    Sent { ..base, uncertainty: "0.019999" },
-  ][@variation]
-  if not @is_rewritten { return sent }
-  Sent {
-    ..sent,
-    star: "{sent.star[..2]}\u{200b}cyg",
-    magnitude: if sent.magnitude == "11.9" { "11.900" } else { sent.magnitude },
-    utc_offset_hours: 0,
-  }
-}
-
-type DrawnBatch = List<Drawn> where 1 <= it.size <= 4
-type Fate = kept | withdrawn | rejected
-type Uploads = List<(DrawnBatch, Fate)> where 4 <= it.size <= 10
-type Room = Int where 0 <= it <= 8
-
-test "an upload is refused just if it needs more room than is left" (
-  uploads: Uploads,
-  room: Room,
-  copy_room: Room,
-) {
-  set_time_limit(5m)
-  with_server(() => {
-    (ann, bo) = (add_member("ann"), add_member("bo"))
-    leave_room(account_id: 2, distinct: room, copies: copy_room)
-    var stored = List<Variation>()
-    for (batch, fate) in uploads {
-      sent = batch.map(it => it.sent())
-      expect upload(bo, sent).status() == 201
-      reply = upload(ann, sent)
-      all = stored + batch.map(it => it.variation)
-      distinct = Set.of(all).size
-      if distinct > room or all.size - distinct > copy_room {
-        expect reply.status() == 409
-        expect reply.text_at("code") == if distinct > room { "quota" } else { "too_many_copies" }
-        continue
-      }
-
-      expect reply.status() == 201
-      stored = all
-      if fate is :kept { continue }
-      deleter = if fate is :withdrawn { ann } else { admin() }
-      expect deleter.delete("/batches/{reply.int_at("id")}").status() == 204
-    }
-
-    expect ann.get("/measurements").int_at("items.size") == stored.size
-  })
-}
-
-// ## Windows
-
-test "a window is filled by one observer's set, even if it comes in two batches" {
-  with_server(() => {
-    (ann, bo, _) = (add_member("ann"), add_member("bo"), add_campaign(running))
-    _ = upload(ann, [taken("B", opening(2))])
-    _ = upload(bo, [taken("V", opening(2) + 5m)])
-    expect states() == "mmmmmwwwww"
-
-    _ = upload(ann, [taken("V", opening(2) + 10m)])
-    expect states() == "mfmmmwwwww"
-    page = bo.get("/campaigns/1/windows?after=1&limit=1")
-    expect page.text_at("items.0.opens_at") == "2027-02-25T20:00:00.000Z"
-    expect page.int_at("items.0.sets.size") == 1 and page.int_at("items.0.sets.0.observer_id") == 2
-    expect page.text_at("items.0.sets.0.measurements.1.taken_at") == "2027-02-25T20:10:00.000Z"
-    expect page.text_at("next") == "2"
-    expect bo.get("/campaigns/1/windows?after=10").body == `{"items":[]}`
-  })
-}
-
-test "only the right star counts, precisely and close enough together, inside a window" {
-  with_server(() => {
-    _ = add_campaign(running)
-    _ = upload(admin(), [
-      taken("B", opening(1)),
-      taken("V", opening(1), star: "ss cyg"),
-      taken("B", opening(2)),
-      taken("V", opening(2), star: "RS Cyg"),
-      taken("B", opening(3)),
-      taken("V", opening(3), uncertainty: "0.021"),
-      taken("B", opening(4)),
-      taken("V", opening(4) + 11m),
-      taken("B", opening(5) + 479m),
-      taken("V", opening(5) + 480m),
-    ])
-    expect states() == "fmmmmwwwww"
-  })
-}
-
-test "a page of windows has sets from its first microsecond to its last, from every observer" {
-  with_server(() => {
-    _ = add_campaign(running)
-    at_opening = [taken("B", opening(2)), taken("V", opening(2))]
-    at_closing = [taken("B", opening(2) + 479m), taken("V", opening(2) + 480m - 1us)]
-    in_next = [taken("B", opening(3)), taken("V", opening(3))]
-    for at in 0..6 {
-      _ = upload(add_member("ann"), (if at % 2 == 0 { at_opening } else { at_closing }) + in_next)
-    }
-
-    page = admin().get("/campaigns/1/windows?after=1&limit=1")
-    expect page.int_at("items.size") == 1 and page.int_at("items.0.sets.size") == 6
-  })
-}
-
-test "a measurement serves several campaigns, even one that's asked for later" {
-  with_server(() => {
-    before = add_campaign(running)
-    _ = upload(admin(), full_set(1) + [taken("V", opening(3))])
-    after = add_campaign(Campaign { ..running, filters: ["V"] })
-    expect states(before) == "fmmmmwwwww" and states(after) == "fmfmmwwwww"
-  })
-}
-
-test "batches give the same windows in any order, and when they're sent at once" {
-  with_server(() => {
-    observers = [add_member("ann"), add_member("bo")]
-    batches: List<(Int, List<Sent>)> = [
-      (0, [taken("B", opening(1) + 4m), taken("V", opening(2))]),
-      (0, [taken("V", opening(1) + 8m), taken("B", opening(1) + 4m, magnitude: "12.1")]),
-      (1, full_set(1)),
-    ]
-
-    // Each way has a star and a campaign of its own.
-    for star in ["forward", "backward", "at once"] {
-      _ = add_campaign(Campaign { ..running, star })
-    }
-
-    for (who, batch) in batches { _ = upload(observers[who], of_star("forward", batch)) }
-    for (who, batch) in batches.reversed() {
-      _ = upload(observers[who], of_star("backward", batch))
-    }
-
-    _ = tasks.map_index(
-      3,
-      i => upload(observers[batches[i].0], of_star("at once", batches[i].1)).status(),
-    )
-
-    forward = admin().get("/campaigns/1/windows")
-    expect forward.int_at("items.0.sets.size") == 2
-    expect admin().get("/campaigns/2/windows").body == forward.body
-    expect admin().get("/campaigns/3/windows").body == forward.body
-  })
 }
 
 // ## Withdrawals
@@ -1147,60 +797,6 @@ test "only coordinators see a report or the accounts" {
   })
 }
 
-// ## Ending a campaign
-
-test "its researcher can end a campaign, and nobody is held to the windows that it drops" {
-  with_server(() => {
-    (rae, sam, ann) = (add_researcher(), add_member("sam", :researcher), add_member("ann"))
-    _ = (add_campaign(running, by: rae), add_campaign(running))
-    _ = (pledge(ann, 6, 8), pledge(ann, 9, 10), pledge(ann, 6, 10, campaign: 2))
-    skip(36h)
-    expect sam.post("/campaigns/1/end", "").status() == 403
-    expect rae.post("/campaigns/1/end", "").int_at("request.schedule.window_count") == 7
-
-    _ = upload(ann, full_set(6))
-    expect states() == "mmmmmfw"
-    expect ann.get("/pledges/1").int_at("pledge.last_window") == 7
-    expect ann.get("/pledges/2").status() == 404
-    expect ann.get("/pledges/3").int_at("pledge.last_window") == 10
-  })
-}
-
-test "ending a campaign keeps a pledge of the window that's open, and leaves other campaigns alone" {
-  with_server(() => {
-    ann = add_member("ann")
-    for campaign in 1..=3 {
-      _ = add_campaign(running)
-      _ = (pledge(ann, 7, 8, campaign), pledge(ann, 9, 10, campaign))
-    }
-
-    skip(36h)  // The seventh window is open.
-    expect admin().post("/campaigns/2/end", "").status() == 200
-    left = ann.get("/pledges")
-    expect List.filled_by(left.int_at("items.size"), at => left.int_at("items.{at}.last_window"))
-      == [8, 10, 7, 8, 10]
-    expect [1, 2, 3].map(campaign => states(campaign).size) == [10, 7, 10]
-  })
-}
-
-test "a campaign that's ended before it starts has nothing left, even a pledge sent at that moment" {
-  with_server(() => {
-    (rae, ann) = (add_researcher(), add_member("ann"))
-    _ = add_campaign(Campaign { ..running, starts_at: "2028-02-24T20:00:00Z" }, by: rae)
-    statuses = tasks.map_index(2, i => {
-      if i == 0 {
-        pledge(ann, 1, 3).status()
-      } else {
-        admin().post("/campaigns/1/end", "").status()
-      }
-    })
-
-    expect statuses[1] == 200 and ann.get("/pledges").int_at("items.size") == 0
-    expect states() == "" and wanted_nights() == ""
-    expect admin().get("/campaigns/1/report").int_at("windows_missed") == 0
-  })
-}
-
 // ## Light curves
 
 test "the light curve has every set's measurements, though the windows list shows only one set" {
@@ -1424,6 +1020,8 @@ test "a page of either list has a limit of 1 to 1,000, and follows a real `next`
     }
   })
 }
+
+// ## The file
 
 const csv_header: Str =
   "window,observer_id,observer_name,filter,taken_at,jd,magnitude,uncertainty\r\n"
