@@ -1,10 +1,8 @@
-// Tests that cover every route. Each feature's own are in scenes/, with the helpers that they
-// share.
+// Tests of the whole server. Those of one feature are in scenes/, as are the helpers.
 import csv
 import json
 import sql
 import tasks
-import unicode
 import server/access_test { Customer }
 import server/db
 import server/scenarios { TestClient, anonymous, day, set_peer, wait }
@@ -12,13 +10,11 @@ import server/test_db
 import server/two_worlds
 import ./model
 import ./model_run
-import ./photometry { star_key }
 import ./scenes/helpers {
   Campaign, Sent, add_campaign, add_member, add_researcher, admin, after_upgrade, batch_body,
-  credits, curve, days_rejected, fields_of, file_of, finished, full_set, january, leave_room,
-  numbers_of, of_star, opening, pages, pledge, rejected, restore, running, skip, states, status_of,
-  taken, times_of, unused, upload, upload_log, utc, wanted_nights, with_new_token, with_rows,
-  with_server, withdrawn,
+  credits, curve, fields_of, file_of, full_set, january, numbers_of, of_star, opening, pages,
+  pledge, running, skip, states, status_of, taken, unused, upload, upload_log, utc, wanted_nights,
+  with_new_token, with_rows, with_server,
 }
 
 with helpers
@@ -26,501 +22,6 @@ with helpers
 // Only this file can name `main`. The database starts with these migrations and rows.
 pub fn run_main(steps: [db.Step], inserts: [Sql], scene: fn()) {
   test_db.run(main, steps, inserts: inserts, scene)
-}
-
-// ## Withdrawals
-
-test "withdrawing half of a set reopens its window in every campaign that needed it" {
-  with_server(() => {
-    ann = add_member("ann")
-    (both, v_only) = (add_campaign(running), add_campaign(Campaign { ..running, filters: ["V"] }))
-    _ = upload(ann, full_set(1) + full_set(2))
-    expect ann.delete("/measurements/1").status() == 204  // B in the first window
-    expect ann.delete("/measurements/4").status() == 204  // V in the second
-    expect states(both) == "mmmmmwwwww" and states(v_only) == "fmmmmwwwww"
-
-    expect ann.delete("/measurements/1").status() == 204
-    expect ann.get("/measurements").text_at("items.0.withdrawn_at").starts_with("2027-03-01")
-  })
-}
-
-test "a window stays filled until its last set is withdrawn" {
-  with_server(() => {
-    (ann, bo, _) = (add_member("ann"), add_member("bo"), add_campaign(running))
-    for observer in [ann, bo] { _ = upload(observer, full_set(1)) }
-
-    expect admin().delete("/measurements/1").status() == 204
-    expect bo.get("/campaigns/1/windows").int_at("items.0.sets.0.observer_id") == 3
-    expect admin().delete("/batches/2").status() == 204
-    expect states() == "mmmmmwwwww"
-  })
-}
-
-test "a withdrawn measurement takes its copies along, but a withdrawn batch doesn't" {
-  with_server(() => {
-    (ann, _) = (add_member("ann"), add_campaign(running))
-    _ = upload(ann, full_set(1) + full_set(2) + full_set(3))
-    _ = upload(ann, full_set(1) + full_set(2))
-    expect ann.delete("/measurements/1").status() == 204
-    expect states() == "mffmmwwwww"
-    expect ann.delete("/batches/1").status() == 204
-    expect states() == "mfmmmwwwww"
-  })
-}
-
-test "repeating a withdrawal leaves a copy that was uploaded since" {
-  with_server(() => {
-    (ann, _) = (add_member("ann"), add_campaign(finished))
-    _ = upload(ann, full_set(1))
-    expect ann.delete("/measurements/2").status() == 204
-    _ = upload(ann, full_set(1)[1..])
-    expect ann.delete("/measurements/2").status() == 204
-    expect states() == "fmm"
-  })
-}
-
-test "deleting a measurement of a withdrawn batch takes a copy that was uploaded before that" {
-  with_server(() => {
-    (ann, _) = (add_member("ann"), add_campaign(finished))
-    for _ in 0..2 { _ = upload(ann, full_set(1)) }
-
-    expect ann.delete("/batches/1").status() == 204
-    expect states() == "fmm"
-    expect ann.delete("/measurements/2").status() == 204
-    expect states() == "mmm"
-  })
-}
-
-test "a copy that outlasts a withdrawal which it raced with also outlasts a retry" {
-  with_server(() => {
-    ann = add_member("ann")
-    _ = upload(ann, [taken("V", opening(1))])
-
-    // An upload takes more round trips, so it can begin first and still be saved last.
-    set_peer("sql", :slow(20ms))
-    delay = 10ms * each(0..8)
-    statuses = tasks.map_index(2, i => {
-      if i == 0 { return upload(ann, [taken("V", opening(1))]).status() }
-      wait(delay)
-      ann.delete("/measurements/1").status()
-    })
-
-    before = withdrawn()
-    expect statuses == [201, 204] and ann.delete("/measurements/1").status() == 204
-    expect withdrawn() == before
-  })
-}
-
-test "an older build's withdrawal isn't a rejection, and repeating it takes only earlier copies" {
-  withdrawn_earlier: Sql = """
-    insert into account (name, role) values ('ann', 'volunteer');
-    insert into batch (observer_id, size, uploaded_at)
-    values (2, 1, '2027-02-25'), (2, 1, '2027-02-26'), (2, 1, '2027-02-28');
-    insert into measurement (
-      batch_id, observer_id, star, star_key, "filter", taken_at, magnitude, uncertainty)
-    select id, observer_id, 'SS Cyg', 'sscyg', 'V', '2027-02-24T20:00:00Z', 11.9, 0.02 from batch;
-    update measurement set withdrawn_at = '2027-02-27' where id = 1
-    """
-  after_upgrade(:before_create_pledge, withdrawn_earlier, () => {
-    ann = with_new_token("ann", account_id: 2)
-    _ = (add_campaign(finished), upload(ann, [taken("B", opening(1))]))
-    expect rejected().is_empty()
-    expect admin().post("/batches/1/restore", "").status() == 204 and withdrawn() == [1]
-
-    expect ann.delete("/measurements/1").status() == 204
-    expect withdrawn() == [1, 2] and states() == "fmm"
-  })
-}
-
-test "a measurement that differs in any one way isn't a copy, and stays" {
-  with_server(() => {
-    (ann, bo) = (add_member("ann"), add_member("bo"))
-    original = taken("B", opening(1))
-    _ = upload(ann, [
-      original,
-      Sent { ..original, star: "sscyg", magnitude: "11.900" },  // only written another way
-      Sent { ..original, star: "Z Cam" },
-      Sent { ..original, magnitude: "11.900001" },
-      Sent { ..original, uncertainty: "0.019999" },
-      Sent { ..original, taken_at: original.taken_at + 1us },
-      taken("V", opening(1)),
-    ])
-    _ = upload(bo, [original])
-
-    // A coordinator can reach Bo's too, so here only the test for a copy protects it.
-    expect admin().delete("/measurements/1").status() == 204
-    expect rejected() == [1, 2] and withdrawn().is_empty()
-
-    _ = (admin().delete("/batches/1"), admin().delete("/batches/2"))
-    expect admin().post("/measurements/1/restore", "").status() == 204
-    expect rejected() == [3, 4, 5, 6, 7, 8]
-
-    expect ann.delete("/measurements/1").status() == 204
-    expect withdrawn() == [1, 2]
-
-    expect ann.delete("/measurements/6").status() == 204
-    expect withdrawn() == [1, 2, 6]
-  })
-}
-
-test "nobody but a coordinator can delete another's data" {
-  with_server(() => {
-    (ann, rae) = (add_member("ann"), add_researcher())
-    _ = add_campaign(running, by: rae)
-    _ = upload(ann, full_set(1))
-    expect rae.delete("/batches/1").status() == 404
-      and rae.delete("/measurements/1").status() == 404
-    expect states() == "fmmmmwwwww"
-  })
-}
-
-// ## Rejections
-
-test "a rejected batch stays out when the log is sent again, whether before or after" {
-  with_server(() => {
-    (ann, _) = (add_member("ann"), add_campaign(finished))
-    is_rejected_first = each(true, false)
-    _ = upload(ann, full_set(1) + full_set(2))
-    if is_rejected_first { expect admin().delete("/batches/1").status() == 204 }
-
-    log = of_star("ss cyg", full_set(1) + full_set(2) + full_set(3))
-    again = upload(ann, log.map(it => Sent { ..it, utc_offset_hours: 2 }))
-    expect again.status() == 201 and again.int_at("size") == 6
-    if not is_rejected_first { expect admin().delete("/batches/1").status() == 204 }
-
-    expect states() == "mmf" and credits() == "ann:1"
-    expect rejected() == [1, 2, 3, 4, 5, 6, 7, 8] and withdrawn().is_empty()
-    expect Set.of(times_of("rejected_at").values()).size == 1
-
-    listed = ann.get("/measurements")
-    expect listed.json_at("items.9.rejected_at") == "null" and not listed.contains("withdrawn_at")
-  })
-}
-
-test "a rejection leaves another observer's identical set, and a corrected measurement" {
-  with_server(() => {
-    (ann, bo, _) = (add_member("ann"), add_member("bo"), add_campaign(finished))
-    for observer in [ann, bo] { _ = upload(observer, full_set(1)) }
-
-    expect admin().delete("/measurements/2").status() == 204
-    expect states() == "fmm" and credits() == "bo:1"
-    _ = upload(ann, [taken("V", opening(1) + 10m, magnitude: "11.95")])
-    expect credits() == "ann:1 bo:1"
-  })
-}
-
-test "a rejection holds from a window's first microsecond to its last, for its own star only" {
-  with_server(() => {
-    (ann, _) = (add_member("ann"), add_campaign(running))
-    _ = add_campaign(Campaign { ..running, star: "Z Cam" })
-    for campaign in 1..=2 { _ = pledge(ann, 6, 6, campaign) }
-
-    skip(day)
-    at_opening = [taken("B", opening(6)), taken("V", opening(6))]
-    at_closing = [taken("B", opening(6) + 479m), taken("V", opening(6) + 480m - 1us)]
-    set = each(at_opening, at_closing)
-    _ = (upload(ann, set), upload(ann, of_star("Z Cam", set)))
-    expect admin().delete("/measurements/2").status() == 204
-    expect [1, 2].map(id => ann.get("/pledges/{id}").int_at("windows_kept")) == [0, 1]
-  })
-}
-
-test "a coordinator who deletes their own data only withdraws it" {
-  with_server(() => {
-    (coordinator, _) = (each(admin(), add_member("cy", :coordinator)), add_campaign(finished))
-    _ = upload(coordinator, full_set(1))
-    expect coordinator.delete(each("/batches/1", "/measurements/2")).status() == 204
-    expect states() == "mmm"
-    _ = upload(coordinator, full_set(1))
-    expect states() == "fmm" and rejected().is_empty()
-  })
-}
-
-test "a copy that arrives during its rejection doesn't count" {
-  with_server(() => {
-    (ann, cy, _) = (add_member("ann"), add_member("cy", :coordinator), add_campaign(finished))
-    _ = upload(ann, full_set(1))
-    statuses = simulate(only: [], () => {
-      tasks.map_index(3, i => match i {
-        0 => admin().delete("/batches/1").status()
-        1 => upload(ann, full_set(1) + full_set(2)).status()
-        else => cy.delete("/measurements/2").status()
-      })
-    })
-
-    expect statuses == [204, 201, 204]
-    expect states() == "mfm" and rejected().size == 4
-  })
-}
-
-test "only a coordinator can restore a batch, and what its observer withdrew stays out" {
-  with_server(() => {
-    (ann, rae, _) = (add_member("ann"), add_researcher(), add_campaign(finished))
-    _ = upload(ann, full_set(1) + full_set(2))
-    expect admin().delete("/batches/1").status() == 204
-    expect ann.delete("/measurements/4").status() == 204
-    for path in ["/batches/1/restore", "/measurements/1/restore", "/batches/9/restore"] {
-      expect ann.post(path, "").status() == 403 and rae.post(path, "").status() == 403
-    }
-
-    expect states() == "mmm"
-    expect each(admin(), add_member("cy", :coordinator)).post("/batches/1/restore", "").status()
-      == 204
-    expect states() == "fmm" and rejected().is_empty() and withdrawn() == [4]
-  })
-}
-
-test "a withdrawn batch can be rejected, and restoring it brings back only its copies" {
-  with_server(() => {
-    (ann, _) = (add_member("ann"), add_campaign(finished))
-    _ = upload(ann, full_set(1))
-    for caller in [ann, admin()] { expect caller.delete("/batches/1").status() == 204 }
-
-    _ = upload(ann, full_set(1))
-    expect states() == "mmm"
-    expect admin().post("/batches/1/restore", "").status() == 204
-    expect states() == "fmm" and withdrawn() == [1, 2]
-  })
-}
-
-test "restoring gets 204 even if nothing was rejected, and 404 for an unknown id" {
-  with_server(() => {
-    _ = upload(add_member("ann"), full_set(1))
-    expect admin().post("/batches/1/restore", "").status() == 204
-    expect admin().post("/measurements/2/restore", "").status() == 204
-    expect admin().post("/batches/2/restore", "").status() == 404
-    expect admin().post("/measurements/3/restore", "").status() == 404
-  })
-}
-
-test "rejecting again keeps the first time, unless it was restored in between" {
-  with_server(() => {
-    _ = upload(add_member("ann"), full_set(1) + [taken("B", opening(2))])
-    _ = (admin().delete("/measurements/1"), admin().delete("/measurements/2"))
-    skip(day)
-    _ = (admin().post("/measurements/2/restore", ""), admin().delete("/batches/1"))
-    expect times_of("rejected_at").values().map(at => copy at[..10])
-      == ["2027-03-01", "2027-03-02", "2027-03-02"]
-  })
-}
-
-// Batch 1 has set 1, and is rejected on the first. Batch 2 adds set 2, and is rejected a day later.
-fn reject_two_batches() {
-  (ann, _) = (add_member("ann"), add_campaign(finished))
-  _ = (upload(ann, full_set(1)), admin().delete("/batches/1"))
-  skip(day)
-  _ = (upload(ann, full_set(1) + full_set(2)), admin().delete("/batches/2"))
-}
-
-test "restoring a batch leaves an earlier batch's rejection" {
-  with_server(() => {
-    reject_two_batches()
-    for _ in 0..2 {
-      restore("/batches/2")
-      expect states() == "mfm" and rejected() == [1, 2, 3, 4] and days_rejected() == "01 01 01 01"
-    }
-
-    restore("/batches/1")
-    expect states() == "ffm" and rejected().is_empty()
-  })
-}
-
-test "restoring a batch leaves later rejections, but restoring a measurement lifts them all" {
-  with_server(() => {
-    reject_two_batches()
-    restore("/batches/1")
-    expect states() == "mmm" and days_rejected() == "02 02 02 02 02 02"
-
-    for id in 1..=2 { restore("/measurements/{id}") }
-
-    expect states() == "fmm" and admin().delete("/measurements/6").status() == 204
-    restore("/batches/2")
-    expect states() == "fmm" and rejected() == [6]
-  })
-}
-
-test "any batch with a copy lifts an older build's rejection, but not one that was repeated since" {
-  rejected_earlier: Sql = """
-    insert into account (name, role, uploaded) values ('ann', 'volunteer', 2);
-    insert into batch (observer_id, size) values (2, 1), (2, 1);
-    insert into measurement (
-      batch_id, observer_id, star, star_key, "filter", taken_at, magnitude, uncertainty)
-    select id, observer_id, 'SS Cyg', 'sscyg', 'V', '2027-02-24T20:00:00Z', 11.9, 0.02 from batch;
-    insert into rejection (
-      observer_id, star_key, "filter", taken_at, magnitude, uncertainty, rejected_at)
-    values (2, 'sscyg', 'V', '2027-02-24T20:00:00Z', 11.9, 0.02, '2027-02-27')
-    """
-  after_upgrade(:before_add_rejection_source, rejected_earlier, () => {
-    is_repeated = each(false, true)
-    if is_repeated { expect admin().delete("/batches/1").status() == 204 }
-
-    expect days_rejected() == "27 27"
-    restore("/batches/2")
-    expect days_rejected() == if is_repeated { "01 01" } else { "" }
-  })
-}
-
-test "a rejection that arrives during another batch's restore stands" {
-  with_server(() => {
-    (ann, cy) = (add_member("ann"), add_member("cy", :coordinator))
-    _ = (upload(ann, full_set(1) + full_set(2)), upload(ann, full_set(1)), cy.delete("/batches/1"))
-    statuses = simulate(only: [], () => {
-      tasks.map_index(3, i => match i {
-        0 => admin().post("/batches/1/restore", "").status()
-        1 => cy.delete("/batches/2").status()
-        else => cy.delete("/measurements/3").status()
-      })
-    })
-
-    expect statuses == [204, 204, 204] and rejected() == [1, 2, 3, 5, 6]
-  })
-}
-
-test "an upload and a withdrawal that arrive during a restore both take effect" {
-  with_server(() => {
-    (ann, _) = (add_member("ann"), add_campaign(finished))
-    _ = (upload(ann, full_set(1) + full_set(2)), admin().delete("/batches/1"))
-    statuses = simulate(only: [], () => {
-      tasks.map_index(3, i => match i {
-        0 => admin().post("/batches/1/restore", "").status()
-        1 => upload(ann, full_set(1)).status()
-        else => ann.delete("/batches/1").status()
-      })
-    })
-
-    expect statuses == [204, 201, 204]
-    expect states() == "fmm" and rejected().is_empty() and withdrawn() == [1, 2, 3, 4]
-  })
-}
-
-// ## Stars' names
-
-test "leading zeros after a V don't make another star, but other zeros do" {
-  with_server(() => {
-    (ann, _) = (add_member("ann"), add_campaign(Campaign { ..finished, star: "V339 Del" }))
-    _ = upload(ann, of_star("V0339 Del", full_set(1)) + of_star("\u{feff}v 00339del", full_set(2)))
-    _ = upload(ann, of_star("V3390 Del", full_set(3)) + of_star("V3039 Del", full_set(3)))
-    expect states() == "ffm"
-    expect ann.get("/campaigns?star=V0339%20Del").text_at("items.0.star") == "V339 Del"
-    found = ann.get("/measurements?star=V339%20Del")
-    expect found.int_at("items.size") == 4 and found.text_at("items.3.star") == "\u{feff}v 00339del"
-  })
-}
-
-test "a minus sign or an unseen character doesn't make another star, but a missing hyphen does" {
-  with_server(() => {
-    (ann, _) = (add_member("ann"), add_campaign(Campaign { ..finished, star: "ASASSN-14cl" }))
-    for at, star in ["ASASSN\u{2212}14cl", "ASASSN-\u{200b}14cl", "ASASSN14cl"] {
-      expect upload(ann, of_star(star, full_set(at + 1))).status() == 201
-    }
-
-    expect states() == "ffm"
-  })
-}
-
-test "a new star's name is refused if it's all ignored, or has a control character" {
-  with_server(() => {
-    (ann, _) = (add_member("ann"), add_campaign(finished))
-    for bad in ["\u{200b} ", "SS\0Cyg", "SS\u{1}Cyg"] {
-      campaign = admin().post("/campaigns", Campaign { ..running, star: bad }.body())
-      expect campaign.status() == 400 and campaign.text_at("field") == "star"
-      batch = upload(ann, [taken("B", opening(1)), taken("V", opening(1), star: bad)])
-      expect batch.status() == 400 and batch.text_at("field") == "measurements[1].star"
-    }
-
-    expect ann.get("/measurements").int_at("items.size") == 0
-    expect upload(ann, of_star("SS\tCyg", full_set(1))).status() == 201 and states() == "fmm"
-  })
-}
-
-test "a NUL in a search, a title or an account's name is refused, and its field is named" {
-  with_server(() => {
-    replies = [
-      admin().get("/campaigns?star=SS%00Cyg"),
-      admin().get("/measurements?star=SS%00Cyg"),
-      admin().post("/campaigns", Campaign { ..running, title: "\0 watch" }.body()),
-      admin().post("/accounts", `{"name":"a\u0000","role":"volunteer"}`),
-    ]
-
-    expect replies.map(it => it.status()) == [400, 400, 400, 400]
-    expect replies.map(it => json.parse(it.body).at("field").opt_text() else "")
-      == ["star", "star", "title", "name"]
-  })
-}
-
-// Batch 1 has sets 1 and 2. Batches 2 and 3 have set 1 under other spellings, and were rejected.
-const spelled_earlier: Sql = """
-  insert into account (name, role, uploaded) values ('ann', 'volunteer', 8);
-  insert into campaign (
-    researcher_id, title, star, star_key, starts_at, interval_minutes, window_minutes,
-    window_count, filters, max_uncertainty, max_spread_seconds)
-  select 1, 'Nova', star, key, '2027-02-24T20:00Z', 1440, 480, 3, array['B', 'V'], 0.02, 600
-  from (values ('V0339 Del', 'v0339del'), (chr(8203), chr(8203))) names (star, key);
-  insert into batch (observer_id, size) values (2, 4), (2, 2), (2, 2);
-  insert into measurement (
-    batch_id, observer_id, star, star_key, "filter", taken_at, magnitude, uncertainty)
-  select batch, 2, star, lower(replace(star, ' ', '')), code, night::date + clock::time, 11.9, 0.02
-  from (values
-      (1, 'V339 Del', '2027-02-24'), (1, 'V339 Del', '2027-02-25'),
-      (2, 'V0339 Del', '2027-02-24'), (3, 'V00339 Del', '2027-02-24')) sets (batch, star, night),
-    (values ('B', '20:00'), ('V', '20:10')) halves (code, clock)
-  order by batch, night, code;
-  insert into rejection (
-    observer_id, star_key, "filter", taken_at, magnitude, uncertainty, rejected_at)
-  select 2, star_key, "filter", taken_at, magnitude, uncertainty, date '2027-03-01' - batch_id::int
-  from measurement where batch_id > 1
-  """
-
-test "an older build's campaigns, measurements and rejections match under any spelling" {
-  after_upgrade(:before_add_rejection_source, spelled_earlier, () => {
-    for at, star in ["V0339 Del", "\u{200b}"] {
-      expect admin().get("/campaigns").text_at("items.{at}.star") == star
-      expect admin().get("/campaigns/{at + 1}").text_at("star") == star
-      expect admin().get("/campaigns?star={star.percent_encode()}").int_at("items.0.id") == at + 1
-    }
-
-    expect states() == "mfm" and states(2) == "mmm" and unused() == "B rejected, V rejected"
-    expect rejected() == [1, 2, 5, 6, 7, 8] and days_rejected() == "26 26 26 26 26 26"
-    restore("/batches/1")
-    expect states() == "ffm" and rejected().is_empty()
-  })
-}
-
-test "what an older build stored counts toward the right allowance, under any spelling" {
-  after_upgrade(:before_add_rejection_source, spelled_earlier, () => {
-    expect test_db.rows("select uploaded, copies from account order by id")
-      == [["0", "0"], ["8", "4"]]
-    ann = with_new_token("ann", account_id: 2)
-    leave_room(account_id: 2, distinct: 0, copies: 2)
-    expect upload(ann, of_star("V0339 Del", full_set(2))).status() == 201
-  })
-}
-
-test "whatever key an older build stored, it becomes the one that its name is given now" {
-  odd_names: Sql = """
-    insert into batch (observer_id, size) values (1, 1);
-    with part (it) as (values (''), ('v'), ('0'), ('7'), (chr(8203)), (chr(8722)))
-    insert into measurement (
-      batch_id, observer_id, star, star_key, "filter", taken_at, magnitude, uncertainty)
-    select 1, 1, name, name, 'V', '2027-02-24T20:00:00Z', 11.9, 0.02 from (
-      select a.it || b.it || c.it || d.it || e.it from part a, part b, part c, part d, part e
-      union select 'v0' || chr(code) || '1' from generate_series(1, 9000) code
-      union select 'v0' || chr(code) || '1' from generate_series(65270, 65310) code) names (name)
-    """
-  set_time_limit(120s)
-  after_upgrade(:before_add_rejection_source, odd_names, () => {
-    var compared = 0
-    for row in test_db.rows("select star, star_key from measurement") {
-      [some(name), some(key)] = row else panic("neither can be null")
-
-      // An older build would have given these another key.
-      if unicode.name_key(name) != name or name.chars.any(char => char.is_space()) { continue }
-      expect (name, key) == (name, star_key(name))
-      compared += 1
-    }
-
-    expect compared > 10_000
-  })
 }
 
 // ## Pledges
