@@ -1,6 +1,5 @@
 // Tests of the whole server. Those of one feature are in scenes/, as are the helpers.
 import csv
-import json
 import sql
 import tasks
 import server/access_test { Customer }
@@ -12,9 +11,9 @@ import ./model
 import ./model_run
 import ./scenes/helpers {
   Campaign, Sent, add_campaign, add_member, add_researcher, admin, after_upgrade, batch_body,
-  credits, curve, fields_of, file_of, full_set, january, numbers_of, of_star, opening, pages,
-  pledge, running, skip, states, status_of, taken, unused, upload, upload_log, utc, wanted_nights,
-  with_new_token, with_rows, with_server,
+  credits, curve, fields_of, file_of, full_set, january, of_star, opening, pages, pledge, running,
+  skip, states, status_of, taken, unused, upload, upload_log, utc, wanted_nights, with_new_token,
+  with_server,
 }
 
 with helpers
@@ -22,280 +21,6 @@ with helpers
 // Only this file can name `main`. The database starts with these migrations and rows.
 pub fn run_main(steps: [db.Step], inserts: [Sql], scene: fn()) {
   test_db.run(main, steps, inserts: inserts, scene)
-}
-
-// ## Pledges
-
-test "a pledge is for windows that exist, haven't closed and aren't already that volunteer's" {
-  with_server(() => {
-    (ann, bo, _) = (add_member("ann"), add_member("bo"), add_campaign(running))
-    for (first, last) in [(0, 7), (8, 7), (9, 11)] {
-      expect pledge(ann, first, last).status() == 400
-    }
-
-    expect pledge(ann, 6, 7, campaign: 2).status() == 404
-    expect pledge(ann, 5, 7).text_at("code") == "window_closed"
-    expect pledge(ann, 6, 7).status() == 201 and pledge(ann, 7, 8).status() == 409
-    expect pledge(ann, 8, 8).status() == 201 and pledge(bo, 6, 10).status() == 201
-
-    expect ann.get("/pledges").int_at("items.size") == 2
-    expect admin().get("/pledges?campaign_id=1").int_at("items.size") == 3
-    expect admin().get("/pledges?campaign_id=2").int_at("items.size") == 0
-    expect bo.get("/pledges/1").status() == 404 and bo.post("/pledges/1/cancel", "").status() == 404
-  })
-}
-
-test "of two overlapping pledges that are sent at once, one is refused" {
-  with_server(() => {
-    (ann, _) = (add_member("ann"), add_campaign(running))
-    expect tasks.map_index(2, i => pledge(ann, 6 + i, 8).status()).sorted() == [201, 409]
-  })
-}
-
-test "a pledge is kept only by the volunteer's own sets, however late they're uploaded" {
-  with_server(() => {
-    (ann, bo, _) = (add_member("ann"), add_member("bo"), add_campaign(running))
-    _ = pledge(ann, 6, 10)
-    expect ann.get("/pledges/1").json_at("missed") == "[]"
-
-    skip(day * 3)
-    _ = upload(bo, full_set(6))
-    expect ann.get("/pledges/1").json_at("missed") == `[{"first":6,"last":8}]`
-    _ = upload(ann, full_set(1) + full_set(7))
-    progress = ann.get("/pledges/1")
-    expect progress.json_at("missed") == `[{"first":6,"last":6},{"first":8,"last":8}]`
-    expect progress.int_at("windows_kept") == 1
-  })
-}
-
-test "canceling gives up the windows that are left, and can't erase a missed one" {
-  with_server(() => {
-    (ann, _) = (add_member("ann"), add_campaign(running))
-    for (first, last) in [(6, 6), (7, 8), (9, 10)] { _ = pledge(ann, first, last) }
-
-    skip(day * 2)
-    for id in 1..=3 { expect ann.post("/pledges/{id}/cancel", "").status() == 204 }
-
-    expect ann.get("/pledges/1").json_at("missed") == `[{"first":6,"last":6}]`
-    expect ann.get("/pledges/2").json_at("missed") == `[{"first":7,"last":7}]`
-    expect ann.get("/pledges/2").int_at("pledge.last_window") == 7
-    expect ann.get("/pledges/3").status() == 404
-    expect pledge(ann, 8, 10).status() == 201
-  })
-}
-
-test "a window that's open can be pledged and given up until the minute that it closes" {
-  with_server(() => {
-    (ann, bo, _) = (add_member("ann"), add_member("bo"), add_campaign(running))
-    skip(19h - 1m)
-    expect pledge(ann, 6, 7).status() == 201 and pledge(bo, 6, 7).status() == 201
-    expect ann.post("/pledges/1/cancel", "").status() == 204
-    expect ann.get("/pledges/1").status() == 404
-
-    skip(1m)
-    expect pledge(ann, 6, 7).text_at("code") == "window_closed"
-    expect bo.post("/pledges/2/cancel", "").status() == 204
-    expect bo.get("/pledges/2").json_at("missed") == `[{"first":6,"last":6}]`
-  })
-}
-
-// ## What's wanted
-
-test "a night is wanted until its window is filled or closes, and again after a withdrawal" {
-  with_server(() => {
-    (ann, _) = (add_member("ann"), add_campaign(running))
-    expect wanted_nights() == "01:6 02:7 03:8 04:9 05:10"
-
-    skip(36h)  // It's now an hour into the seventh window.
-    _ = upload(ann, [taken("B", opening(7))])
-    expect wanted_nights() == "02:7 03:8 04:9 05:10"
-    expect ann.get("/campaigns/1/wanted").json_at("filters") == `["B","V"]`
-
-    _ = upload(ann, [taken("V", opening(7) + 5m)])
-    expect wanted_nights() == "03:8 04:9 05:10"
-    expect ann.get("/nights/2027-03-02").int_at("items.size") == 0
-
-    _ = ann.delete("/batches/1")
-    expect wanted_nights() == "02:7 03:8 04:9 05:10"
-    expect ann.get("/nights/2027-03-02").int_at("items.0.windows.0.number") == 7
-
-    skip(day * 4)
-    expect wanted_nights() == ""
-  })
-}
-
-test "a long window is listed under each night that's left, by the observer's clock" {
-  with_server(() => {
-    _ = add_campaign(Campaign {
-      ..running,
-      interval_minutes: 4320,
-      window_minutes: 4320,
-      window_count: 3,
-    })
-
-    expect wanted_nights() == "28:2 01:2 02:2,3 03:3 04:3 05:3"
-    expect wanted_nights("?utc_offset_minutes=-480") == "28:2 01:2 02:3 03:3 04:3"
-    expect admin().get("/campaigns/1/wanted?utc_offset_minutes=900").status() == 400
-  })
-}
-
-test "a night shows what each campaign wants, and how many have pledged it" {
-  with_server(() => {
-    (ann, bo) = (add_member("ann"), add_member("bo"))
-    _ = add_campaign(running)
-    _ = add_campaign(Campaign { ..running, star: "Z Cam", interval_minutes: 2880 })
-    _ = (pledge(ann, 6, 7), pledge(bo, 7, 8), pledge(bo, 5, 10, campaign: 2))
-
-    tonight = ann.get("/nights/2027-03-01")
-    expect tonight.int_at("items.size") == 1 and tonight.int_at("items.0.windows.0.pledges") == 1
-
-    tomorrow = ann.get("/nights/2027-03-02?limit=1")
-    expect tomorrow.int_at("items.0.windows.size") == 1
-    expect tomorrow.int_at("items.0.windows.0.pledges") == 2
-    rest = ann.get("/nights/2027-03-02?after={tomorrow.text_at("next")}")
-    expect rest.text_at("items.0.campaign.star") == "Z Cam"
-    expect rest.int_at("items.0.windows.0.pledges") == 0
-
-    for night in ["0000-01-01", "2027-02-27", "2027-04-01", "9999-12-31"] {
-      expect ann.get("/nights/{night}").body == `{"items":[]}`
-    }
-  })
-}
-
-test "a night runs from noon to noon on the caller's clock" {
-  with_server(() => {
-    _ = add_campaign(running)
-
-    // Eight hours east of Greenwich a window closes just at noon, and eight hours west one opens.
-    for (offset, expected) in [
-      (840, "6,7"),
-      (481, "6,7"),
-      (480, "7"),
-      (-480, "7"),
-      (-481, "7,8"),
-      (-720, "7,8"),
-    ] {
-      night = json.parse(admin().get("/nights/2027-03-02?utc_offset_minutes={offset}").body)
-      expect numbers_of(night.at("items").item(0).at("windows")) == expected
-      expect wanted_nights("?utc_offset_minutes={offset}").contains(" 02:{expected} ")
-    }
-
-    expect admin().get("/nights/2027-03-02?utc_offset_minutes=841").status() == 400
-    expect admin().get("/nights/2027-03-02?utc_offset_minutes=-721").status() == 400
-  })
-}
-
-type CampaignCount = Int where 1 <= it <= 60
-type DelayMs = Int where 0 <= it <= 500
-
-// A slow database stands in for many measurements, since matching takes none of a scene's time.
-test "a night's pages have each campaign once, however long they take together" (
-  count: CampaignCount,
-  delay: DelayMs,
-) {
-  set_time_limit(5m)
-  with_server(() => {
-    // Every third one is running, but has no window that night.
-    var expected = List<Int>()
-    for at in 0..count {
-      if at % 3 == 2 {
-        _ = add_campaign(Campaign { ..running, interval_minutes: 2880 })
-      } else {
-        expected.push(add_campaign(running))
-      }
-    }
-
-    set_peer("sql", :slow(1ms * delay))
-    var listed = List<Int>()
-    for page in pages(admin(), "/nights/2027-03-01?", after: "") {
-      for item in json.parse(page).at("items").items() {
-        listed.push(item.at("campaign").at("id").int())
-      }
-    }
-
-    expect listed == expected
-  })
-}
-
-// ## The report
-
-test "the report has the unmet pledges, the longest gaps and whom to credit" {
-  with_server(() => {
-    (ann, bo, cy) = (add_member("ann"), add_member("bo"), add_member("cy"))
-    _ = add_campaign(running)
-    _ = (pledge(ann, 6, 7), pledge(bo, 7, 7), pledge(cy, 8, 10))
-    skip(day * 3)  // Eight windows have closed.
-    _ = upload(ann, full_set(2))
-    _ = upload(bo, full_set(2) + full_set(7))
-    _ = upload(cy, [taken("V", opening(8))])
-
-    reply = admin().get("/campaigns/1/report")
-    expect reply.int_at("windows_filled") == 2 and reply.int_at("windows_missed") == 6
-    expect reply.int_at("unmet_pledges.size") == 2
-    expect reply.text_at("unmet_pledges.0.name") == "ann"
-    expect reply.json_at("unmet_pledges.0.missed") == `[{"first":6,"last":7}]`
-    expect reply.json_at("unmet_pledges.1.missed") == `[{"first":8,"last":8}]`
-
-    expect [0, 1, 2].map(at => reply.int_at("longest_gaps.{at}.first")) == [3, 1, 8]
-    expect reply.int_at("longest_gaps.0.windows") == 4
-    expect reply.text_at("longest_gaps.0.from") == "2027-02-26T20:00:00.000Z"
-    expect reply.text_at("longest_gaps.0.until") == "2027-03-02T04:00:00.000Z"
-
-    expect reply.int_at("credits.size") == 2
-    expect reply.json_at("credits.0")
-      == `{"observer_id":3,"name":"bo","windows":2,"sole_windows":1}`
-    expect reply.json_at("credits.1")
-      == `{"observer_id":2,"name":"ann","windows":1,"sole_windows":0}`
-
-    _ = bo.delete("/batches/2")
-    after = admin().get("/campaigns/1/report")
-    expect after.int_at("unmet_pledges.size") == 3 and after.int_at("longest_gaps.0.windows") == 6
-    expect after.int_at("credits.size") == 1 and after.int_at("credits.0.sole_windows") == 1
-  })
-}
-
-test "each of over a thousand observers is credited" {
-  crowd: Sql = """
-    insert into account (name, role) select 'ann', 'volunteer' from generate_series(1, 1000);
-    insert into batch (observer_id, size) select id, 1 from account;
-    insert into measurement (
-      batch_id, observer_id, star, star_key, "filter", taken_at, magnitude, uncertainty)
-    select id, observer_id, 'SS Cyg', 'sscyg', 'V', '2027-02-24T20:00:00Z', 11.9, 0.02 from batch
-    """
-  set_time_limit(120s)
-  with_rows(crowd, () => {
-    _ = add_campaign(Campaign { ..running, filters: ["V"] })
-    expect admin().get("/campaigns/1/report").int_at("credits.size") == 1001
-  })
-}
-
-test "a report or a search has only its own campaign's pledges" {
-  with_server(() => {
-    ann = add_member("ann")
-    for campaign in 1..=3 {
-      _ = add_campaign(running)
-      _ = pledge(ann, 6, 7, campaign)
-    }
-
-    skip(day)
-    for campaign in 1..=3 {
-      reply = admin().get("/campaigns/{campaign}/report")
-      expect reply.int_at("unmet_pledges.size") == 1
-      expect reply.int_at("unmet_pledges.0.pledge.campaign_id") == campaign
-      expect ann.get("/pledges?campaign_id={campaign}").json_at("items")
-        == "[{reply.json_at("unmet_pledges.0.pledge")}]"
-    }
-  })
-}
-
-test "only coordinators see a report or the accounts" {
-  with_server(() => {
-    rae = add_researcher()
-    _ = add_campaign(running, by: rae)
-    expect rae.get("/campaigns/1/report").status() == 403 and rae.get("/accounts").status() == 403
-    expect admin().get("/accounts").json_at("items.1")
-      == `{"id":2,"name":"rae","role":"researcher"}`
-  })
 }
 
 // ## Light curves
@@ -875,200 +600,6 @@ test "a campaign that's ended during a grace keeps all of that grace, and no lat
     upload_log(ann, "B 18:31, V 18:32, B 18:58, V 18:59", date: "2027-03-01")
     expect states() == "f" and windows_of_points() == "1, 1"
     expect reasons_of(ann) == "null outside_windows, null outside_windows"
-  })
-}
-
-// ## The database's own rules
-
-test "no statement can erase a window that has opened, or the pledge of one that has closed" {
-  with_server(() => {
-    (ann, bo, _, _) =
-      (add_member("ann"), add_member("bo"), add_campaign(running), add_campaign(running))
-    _ = (pledge(ann, 6, 8), pledge(ann, 9, 9), pledge(bo, 7, 7))
-    skip(35h)  // The seventh window has just opened.
-    expect status_of("update campaign set window_count = 6 where id = 2") == 409
-    expect status_of("update campaign set window_count = 7 where id = 2") == 204
-
-    skip(8h)  // It has just closed.
-    expect status_of("update pledge set last_window = 6 where id = 1") == 409
-    expect status_of("update pledge set last_window = 7 where id = 1") == 204
-    expect status_of("delete from pledge where id = 3") == 409
-    expect status_of("delete from pledge where id = 2") == 204
-  })
-}
-
-test "no statement can move or extend a pledge, or leave it past its campaign's end" {
-  with_server(() => {
-    (ann, _, _) = (add_member("ann"), add_campaign(running), add_campaign(running))
-    _ = pledge(ann, 6, 8)
-    expect status_of("update pledge set first_window = 7") == 500
-    expect status_of("update pledge set last_window = 9") == 500
-    expect status_of("update pledge set observer_id = 1") == 500
-    expect status_of("update pledge set campaign_id = 2") == 500
-    expect status_of("update campaign set window_count = 7") == 500
-    expect status_of("update campaign set window_count = 8") == 204
-  })
-}
-
-test "no statement can give a campaign another star, or delete it with its missed windows" {
-  with_server(() => {
-    _ = (add_campaign(running), upload(admin(), full_set(1)))
-    statuses = [status_of("update campaign set star = 'Z Cam'"), status_of("delete from campaign")]
-    expect statuses == [500, 500]
-    expect states() == "fmmmmwwwww"
-  })
-}
-
-test "no column of a campaign can be edited, including any that's added later" {
-  with_server(() => {
-    _ = (add_researcher(), add_campaign(running))
-    tried: List<(Text, Int)> = [
-      ("id", status_of("update campaign set id = 2")),
-      ("researcher_id", status_of("update campaign set researcher_id = 2")),
-      ("title", status_of("update campaign set title = 'Another'")),
-      ("star", status_of("update campaign set star = 'Z Cam'")),
-      ("star_key", status_of("update campaign set star_key = 'zcam'")),
-      ("starts_at", status_of("update campaign set starts_at = now()")),
-      ("interval_minutes", status_of("update campaign set interval_minutes = 9999")),
-      ("window_minutes", status_of("update campaign set window_minutes = 1440")),
-      ("window_count", status_of("update campaign set window_count = 11")),
-      ("filters", status_of("update campaign set filters = array['V']")),
-      ("max_uncertainty", status_of("update campaign set max_uncertainty = 1")),
-      ("max_spread_seconds", status_of("update campaign set max_spread_seconds = 9999")),
-      ("grace_seconds", status_of("update campaign set grace_seconds = 300")),
-    ]
-
-    columns = test_db.rows("""
-      select column_name::text from information_schema.columns
-      where table_name = 'campaign' order by ordinal_position
-      """)
-    expect tried.filter(it => it.1 == 500).map(it => it.0) == columns.filter_map(row => row[0])
-  })
-}
-
-test "a cancel and the campaign's end that are sent at once leave just what has closed" {
-  with_server(() => {
-    (ann, bo, _) = (add_member("ann"), add_member("bo"), add_campaign(running))
-    _ = (pledge(ann, 6, 10), pledge(bo, 6, 10))
-    skip(36h)  // The seventh window is open.
-    calls = [(ann, "/pledges/1/cancel"), (admin(), "/campaigns/1/end"), (bo, "/pledges/2/cancel")]
-    statuses = simulate(only: [], () => {
-      tasks.map_index(3, i => calls[i].0.post(calls[i].1, "").status())
-    })
-
-    expect statuses == [204, 200, 204]
-    pledges = admin().get("/pledges")
-    expect pledges.int_at("items.0.last_window") == 6 and pledges.int_at("items.1.last_window") == 6
-  })
-}
-
-// ## The whole server against a plain list
-
-type Who = Int where 0 <= it <= 1
-type Night = Int where 6 <= it <= 8
-
-// B and V are close enough if they're at most one step apart.
-type Step = Int where 0 <= it <= 2
-data Exposure { is_blue: Bool, window: Night, step: Step }
-
-type Action =
-  | send(Who, Exposure)
-  | send_set(Who, Night)
-  | withdraw_batch(u8)
-  | withdraw_measurement(u8)
-
-type Actions = List<Action> where it.size <= 14
-
-// `withdrawn_after` is how many rows there were when this one was first withdrawn.
-data ModelRow { who: Who, batch: Int, exposure: Exposure, withdrawn_after: Int? = none }
-
-fn withdraw_rows(edit rows: List<ModelRow>, is_taken: fn(Int, ModelRow) -> Bool) {
-  for at in 0..rows.size {
-    if rows[at].withdrawn_after is none and is_taken(at, rows[at]) {
-      rows[at].withdrawn_after = rows.size
-    }
-  }
-}
-
-fn has_set(rows: [ModelRow], who: Int, window: Int) -> Bool {
-  theirs = rows
-    .filter(row => row.withdrawn_after is none and row.who == who and row.exposure.window == window)
-    .map(row => row.exposure)
-  theirs.any(b => b.is_blue and theirs.any(v => not v.is_blue and (b.step - v.step).abs() <= 1))
-}
-
-// Both observers have pledged windows 6 to 8, which have closed.
-fn expect_to_match(rows: [ModelRow]) {
-  filled = [6, 7, 8].filter(window => has_set(rows, 0, window) or has_set(rows, 1, window))
-  expect states() == "mmmmm{[6, 7, 8].map(it => if filled.has(it) { "f" } else { "m" }).join("")}ww"
-
-  reply = json.parse(admin().get("/campaigns/1/report").body)
-  var credited = Map<Int, Int>(), missed = Set<(Int, Int)>()
-  for credit in reply.at("credits").items() {
-    credited[credit.at("observer_id").int() - 2] = credit.at("windows").int()
-  }
-
-  for unmet in reply.at("unmet_pledges").items() {
-    for run in unmet.at("missed").items() {
-      for window in run.at("first").int()..=run.at("last").int() {
-        missed.add((unmet.at("pledge").at("observer_id").int() - 2, window))
-      }
-    }
-  }
-
-  expect reply.at("windows_filled").int() == filled.size
-  for who in 0..2 {
-    count = [6, 7, 8].count(window => has_set(rows, who, window))
-    expect credited.get(who) == if count > 0 { count } else { none }
-    for window in 6..=8 {
-      expect missed.has((who, window)) == not has_set(rows, who, window)
-    }
-  }
-}
-
-fn send(observer: TestClient, who: Who, exposures: [Exposure], edit rows: List<ModelRow>) {
-  sent = exposures.map(
-    it => taken(if it.is_blue { "B" } else { "V" }, opening(it.window) + 10m * it.step)
-  )
-  batch = upload(observer, sent).int_at("id")
-  for exposure in exposures { rows.push(ModelRow { who, batch, exposure }) }
-}
-
-test "windows, credits and unmet pledges agree with a plain list of what stands" (
-  actions: Actions,
-) {
-  set_time_limit(5m)
-  with_server(() => {
-    (observers, _) = ([add_member("ann"), add_member("bo")], add_campaign(running))
-    for observer in observers { _ = pledge(observer, 6, 8) }
-
-    skip(day * 3)
-    var rows = List<ModelRow>()
-    for action in actions {
-      match action {
-        :send(who, exposure) => send(observers[who], who, [exposure], edit rows)
-        :send_set(who, window) => {
-          set = [true, false].map(is_blue => Exposure { is_blue, window, step: 0 })
-          send(observers[who], who, set, edit rows)
-        }
-        :withdraw_batch(pick) => if not rows.is_empty() {
-          chosen = rows[Int(pick) % rows.size]
-          expect observers[chosen.who].delete("/batches/{chosen.batch}").status() == 204
-          withdraw_rows(edit rows, (_, row) => row.batch == chosen.batch)
-        }
-        :withdraw_measurement(pick) => if not rows.is_empty() {
-          at = Int(pick) % rows.size
-          chosen = rows[at]
-          expect observers[chosen.who].delete("/measurements/{at + 1}").status() == 204
-          reach = chosen.withdrawn_after else rows.size
-          withdraw_rows(edit rows, (place, row) => {
-            place < reach and row.who == chosen.who and row.exposure == chosen.exposure
-          })
-        }
-      }
-
-      expect_to_match(rows)
-    }
   })
 }
 
