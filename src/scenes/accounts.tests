@@ -3,7 +3,8 @@ import sql
 import tasks
 import server/scenarios { anonymous, wait }
 import ./helpers {
-  add_member, add_researcher, admin, after_upgrade, status_of, with_server, with_token,
+  add_campaign, add_member, add_researcher, admin, after_upgrade, credits, january, january_set,
+  status_of, upload, with_new_token, with_server, with_token,
 }
 
 with helpers
@@ -17,6 +18,16 @@ test "only coordinators hand out tokens, and a new token ends the last one" {
     expect cy.post("/accounts/9/token", "").status() == 404
     expect cy.post("/accounts/2/token", "").status() == 201
     expect rae.post("/accounts/2/token", "").status() == 401
+  })
+}
+
+test "a coordinator who issues a member's token can act as them" {
+  with_server(() => {
+    _ = add_campaign(january, by: add_researcher())
+    ann = add_member("ann")
+    batch = upload(with_new_token("admin as ann", account_id: 3), january_set())
+    expect batch.int_at("observer_id") == 3 and credits() == "ann:1"
+    expect ann.get("/batches").status() == 401
   })
 }
 

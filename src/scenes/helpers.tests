@@ -184,6 +184,11 @@ pub fn full_set(window: Int) -> List<Sent> {
   [taken("B", opening(window)), taken("V", opening(window) + 10m)]
 }
 
+// Returns a set that fills the first window of `january`.
+pub fn january_set() -> List<Sent> {
+  [taken("B", utc("21:00"), uncertainty: "0.01"), taken("V", utc("21:04"), uncertainty: "0.01")]
+}
+
 pub fn of_star(star: Str, measurements: [Sent]) -> List<Sent> {
   measurements.map(it => Sent { ..it, star })
 }

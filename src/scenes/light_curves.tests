@@ -4,7 +4,8 @@ import tasks
 import server/scenarios { TestClient, anonymous, day, set_peer, wait }
 import ./helpers {
   Campaign, Sent, add_campaign, add_member, add_researcher, admin, curve, fields_of, file_of,
-  full_set, january, running, skip, status_of, taken, unused, upload, upload_log, utc, with_server,
+  full_set, january, january_set, running, skip, status_of, taken, unused, upload, upload_log, utc,
+  with_server,
 }
 
 with helpers
@@ -109,6 +110,22 @@ test "its researcher gets everyone's points, but only coordinators get another's
   })
 }
 
+test "a researcher can see an unused measurement by asking for a campaign that's loose enough" {
+  with_server(() => {
+    (rae, ann) = (add_researcher(), add_member("ann"))
+    _ = add_campaign(january, by: rae)
+    _ = upload(ann, [taken("B", utc("21:00"), uncertainty: "0.5")])
+    expect whose(rae, "light-curve?") == "" and whose(rae, "unused?") == ""
+
+    _ = add_campaign(Campaign { ..january, filters: ["B"], max_uncertainty: "10" }, by: rae)
+    loose = rae.get("/campaigns/2/light-curve")
+    expect loose.int_at("items.size") == 1 and loose.text_at("items.0.observer_name") == "ann"
+
+    expect ann.delete("/batches/1").status() == 204
+    expect rae.get("/campaigns/2/light-curve").int_at("items.size") == 0
+  })
+}
+
 test "a `next` keeps its place when its own entry is withdrawn, and earlier ones are added" {
   with_server(() => {
     _ = add_campaign(january, by: add_researcher())
@@ -154,6 +171,23 @@ test "narrowing to one microsecond changes no verdict, however far off the rest 
       found = (curve(query), fields_of(ann, "unused?{query}", ["reason"]))
       expect found
         == if clock is "20:50" | "21:10" { ("V {clock}", "") } else { ("", "too_far_apart") }
+    }
+  })
+}
+
+test "an empty value narrows nothing, and a `from` that isn't before `until` matches nothing" {
+  with_server(() => {
+    _ = add_campaign(january, by: add_researcher())
+    ann = add_member("ann")
+    _ = upload(ann, january_set() + [taken("R", utc("21:00"))])
+    for (query, points, others, lines) in [
+      ("filter=&observer_id=&from=&until=", "ann B, ann V", "ann R", 3),
+      ("from=2027-01-01T21:00:00Z&until=2027-01-01T21:00:00Z", "", "", 1),
+      ("from=2027-01-01T22:00:00Z&until=2027-01-01T20:00:00Z", "", "", 1),
+    ] {
+      expect whose(ann, "light-curve?{query}") == points and whose(ann, "unused?{query}") == others
+      file = file_of(ann, query)
+      expect file.starts_with(csv_header) and file.lines().size == lines
     }
   })
 }

@@ -4,8 +4,8 @@ import tasks
 import server/scenarios { day }
 import ./helpers {
   Campaign, Sent, add_campaign, add_member, add_researcher, admin, after_upgrade, credits,
-  days_rejected, finished, full_set, of_star, opening, pledge, rejected, restore, running, skip,
-  states, taken, times_of, upload, with_server, withdrawn,
+  days_rejected, finished, full_set, january, january_set, of_star, opening, pledge, rejected,
+  restore, running, skip, states, taken, times_of, upload, with_server, withdrawn,
 }
 
 with helpers
@@ -135,6 +135,29 @@ test "rejecting again keeps the first time, unless it was restored in between" {
     _ = (admin().post("/measurements/2/restore", ""), admin().delete("/batches/1"))
     expect times_of("rejected_at").values().map(at => copy at[..10])
       == ["2027-03-01", "2027-03-02", "2027-03-02"]
+  })
+}
+
+test "a rejection that's repeated after a restore takes effect, unless it repeats its key" {
+  with_server(() => {
+    _ = add_campaign(january, by: add_researcher())
+    _ = upload(add_member("ann"), january_set())
+    keyed = admin().with_header("idempotency-key", "k")
+    expect keyed.delete("/batches/1").status() == 204 and states() == "mmm"
+    restore("/batches/1")
+    expect keyed.delete("/batches/1").status() == 204 and states() == "fmm"
+    expect admin().delete("/batches/1").status() == 204 and states() == "mmm"
+  })
+}
+
+test "a coordinator's data can be rejected by another, and they can restore it themselves" {
+  with_server(() => {
+    _ = add_campaign(january, by: add_researcher())
+    cy = add_member("cy", :coordinator)
+    _ = upload(cy, january_set())
+    expect admin().delete("/batches/1").status() == 204
+    expect upload(cy, january_set()).status() == 201 and states() == "mmm"
+    expect cy.post("/batches/1/restore", "").status() == 204 and states() == "fmm"
   })
 }
 

@@ -7,7 +7,7 @@ import ../photometry { star_key }
 import ./helpers {
   Campaign, add_campaign, add_member, admin, after_upgrade, days_rejected, finished, full_set,
   leave_room, of_star, opening, rejected, restore, running, states, taken, unused, upload,
-  with_new_token, with_server,
+  with_new_token, with_server, withdrawn,
 }
 
 with helpers
@@ -110,6 +110,31 @@ test "what an older build stored counts toward the right allowance, under any sp
     ann = with_new_token("ann", account_id: 2)
     leave_room(account_id: 2, distinct: 0, copies: 2)
     expect upload(ann, of_star("V0339 Del", full_set(2))).status() == 201
+  })
+}
+
+test "an upgrade withdraws nothing, but deleting again then takes copies under other spellings" {
+  withdrawn_earlier: Sql = """
+    insert into account (name, role, uploaded) values ('rae', 'researcher', 0), ('ann', 'volunteer', 4);
+    insert into campaign (
+      researcher_id, title, star, star_key, starts_at, interval_minutes, window_minutes,
+      window_count, filters, max_uncertainty, max_spread_seconds)
+    values (
+      2, 'Nova', 'V339 Del', 'v339del', '2027-01-01T18:00Z', 1440, 720, 3, array['B', 'V'], 0.02, 600);
+    insert into batch (observer_id, size) values (3, 2), (3, 2);
+    insert into measurement (
+      batch_id, observer_id, star, star_key, "filter", taken_at, magnitude, uncertainty)
+    values
+      (1, 3, 'V0339 Del', 'v0339del', 'B', '2027-01-01T21:00Z', 12, 0.01),
+      (1, 3, 'V0339 Del', 'v0339del', 'V', '2027-01-01T21:04Z', 12, 0.01),
+      (2, 3, 'V339 Del', 'v339del', 'B', '2027-01-01T21:00Z', 12, 0.01),
+      (2, 3, 'V339 Del', 'v339del', 'V', '2027-01-01T21:04Z', 12, 0.01);
+    update measurement set withdrawn_at = now(), withdrawn_after_batch = 2 where id = 2
+    """
+  after_upgrade(:before_add_rejection_source, withdrawn_earlier, () => {
+    expect states() == "fmm" and withdrawn() == [2]
+    expect with_new_token("ann", account_id: 3).delete("/measurements/2").status() == 204
+    expect states() == "mmm" and withdrawn() == [2, 4]
   })
 }
 

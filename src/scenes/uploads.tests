@@ -1,6 +1,8 @@
 // Uploading batches, and listing them.
-import server/scenarios { wait }
-import ./helpers { add_member, admin, opening, skip, taken, upload, with_server }
+import server/scenarios { anonymous, wait }
+import ./helpers {
+  Sent, add_member, admin, batch_body, january_set, opening, skip, taken, upload, utc, with_server,
+}
 
 with helpers
 
@@ -36,6 +38,38 @@ test "one bad measurement refuses its whole batch, and is named" {
 
     expect upload(ann, []).status() == 400
     expect ann.get("/measurements").int_at("items.size") == 0
+  })
+}
+
+test "a magnitude or an uncertainty may be just at its limits, but not past them" {
+  with_server(() => {
+    (ann, sent) = (add_member("ann"), taken("B", utc("21:00")))
+    brightest = Sent { ..sent, magnitude: "-30", uncertainty: "10" }
+    faintest = Sent { ..sent, magnitude: "40", uncertainty: "0.000001" }
+    expect upload(ann, [brightest, faintest]).status() == 201
+
+    for (bad, field) in [
+      (Sent { ..sent, magnitude: "-30.000001" }, "magnitude"),
+      (Sent { ..sent, magnitude: "40.000001" }, "magnitude"),
+      (Sent { ..sent, magnitude: "11.1234567" }, "magnitude"),
+      (Sent { ..sent, uncertainty: "10.000001" }, "uncertainty"),
+    ] {
+      refused = upload(ann, [bad])
+      expect refused.status() == 400 and refused.text_at("field") == "measurements[0].{field}"
+    }
+  })
+}
+
+test "a batch's body may have 4 MiB, and one byte more is refused" {
+  with_server(() => {
+    ann = add_member("ann")
+    largest = batch_body(january_set()).pad_end(4_194_304)
+    expect ann.post("/batches", largest).status() == 201
+    expect ann.post("/batches", largest + " ").status() == 413
+    expect ann.get("/batches").int_at("items.size") == 1
+
+    health = anonymous().get("/healthz")
+    expect health.status() == 200 and health.body == "ok"
   })
 }
 
