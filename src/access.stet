@@ -212,8 +212,9 @@ pub fn withdraw(user: MemberOrCoordinator, chosen: sql.Where<Measurements>) -> s
     """
 }
 
-// Everyone's, whoever is calling. package.stet lets no other file but coverage.stet call this.
-pub fn measurements_for_matching() -> sql.Rows<Measurements> {
+// All that aren't withdrawn, whoever is calling. Two files get these rows: coverage.stet, which
+// package.stet lets call this, and listing.stet, through `observations_for_points`.
+pub fn everyones_measurements() -> sql.Rows<Measurements> {
   Measurements.whole().shared().read_only()
 }
 
@@ -265,8 +266,8 @@ pub fn reject(user: MemberOrCoordinator, source: Source, id: Int) -> sql.Stateme
     """
 }
 
-// Everyone's, whoever is calling. package.stet lets no other file but coverage.stet call this.
-pub fn rejections_for_matching() -> sql.Rows<Rejections> { Rejections.whole().shared().read_only() }
+// All of them, whoever is calling. They go to the same two files as `everyones_measurements`.
+pub fn everyones_rejections() -> sql.Rows<Rejections> { Rejections.whole().shared().read_only() }
 
 // Some observers' measurements, and the same observers' rejections.
 pub data Observations { measurements: sql.Rows<Measurements>, rejections: sql.Rows<Rejections> }
@@ -279,7 +280,7 @@ pub fn visible_observations(user: MemberOrCoordinator) -> Observations {
 // package.stet lets only listing.stet call this.
 pub fn observations_for_points(user: MemberOrCoordinator, researcher_id: Int) -> Observations {
   if user.account_id() != researcher_id { return visible_observations(user) }
-  Observations { measurements: measurements_for_matching(), rejections: rejections_for_matching() }
+  Observations { measurements: everyones_measurements(), rejections: everyones_rejections() }
 }
 
 pub type Pledges {}

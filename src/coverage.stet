@@ -74,14 +74,15 @@ fn read_rejected(
   (from, until) = campaign.request.span(windows)
   tx.all<Measurement>("""
     select distinct observer_id, taken_at, "filter", magnitude, uncertainty
-    from {access.rejections_for_matching()}
+    from {access.everyones_rejections()}
     where observer_id = {observer_id} and star_key = {star_key(campaign.star)}
       and taken_at >= {from} and taken_at < {until}
     """)
 }
 
-// Two measurements of a star are equal just if they're copies.
-fn without_copies(
+// Two measurements of a star are equal just if they're copies, so this drops every copy of what's
+// rejected. Other copies stay.
+fn without_rejected(
   take measurements: List<Measurement>,
   rejected: [Measurement],
 ) -> List<Measurement> {
@@ -112,7 +113,10 @@ pub fn sets_of(
   claim if succeeds {
     any read_candidates returned rows {
       any read_rejected returned rejected {
-        identical(result, matching.complete_sets(campaign.request, without_copies(rows, rejected)))
+        identical(
+          result,
+          matching.complete_sets(campaign.request, without_rejected(rows, rejected)),
+        )
       }
     }
   }
@@ -126,7 +130,7 @@ pub fn sets_of(
     }
   }
 
-  counted = without_copies(
+  counted = without_rejected(
     read_candidates(edit tx, campaign, windows, observer_id),
     read_rejected(edit tx, campaign, windows, observer_id),
   )
@@ -238,7 +242,7 @@ pub fn filled(completed: Map<Int, Set<Int>>) -> Set<Int> {
 fn candidates(campaign: Campaign, windows: Run) -> sql.Rows<access.Measurements> {
   request = campaign.request
   (from, until) = request.span(windows)
-  access.measurements_for_matching().where("""
+  access.everyones_measurements().where("""
     star_key = {star_key(campaign.star)} and "filter" = any({request.filters}::text[])
     and taken_at >= {from} and taken_at < {until}
     """)

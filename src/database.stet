@@ -113,6 +113,8 @@ pub Migrations is db.Schema {
       "pledge",
       "last_window <= (select window_count from campaign where campaign.id = pledge.campaign_id)",
     ),
+
+    // This is dropped below, and campaign_still_only_shrinks takes its place.
     db_rules.on_update(
       "campaign_only_shrinks",
       "campaign",
@@ -158,7 +160,7 @@ pub Migrations is db.Schema {
       message: "one of those windows has just opened, so try again",
     ),
 
-    // With campaign_only_shrinks and grace_is_not_edited, this covers every column.
+    // With campaign_still_only_shrinks and grace_is_not_edited, this covers every column.
     db_rules.on_update(
       "campaign_is_not_edited",
       "campaign",
@@ -178,9 +180,9 @@ pub Migrations is db.Schema {
       message: "the admin's token can only be replaced by changing ADMIN_TOKEN",
     ),
 
-    // A rejection has the values that make a copy, and names no row of `measurement`. So one covers
-    // all of the copies, however many there are and whenever they arrive. An older build would
-    // count them, so it must not start.
+    // A rejection applies by the values that make a copy, and not by a measurement's id. So one
+    // covers all of the copies, however many there are and whenever they arrive. An older build
+    // would count them, so it must not start.
     db.step(
       "create_rejection",
       """
@@ -232,8 +234,9 @@ pub Migrations is db.Schema {
     ).block_rollback(),
 
     // This does to each stored key what `star_key` has begun to do, so the rule that keeps a
-    // campaign's key is set aside meanwhile. Of rejections that turn out to be the same, the
-    // earliest is kept. An older build would use the old keys, so it must not start.
+    // campaign's key is dropped, and put back afterward under a new name. Of rejections that turn
+    // out to be the same, the earliest is kept. An older build would use the old keys, so it must
+    // not start.
     db_rules.drop("campaign_only_shrinks"),
     db.step(
       "respell_star_keys",

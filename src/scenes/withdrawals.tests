@@ -24,14 +24,15 @@ test "withdrawing half of a set reopens its window in every campaign that needed
   })
 }
 
-test "a window stays filled until its last set is withdrawn" {
+test "a window stays filled until its last set is withdrawn or rejected" {
   with_server(() => {
     (ann, bo, _) = (add_member("ann"), add_member("bo"), add_campaign(running))
     for observer in [ann, bo] { _ = upload(observer, full_set(1)) }
 
-    expect admin().delete("/measurements/1").status() == 204
+    (first_deleter, second_deleter) = each((ann, bo), (admin(), admin()))
+    expect first_deleter.delete("/measurements/1").status() == 204
     expect bo.get("/campaigns/1/windows").int_at("items.0.sets.0.observer_id") == 3
-    expect admin().delete("/batches/2").status() == 204
+    expect second_deleter.delete("/batches/2").status() == 204
     expect states() == "mmmmmwwwww"
   })
 }
