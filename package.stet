@@ -7,6 +7,7 @@ limits src/main.stet
 
   // One file says which rows a statement can reach. Plain SQL can reach any (stet doc POSTGRES).
   only src/access may use server/tables
+  only src/allowances may use src/access.own_account
   only src/coverage may use src/access.everyones_measurements, src/access.everyones_rejections
   only src/listing may use src/access.observations_for_points
   only src/light_curve may use src/access.observer_names

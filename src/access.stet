@@ -11,6 +11,7 @@ import server/http { MaybeStaff, SignedIn, Staff }
 import server/row_ids { Id }
 import server/tables
 import server/verbs
+import ./copies
 
 // ## Callers
 
@@ -127,16 +128,9 @@ pub fn observer_names(ids: [Int]) -> sql.Rows<ObserverName> {
   Accounts.whole().any_owner_read<ObserverName>("id = any({ids})")
 }
 
-// Adds to the number of measurements that the member has uploaded, and returns the new total.
-pub fn count_upload(member: Member, size: Int) -> sql.Statement<sql.Returning<Int>> {
-  account = Accounts.writable(member.caller.owner())
-  "update {account} set uploaded = uploaded + {size} returning uploaded"
-}
-
-// The same, for how many of those were copies.
-pub fn count_copies(member: Member, size: Int) -> sql.Statement<sql.Returning<Int>> {
-  account = Accounts.writable(member.caller.owner())
-  "update {account} set copies = copies + {size} returning copies"
+// It has the member's role and token too, so package.stet lets only allowances.stet call this.
+pub fn own_account(member: Member) -> sql.Writable<Accounts> {
+  Accounts.writable(member.caller.owner())
 }
 
 pub type Campaigns {}
@@ -259,9 +253,8 @@ pub fn reject(user: MemberOrCoordinator, source: Source, id: Int) -> sql.Stateme
 
   """
     insert into {Rejections.whole().for_staff(staff)}
-      (observer_id, star_key, "filter", taken_at, magnitude, uncertainty, source, source_id)
-    select observer_id, star_key, "filter", taken_at, magnitude, uncertainty, {source.name}, {id}
-    from {visible_measurements(user).where(chosen)}
+      (observer_id, star_key, taken_at, "filter", magnitude, uncertainty, source, source_id)
+    select {copies.columns}, {source.name}, {id} from {visible_measurements(user).where(chosen)}
     on conflict do nothing
     """
 }

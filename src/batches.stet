@@ -11,15 +11,12 @@ import server/owned
 import server/row
 import server/verbs { Verbs }
 import ./access { Coordinator, Member, MemberOrCoordinator }
-import ./photometry { Filter, Magnitude, Measurement, SoughtStar, Star, Uncertainty, star_key }
+import ./allowances
+import ./copies { CopyKey }
+import ./photometry { Filter, Magnitude, SoughtStar, Star, Uncertainty, star_key }
 import ./schedule { Time }
 
 const max_batch_size = 10_000
-
-// An account's two allowances. They also bound the memory that matching needs, since it reads one
-// observer at a time.
-const max_distinct = 1_000_000
-const max_copies = 1_000_000
 
 pub fn add_routes(edit router: access.Router) {
   router.with(http.Options { max_body: 4 << 20, cpu: 2s }, group => {
@@ -55,7 +52,7 @@ fn upload(observer: Member, edit tx: Tx, new: NewBatch) -> Created<Batch> {
     fail error.with_field(error.bad_request("is in the future"), "measurements[{at}].taken_at")
   }
 
-  use_allowances(observer, edit tx, new.measurements)
+  allowances.spend(observer, edit tx, new.measurements.map(it => it.copy_key()))
   size = new.measurements.size
   batch = row.required(
     tx.execute_one<Batch>(
@@ -71,42 +68,9 @@ fn upload(observer: Member, edit tx: Tx, new: NewBatch) -> Created<Batch> {
   Created(batch)
 }
 
-// What one observer's copies have in common.
-data CopyKey is Row {
-  star_key: Text,
-  taken_at: Time,
-  filter: Filter,
-  magnitude: Magnitude,
-  uncertainty: Uncertainty,
-}
-
 fn Sent.copy_key(self) -> CopyKey {
   Sent { star, filter, taken_at, magnitude, uncertainty } = self
   CopyKey { star_key: star_key(star), taken_at, filter, magnitude, uncertainty }
-}
-
-// Fails with 409 if there's no room for these.
-fn use_allowances(observer: Member, edit tx: Tx, sent: [Sent]) {
-  // This comes first, so that the observer's uploads take turns.
-  uploaded = row.required(tx.execute_one<Int>(access.count_upload(observer, sent.size)))
-
-  // A search for copies would conflict with other observers' uploads, whereas an insert doesn't.
-  added = tx.insert_all_new_and_count(
-    access.own_distinct_measurements(observer),
-    "observer_id, star_key, taken_at, filter, magnitude, uncertainty",
-    sent.map(it => it.copy_key()),
-  )
-  copies = row.required(tx.execute_one<Int>(access.count_copies(observer, sent.size - added)))
-  if uploaded - copies > max_distinct {
-    fail error.conflict("an account may upload {max_distinct} distinct measurements", code: "quota")
-  }
-
-  if copies > max_copies {
-    fail error.conflict(
-      "an account may upload {max_copies} copies, so send only new measurements",
-      code: "too_many_copies",
-    )
-  }
 }
 
 data BatchSearch is http.Query { observer_id: Int? = none }
@@ -137,12 +101,6 @@ data Stored is Json, Row {
 data Listed is Row { stored: format.Flat<Stored>, rejected_at: Moment? }
 Listed is Json { writes_null = true }
 
-const rejection_applies: Sql = """
-  rejection.observer_id = measurement.observer_id and rejection.star_key = measurement.star_key
-  and rejection."filter" = measurement."filter" and rejection.taken_at = measurement.taken_at
-  and rejection.magnitude = measurement.magnitude and rejection.uncertainty = measurement.uncertainty
-  """
-
 data MeasurementSearch is http.Query {
   batch_id: Int? = none,
   observer_id: Int? = none,
@@ -160,7 +118,7 @@ fn list_measurements(
   if search.star is some(star) { rows = rows.where("star_key = {star_key(star)}") }
   rejections = access.visible_rejections(user)
   listed: sql.Rows<Listed> = """
-    select *, (select min(rejected_at) from {rejections} where {rejection_applies}) as rejected_at
+    select *, (select min(rejected_at) from {rejections} {copies.of_measurement}) as rejected_at
     from {rows}
     """
   db.page<Listed>(listed, "id", paging.page())
@@ -175,18 +133,11 @@ fn delete_batch(user: MemberOrCoordinator, edit tx: Tx, id: Int) {
   tx.execute(access.withdraw(user, "batch_id = {id}"))
 }
 
-data Chosen is Row {
-  id: Int,
-  star_key: Text,
-  measurement: Measurement,
-  withdrawn_at: Moment?,
-  withdrawn_after_batch: Int?,
-}
+data Chosen is Row { id: Int, observer_id: Int, withdrawn_at: Moment?, withdrawn_after_batch: Int? }
 
 fn delete_measurement(user: MemberOrCoordinator, edit tx: Tx, id: Int) {
   chosen = error.found(tx.find<Chosen>(access.visible_measurements(user), id))
-  it = chosen.measurement
-  if it.observer_id != user.account_id() {
+  if chosen.observer_id != user.account_id() {
     return tx.execute(access.reject(user, :measurement, id))
   }
 
@@ -201,9 +152,9 @@ fn delete_measurement(user: MemberOrCoordinator, edit tx: Tx, id: Int) {
   }
 
   // Its copies go with it, or a measurement that was sent twice would go on filling its windows.
+  original = access.visible_measurements(user).where("id = {id}")
   tx.execute(access.withdraw(user, """
-    star_key = {chosen.star_key} and "filter" = {it.filter} and taken_at = {it.taken_at}
-    and magnitude = {it.magnitude} and uncertainty = {it.uncertainty} and {uploaded_before}
+    ({copies.columns}) = (select {copies.columns} from {original}) and {uploaded_before}
     """))
 }
 
@@ -238,7 +189,7 @@ fn restore(
   tx.execute("""
     delete from {rejections} where id = any(array(
       select unnest(array(
-        select rejection.id from {rejections.where(lifted)} where {rejection_applies}))
+        select rejection.id from {rejections.where(lifted)} {copies.of_measurement}))
       from {measurements}))
     """)
 }
