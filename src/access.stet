@@ -11,7 +11,6 @@ import server/http { MaybeStaff, SignedIn, Staff }
 import server/row_ids { Id }
 import server/tables
 import server/verbs
-import ./copies
 
 // ## Callers
 
@@ -69,6 +68,11 @@ pub MemberOrCoordinator is verbs.Caller<Bearer> {
 }
 
 pub fn MemberOrCoordinator.account_id(self) -> Int { @caller.id.account_id }
+
+// Fails with 403 if they aren't one.
+pub fn MemberOrCoordinator.as_coordinator(self) -> Coordinator {
+  Coordinator { staff: @staff else fail error.forbidden() }
+}
 
 // A token may have been replaced since its request signed in, so this looks again, in the request's
 // own transaction.
@@ -237,26 +241,6 @@ pub fn visible_rejections(user: MemberOrCoordinator) -> sql.Rows<Rejections> {
 
 pub fn all_rejections(coordinator: Coordinator) -> sql.Writable<Rejections, sql.Everyone> {
   Rejections.whole().for_staff(coordinator.staff)
-}
-
-// What a coordinator deleted, to make a rejection.
-pub type Source = batch | measurement
-
-// Rejects its measurements, even if they're withdrawn. One that it has already rejected keeps its
-// time.
-pub fn reject(user: MemberOrCoordinator, source: Source, id: Int) -> sql.Statement {
-  staff = user.staff else fail error.forbidden()
-  chosen: sql.Where<Measurements> = match source {
-    :batch => "batch_id = {id}"
-    :measurement => "id = {id}"
-  }
-
-  """
-    insert into {Rejections.whole().for_staff(staff)}
-      (observer_id, star_key, taken_at, "filter", magnitude, uncertainty, source, source_id)
-    select {copies.columns}, {source.name}, {id} from {visible_measurements(user).where(chosen)}
-    on conflict do nothing
-    """
 }
 
 // All of them, whoever is calling. They go to the same two files as `everyones_measurements`.

@@ -10,10 +10,11 @@ import server/http { Created }
 import server/owned
 import server/row
 import server/verbs { Verbs }
-import ./access { Coordinator, Member, MemberOrCoordinator }
+import ./access { Member, MemberOrCoordinator }
 import ./allowances
 import ./copies { CopyKey }
 import ./photometry { Filter, Magnitude, SoughtStar, Star, Uncertainty, star_key }
+import ./rejections
 import ./schedule { Time }
 
 const max_batch_size = 10_000
@@ -25,10 +26,8 @@ pub fn add_routes(edit router: access.Router) {
 
   router.read("GET /batches", list_batches)
   router.change("DELETE /batches/:id", delete_batch)
-  router.change("POST /batches/:id/restore", restore_batch)
   router.read("GET /measurements", list_measurements)
   router.change("DELETE /measurements/:id", delete_measurement)
-  router.change("POST /measurements/:id/restore", restore_measurement)
 }
 
 data Sent is Json, Row {
@@ -116,9 +115,9 @@ fn list_measurements(
   if search.batch_id is some(id) { rows = rows.where("batch_id = {id}") }
   if search.observer_id is some(id) { rows = rows.where("observer_id = {id}") }
   if search.star is some(star) { rows = rows.where("star_key = {star_key(star)}") }
-  rejections = access.visible_rejections(user)
+  rejected = access.visible_rejections(user)
   listed: sql.Rows<Listed> = """
-    select *, (select min(rejected_at) from {rejections} {copies.of_measurement}) as rejected_at
+    select *, (select min(rejected_at) from {rejected} {copies.of_measurement}) as rejected_at
     from {rows}
     """
   db.page<Listed>(listed, "id", paging.page())
@@ -126,7 +125,9 @@ fn list_measurements(
 
 fn delete_batch(user: MemberOrCoordinator, edit tx: Tx, id: Int) {
   batch = error.found(tx.find<Batch>(access.visible_batches(user), id))
-  if batch.observer_id != user.account_id() { return tx.execute(access.reject(user, :batch, id)) }
+  if batch.observer_id != user.account_id() {
+    return rejections.reject_batch(user.as_coordinator(), edit tx, id)
+  }
 
   // What another batch also has still stands, so an observer can send a corrected file and then
   // withdraw the first one.
@@ -138,7 +139,7 @@ data Chosen is Row { id: Int, observer_id: Int, withdrawn_at: Moment?, withdrawn
 fn delete_measurement(user: MemberOrCoordinator, edit tx: Tx, id: Int) {
   chosen = error.found(tx.find<Chosen>(access.visible_measurements(user), id))
   if chosen.observer_id != user.account_id() {
-    return tx.execute(access.reject(user, :measurement, id))
+    return rejections.reject_measurement(user.as_coordinator(), edit tx, id)
   }
 
   // If it's already withdrawn, what's been uploaded since is left alone. An older build recorded
@@ -156,40 +157,4 @@ fn delete_measurement(user: MemberOrCoordinator, edit tx: Tx, id: Int) {
   tx.execute(access.withdraw(user, """
     ({copies.columns}) = (select {copies.columns} from {original}) and {uploaded_before}
     """))
-}
-
-// Lifts the batch's own rejection. One whose source wasn't recorded may be that, so it goes too.
-fn restore_batch(coordinator: Coordinator, edit tx: Tx, id: Int) {
-  restore(
-    coordinator,
-    edit tx,
-    chosen: "batch_id = {id}",
-    lifted: "(source = 'batch' and source_id = {id}) or source = 'unknown'",
-  )
-}
-
-fn restore_measurement(coordinator: Coordinator, edit tx: Tx, id: Int) {
-  restore(coordinator, edit tx, chosen: "id = {id}", lifted: "true")
-}
-
-// Lifts those rejections from the chosen measurements, or fails with 404 if there's no such
-// measurement.
-fn restore(
-  coordinator: Coordinator,
-  edit tx: Tx,
-  chosen: sql.Where<access.Measurements>,
-  lifted: sql.Where<access.Rejections>,
-) {
-  measurements = access.all_measurements(coordinator).where(chosen)
-  _ = error.found(tx.one<Int>("select id from {measurements} limit 1"))
-
-  // This looks each one up by its key. A join can take quadratic time while Postgres's statistics
-  // are behind.
-  rejections = access.all_rejections(coordinator)
-  tx.execute("""
-    delete from {rejections} where id = any(array(
-      select unnest(array(
-        select rejection.id from {rejections.where(lifted)} {copies.of_measurement}))
-      from {measurements}))
-    """)
 }

@@ -15,6 +15,7 @@ import ./campaigns
 import ./database
 import ./light_curve
 import ./pledges
+import ./rejections
 import ./report
 import ./wanted
 import ./windows
@@ -23,6 +24,7 @@ fn add_routes(edit router: access.Router) {
   accounts.add_routes(edit router)
   campaigns.add_routes(edit router)
   batches.add_routes(edit router)
+  rejections.add_routes(edit router)
   windows.add_routes(edit router)
   pledges.add_routes(edit router)
   wanted.add_routes(edit router)
