@@ -68,6 +68,7 @@ pub MemberOrCoordinator is verbs.Caller<Bearer> {
 }
 
 pub fn MemberOrCoordinator.account_id(self) -> Int { @caller.id.account_id }
+pub fn MemberOrCoordinator.as_member(self) -> Member { Member { caller: @caller } }
 
 // Fails with 403 if they aren't one.
 pub fn MemberOrCoordinator.as_coordinator(self) -> Coordinator {
@@ -199,15 +200,6 @@ pub fn visible_measurements(user: MemberOrCoordinator) -> sql.Rows<Measurements>
 // So do these.
 pub fn all_measurements(coordinator: Coordinator) -> sql.Rows<Measurements> {
   Measurements.whole(hidden: :included).for_staff(coordinator.staff).read_only()
-}
-
-// Even a coordinator can only withdraw their own.
-pub fn withdraw(user: MemberOrCoordinator, chosen: sql.Where<Measurements>) -> sql.Statement {
-  observer = user.caller.owner()
-  """
-    update {Measurements.writable(observer).where(chosen)} set withdrawn_at = now(),
-      withdrawn_after_batch = (select max(batch.id) from {Batches.readable(observer)})
-    """
 }
 
 // All that aren't withdrawn, whoever is calling. Two files get these rows: coverage.stet, which

@@ -1,8 +1,6 @@
-// Observers upload batches of measurements, and may withdraw them. Coordinators may reject them. A
-// measurement belongs to a star and not to a campaign, so it serves every campaign that it suits,
-// even one asked for later.
+// Observers upload batches of measurements. A measurement belongs to a star and not to a campaign,
+// so it serves every campaign that it suits, even one asked for later.
 import error
-import format
 import json { Json }
 import sql { Row }
 import server/db { Page, Tx }
@@ -13,9 +11,10 @@ import server/verbs { Verbs }
 import ./access { Member, MemberOrCoordinator }
 import ./allowances
 import ./copies { CopyKey }
-import ./photometry { Filter, Magnitude, SoughtStar, Star, Uncertainty, star_key }
+import ./photometry { Filter, Magnitude, Star, Uncertainty, star_key }
 import ./rejections
 import ./schedule { Time }
+import ./withdrawals
 
 const max_batch_size = 10_000
 
@@ -26,8 +25,6 @@ pub fn add_routes(edit router: access.Router) {
 
   router.read("GET /batches", list_batches)
   router.change("DELETE /batches/:id", delete_batch)
-  router.read("GET /measurements", list_measurements)
-  router.change("DELETE /measurements/:id", delete_measurement)
 }
 
 data Sent is Json, Row {
@@ -84,77 +81,12 @@ fn list_batches(
   db.page<Batch>(rows, "id", paging.page())
 }
 
-data Stored is Json, Row {
-  id: Int,
-  batch_id: Int,
-  observer_id: Int,
-  star: Text,
-  filter: Filter,
-  taken_at: Moment,
-  magnitude: Magnitude,
-  uncertainty: Uncertainty,
-  withdrawn_at: Moment?,
-}
-
-// A `rejected_at` that's none is sent as null, whereas a `withdrawn_at` is left out.
-data Listed is Row { stored: format.Flat<Stored>, rejected_at: Moment? }
-Listed is Json { writes_null = true }
-
-data MeasurementSearch is http.Query {
-  batch_id: Int? = none,
-  observer_id: Int? = none,
-  star: SoughtStar? = none,
-}
-
-fn list_measurements(
-  user: MemberOrCoordinator,
-  search: MeasurementSearch,
-  paging: owned.Wanted<1000>,
-) -> Page<Listed> {
-  var rows = access.visible_measurements(user)
-  if search.batch_id is some(id) { rows = rows.where("batch_id = {id}") }
-  if search.observer_id is some(id) { rows = rows.where("observer_id = {id}") }
-  if search.star is some(star) { rows = rows.where("star_key = {star_key(star)}") }
-  rejected = access.visible_rejections(user)
-  listed: sql.Rows<Listed> = """
-    select *, (select min(rejected_at) from {rejected} {copies.of_measurement}) as rejected_at
-    from {rows}
-    """
-  db.page<Listed>(listed, "id", paging.page())
-}
-
+// Withdraws the user's own batch, or rejects another's, which only a coordinator can find.
 fn delete_batch(user: MemberOrCoordinator, edit tx: Tx, id: Int) {
   batch = error.found(tx.find<Batch>(access.visible_batches(user), id))
-  if batch.observer_id != user.account_id() {
-    return rejections.reject_batch(user.as_coordinator(), edit tx, id)
-  }
-
-  // What another batch also has still stands, so an observer can send a corrected file and then
-  // withdraw the first one.
-  tx.execute(access.withdraw(user, "batch_id = {id}"))
-}
-
-data Chosen is Row { id: Int, observer_id: Int, withdrawn_at: Moment?, withdrawn_after_batch: Int? }
-
-fn delete_measurement(user: MemberOrCoordinator, edit tx: Tx, id: Int) {
-  chosen = error.found(tx.find<Chosen>(access.visible_measurements(user), id))
-  if chosen.observer_id != user.account_id() {
-    return rejections.reject_measurement(user.as_coordinator(), edit tx, id)
-  }
-
-  // If it's already withdrawn, what's been uploaded since is left alone. An older build recorded
-  // only the time of a withdrawal.
-  uploaded_before: sql.Where<access.Measurements> = if chosen.withdrawn_after_batch is some(last) {
-    "batch_id <= {last}"
-  } else if chosen.withdrawn_at is some(at) {
-    "batch_id in (select batch.id from {access.visible_batches(user)} where uploaded_at < {at})"
+  if batch.observer_id == user.account_id() {
+    withdrawals.withdraw_batch(user, edit tx, id)
   } else {
-    "true"
+    rejections.reject_batch(user.as_coordinator(), edit tx, id)
   }
-
-  // Its copies go with it, or a measurement that was sent twice would go on filling its windows.
-  original = access.visible_measurements(user).where("id = {id}")
-  tx.execute(access.withdraw(user, """
-    ({copies.columns}) = (select {copies.columns} from {original}) and {uploaded_before}
-    """))
 }

@@ -14,6 +14,7 @@ import ./batches
 import ./campaigns
 import ./database
 import ./light_curve
+import ./measurements
 import ./pledges
 import ./rejections
 import ./report
@@ -24,6 +25,7 @@ fn add_routes(edit router: access.Router) {
   accounts.add_routes(edit router)
   campaigns.add_routes(edit router)
   batches.add_routes(edit router)
+  measurements.add_routes(edit router)
   rejections.add_routes(edit router)
   windows.add_routes(edit router)
   pledges.add_routes(edit router)
