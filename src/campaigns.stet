@@ -9,8 +9,8 @@ import server/row
 import server/row_ids { Id }
 import server/verbs { Verbs }
 import ./access { Campaigns, Member, MemberOrCoordinator, Researcher }
-import ./matching { Request }
 import ./photometry { SoughtStar, Star, star_key }
+import ./requests { Request }
 import ./schedule { opening }
 
 pub fn add_routes(edit router: access.Router) {

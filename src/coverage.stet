@@ -6,8 +6,9 @@ import sql
 import server/db { Tx }
 import server/http
 import ./campaigns { Campaign }
-import ./matching { Request, Visit }
+import ./matching { Visit }
 import ./photometry { Measurement, star_key }
+import ./requests { Request }
 import ./schedule { Run }
 import ./access
 

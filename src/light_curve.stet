@@ -12,8 +12,8 @@ import ./access { MemberOrCoordinator, ObserverName }
 import ./campaigns
 import ./coverage
 import ./listing { Judged, Kind, Narrowing, Search }
-import ./matching { Request }
 import ./photometry { Filter, Magnitude, Measurement, Uncertainty }
+import ./requests { Request }
 import ./schedule { Time }
 import ./verdicts { Reason }
 

@@ -6,8 +6,8 @@ import server/db { Tx }
 import server/http
 import ./access { Measurements, MemberOrCoordinator, Observations }
 import ./campaigns { Campaign }
-import ./matching { Request, is_in_window }
 import ./photometry { Filter, Magnitudes, Measurement, star_key }
+import ./requests { Request, is_in_window }
 import ./schedule { Run, Time }
 import ./verdicts { Reason, Upload }
 

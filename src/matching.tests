@@ -1,4 +1,6 @@
 import random
+import ./photometry { Uncertainty }
+import ./schedule { Schedule }
 
 // B and V within ten minutes of each other, in each of three hours that follow one another.
 const hourly = Request {

@@ -1,6 +1,6 @@
 // When a campaign's windows open and close. They are numbered from 1, and never overlap. A window
 // includes the moment that it opens, but not the moment that it closes. These are the times that
-// are shown and asked for. A request's grace, in matching.stet, lets later measurements count too.
+// are shown and asked for. A request's grace, in requests.stet, lets later measurements count too.
 import json { Json }
 import sql { Row }
 

@@ -1,8 +1,9 @@
 // Decides which of a star's measurements are a campaign's points, and why each other one is unused.
 import json { Json }
 import sql { Row }
-import ./matching { Request, Visit, is_complete_set }
+import ./matching { Visit, is_complete_set }
 import ./photometry { Filter, Measurement }
+import ./requests { Request }
 
 // A measurement is given the first of these that applies.
 pub type Reason =
