@@ -68,33 +68,10 @@ pub fn complete_sets(
 
   claim are_first(request, result, measurements)
 
-  sweep(request, in_time_order(measurements))
+  first_sets(request, in_time_order(measurements))
 }
 
-// Ties are settled by every other field, so the order that they came in leaves no trace.
-fn in_time_order(measurements: [Measurement]) -> List<Measurement> {
-  claim is_permutation(result, measurements)
-  claim is_in_time_order(result)
-
-  measurements.sorted_by(it => {
-    (it.taken_at, it.observer_id, Int(it.filter), it.uncertainty, it.magnitude)
-  })
-}
-
-spec fn is_in_time_order(measurements: [Measurement]) -> Bool {
-  every later in 0..measurements.size {
-    every earlier in 0..later {
-      measurements[earlier].taken_at <= measurements[later].taken_at
-    }
-  }
-}
-
-// Each observer's latest measurement in each filter, of those that are precise enough.
-type Latest = Map<(Int, Filter), Measurement>
-
-// If a measurement finishes any set, it finishes the one made of the latest in each filter. So one
-// pass finds them all.
-fn sweep(request: Request, measurements: [Measurement]) -> Map<Visit, List<Measurement>> {
+fn first_sets(request: Request, measurements: [Measurement]) -> Map<Visit, List<Measurement>> {
   proved require is_in_time_order(measurements)
   claim every visit, set in result {
     is_complete_set(request, visit, set) and is_among(set, measurements)
@@ -125,10 +102,7 @@ fn sweep(request: Request, measurements: [Measurement]) -> Map<Visit, List<Measu
 
     invariant are_first(request, sets, measurements)
 
-    if measurement.uncertainty > request.max_uncertainty { continue }
-    latest[(measurement.observer_id, measurement.filter)] = measurement
-    window = request.window_at(measurement.taken_at) else continue
-    visit = Visit { window, observer_id: measurement.observer_id }
+    visit = advance(request, edit latest, measurement) else continue
     if sets.has(visit) { continue }
     if latest_set(request, latest, visit, measurement.taken_at, proof_only(measurements[..at + 1]))
         is some(set) {
@@ -137,55 +111,6 @@ fn sweep(request: Request, measurements: [Measurement]) -> Map<Visit, List<Measu
   }
 
   sets
-}
-
-spec fn holds_latest(request: Request, latest: Latest, seen: [Measurement]) -> Bool {
-  (every key, held in latest {
-    key == (held.observer_id, held.filter)
-      and held.uncertainty <= request.max_uncertainty
-      and seen.has(held)
-  })
-    and every it in seen {
-      it.uncertainty > request.max_uncertainty
-        or (latest.get((it.observer_id, it.filter)) is some(held) and held.taken_at >= it.taken_at)
-    }
-}
-
-// Returns the observer's latest measurement in each filter, unless one is missing or too old to
-// share a set with one taken at `time`.
-fn latest_set(
-  request: Request,
-  latest: Latest,
-  visit: Visit,
-  time: Moment,
-  seen: ProofOnly<[Measurement]>,
-) -> List<Measurement>? {
-  proved require holds_latest(request, latest, seen), every it in seen { it.taken_at <= time }
-  proved require is_in_window(request, visit.window, time)
-  claim if result is some(set) { is_complete_set(request, visit, set) and is_among(set, seen) }
-  claim if result is some(set) { is_just_before(request, set, time) }
-  claim every set: List<Measurement> {
-    if is_complete_set(request, visit, set)
-        and is_among(set, seen)
-        and set.any(it => it.taken_at == time) {
-      result is not none
-    }
-  }
-
-  since = max(request.schedule.opens_at(visit.window), time - 1s * request.max_spread_seconds)
-  var set = List<Measurement>()
-  for at, filter in request.filters {
-    invariant set.size == at and every done in 0..at {
-      latest.get((visit.observer_id, request.filters[done])) == set[done]
-        and set[done].taken_at >= since
-    }
-
-    measurement = try latest.get((visit.observer_id, filter))
-    if measurement.taken_at < since { return none }
-    set.push(measurement)
-  }
-
-  set
 }
 
 // The order of the measurements changes nothing, not even which set is shown.
@@ -234,6 +159,97 @@ pub proof fn grace_never_reopens(
   }
 }
 
+// ## One pass through the measurements
+// If a measurement finishes any set, it finishes the one made of the latest in each filter. So one
+// pass in order of time finds them all, by calling `advance` and then `latest_set` for each.
+
+// Ties are settled by every other field, so the order that they came in leaves no trace.
+fn in_time_order(measurements: [Measurement]) -> List<Measurement> {
+  claim is_permutation(result, measurements)
+  claim is_in_time_order(result)
+
+  measurements.sorted_by(it => {
+    (it.taken_at, it.observer_id, Int(it.filter), it.uncertainty, it.magnitude)
+  })
+}
+
+spec fn is_in_time_order(measurements: [Measurement]) -> Bool {
+  every later in 0..measurements.size {
+    every earlier in 0..later {
+      measurements[earlier].taken_at <= measurements[later].taken_at
+    }
+  }
+}
+
+// Each observer's latest measurement in each filter, of those that are precise enough.
+type Latest = Map<(Int, Filter), Measurement>
+
+spec fn holds_latest(request: Request, latest: Latest, seen: [Measurement]) -> Bool {
+  (every key, held in latest {
+    key == (held.observer_id, held.filter)
+      and held.uncertainty <= request.max_uncertainty
+      and seen.has(held)
+  })
+    and every it in seen {
+      it.uncertainty > request.max_uncertainty
+        or (latest.get((it.observer_id, it.filter)) is some(held) and held.taken_at >= it.taken_at)
+    }
+}
+
+// Takes in the next measurement, and returns the visit in which it might finish a set.
+fn advance(request: Request, edit latest: Latest, measurement: Measurement) -> Visit? {
+  if measurement.uncertainty > request.max_uncertainty { return none }
+  latest[(measurement.observer_id, measurement.filter)] = measurement
+  Visit {
+    window: try request.window_at(measurement.taken_at),
+    observer_id: measurement.observer_id,
+  }
+}
+
+// All of the set was taken by this time, and within the spread of it.
+spec fn is_just_before(request: Request, set: [Measurement], time: Moment) -> Bool {
+  every it in set {
+    0 <= time.micros() - it.taken_at.micros() <= request.max_spread_seconds * 1_000_000
+  }
+}
+
+// Returns the observer's latest measurement in each filter, unless one is missing or too old to
+// share a set with one taken at `time`.
+fn latest_set(
+  request: Request,
+  latest: Latest,
+  visit: Visit,
+  time: Moment,
+  seen: ProofOnly<[Measurement]>,
+) -> List<Measurement>? {
+  proved require holds_latest(request, latest, seen), every it in seen { it.taken_at <= time }
+  proved require is_in_window(request, visit.window, time)
+  claim if result is some(set) { is_complete_set(request, visit, set) and is_among(set, seen) }
+  claim if result is some(set) { is_just_before(request, set, time) }
+  claim every set: List<Measurement> {
+    if is_complete_set(request, visit, set)
+        and is_among(set, seen)
+        and set.any(it => it.taken_at == time) {
+      result is not none
+    }
+  }
+
+  since = max(request.schedule.opens_at(visit.window), time - 1s * request.max_spread_seconds)
+  var set = List<Measurement>()
+  for at, filter in request.filters {
+    invariant set.size == at and every done in 0..at {
+      latest.get((visit.observer_id, request.filters[done])) == set[done]
+        and set[done].taken_at >= since
+    }
+
+    measurement = try latest.get((visit.observer_id, filter))
+    if measurement.taken_at < since { return none }
+    set.push(measurement)
+  }
+
+  set
+}
+
 // ## Points
 
 // The spec's rule for a point of a light curve.
@@ -267,13 +283,6 @@ pub fn points(request: Request, measurements: [Measurement]) -> Set<Measurement>
 
 // The times at which each visit's complete sets were finished, in order.
 type Finishes = Map<Visit, List<Moment>>
-
-// All of the set was taken by this time, and within the spread of it.
-spec fn is_just_before(request: Request, set: [Measurement], time: Moment) -> Bool {
-  every it in set {
-    0 <= time.micros() - it.taken_at.micros() <= request.max_spread_seconds * 1_000_000
-  }
-}
 
 spec fn has_set_before(
   request: Request,
@@ -337,11 +346,8 @@ fn finishing_times(request: Request, measurements: [Measurement]) -> Finishes {
       every time in times { at > 0 and time <= measurements[at - 1].taken_at }
     }
 
-    if measurement.uncertainty > request.max_uncertainty { continue }
-    latest[(measurement.observer_id, measurement.filter)] = measurement
+    visit = advance(request, edit latest, measurement) else continue
     time = measurement.taken_at
-    window = request.window_at(time) else continue
-    visit = Visit { window, observer_id: measurement.observer_id }
     if latest_set(request, latest, visit, time, proof_only(measurements[..at + 1])) is not none {
       finishes.get_or_insert(visit, []).push(time)
     }
