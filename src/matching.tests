@@ -3,7 +3,7 @@ import ./photometry { Uncertainty }
 import ./schedule { Schedule }
 
 // B and V within ten minutes of each other, in each of three hours that follow one another.
-const hourly = Request {
+pub const hourly = Request {
   schedule: Schedule {
     starts_at: Moment.epoch(),
     interval_minutes: 60,
@@ -15,7 +15,7 @@ const hourly = Request {
   max_spread_seconds: 600,
 }
 
-fn taken(
+pub fn taken(
   filter: Filter,
   after: Duration,
   observer_id: Int = 1,
@@ -24,7 +24,7 @@ fn taken(
   Measurement { observer_id, filter, taken_at: Moment.epoch() + after, magnitude: 9.5, uncertainty }
 }
 
-fn filled(measurements: [Measurement]) -> List<Int> {
+pub fn filled(measurements: [Measurement]) -> List<Int> {
   complete_sets(hourly, measurements).keys().map(visit => visit.window)
 }
 
@@ -66,10 +66,10 @@ test "the spread is from the first to the last, and not between neighbors" {
 }
 
 // Few values, so that generated measurements often tie and meet the limits exactly.
-type Tick = Int where -1 <= it <= 36
-data Draw { is_ann: Bool, is_blue: Bool, tick: Tick, is_precise: Bool, is_bright: Bool }
+pub type Tick = Int where -1 <= it <= 36
+pub data Draw { is_ann: Bool, is_blue: Bool, tick: Tick, is_precise: Bool, is_bright: Bool }
 
-fn Draw.measurement(self) -> Measurement {
+pub fn Draw.measurement(self) -> Measurement {
   Measurement {
     observer_id: Int(@is_ann),
     filter: if @is_blue { :b } else { :v },
@@ -99,36 +99,4 @@ test "the very same sets are chosen in any order" (draws: List<Draw>, seed: u32)
   var shuffled = measurements + measurements, rng = random.new(seed)
   rng.shuffle(edit shuffled)
   expect complete_sets(hourly, shuffled) == complete_sets(hourly, measurements)
-}
-
-// ## Points
-
-test "a measurement is a point if it's in any set, up to the last microsecond of the spread" {
-  near = [taken(:v, 10m), taken(:b, 20m), taken(:v, 24m), taken(:v, 30m)]
-  far = [taken(:v, 10m - 1us), taken(:v, 30m + 1us)]
-  expect points(hourly, far[..] + near[..]) == Set.of(near)
-}
-
-test "a measurement isn't a point just because it was taken during a set" {
-  set = [taken(:b, 55m), taken(:v, 59m)]
-  other = each(
-    taken(:r, 57m),
-    taken(:v, 57m, uncertainty: 0.020001),
-    taken(:v, 57m, observer_id: 2),
-    taken(:v, 60m),
-  )
-  expect points(hourly, [set[0], other, set[1]]) == Set.of(set)
-}
-
-test "a measurement isn't a point just because each other filter is near it" {
-  three = Request { ..hourly, filters: [:b, :v, :r] }
-  (early, set) = (taken(:b, 0m), [taken(:v, 8m), taken(:r, 16m), taken(:b, 17m)])
-  expect points(three, [early, set[0], set[1]]).is_empty()
-  expect points(three, [early, set[0], set[1], set[2]]) == Set.of(set)
-}
-
-test "the points are those that trying every pair finds" (draws: List<Draw>) {
-  measurements = draws.map(it => it.measurement())
-  paired = measurements.filter(it => measurements.any(other => not filled([it, other]).is_empty()))
-  expect points(hourly, measurements) == Set.of(paired)
 }

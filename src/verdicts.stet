@@ -3,6 +3,7 @@ import json { Json }
 import sql { Row }
 import ./matching { Visit, is_complete_set }
 import ./photometry { Filter, Measurement }
+import ./points { is_point }
 import ./requests { Request }
 
 // A measurement is given the first of these that applies.
@@ -108,19 +109,19 @@ pub fn judge(
   }
 
   proof usable_are_enough(request, uploads, rejected, usable)
-  points = matching.points(request, usable)
+  in_sets = points.among(request, usable)
   taken = slots(request, usable)
   for at, it in usable {
     invariant every one: Measurement { verdicts.has(one) == faults.has(one) }
     invariant every one, reason in verdicts {
-      if usable[..at].has(one) and not points.has(one) {
+      if usable[..at].has(one) and not in_sets.has(one) {
         reason == first_reason(request, uploads, rejected, one)
       } else {
         reason == first_fault(request, uploads, rejected, one)
       }
     }
 
-    if points.has(it) { continue }
+    if in_sets.has(it) { continue }
     own = slot(request, it)
     has_all = request.filters.all(filter => taken.has(Slot { ..own, filter }))
     prove every filter in request.filters {
@@ -144,11 +145,11 @@ proof fn usable_are_enough(
   }
 
   claim every it: Measurement {
-    matching.is_point(request, usable, it) == is_in_a_set(request, uploads, rejected, it)
+    is_point(request, usable, it) == is_in_a_set(request, uploads, rejected, it)
   }
 
   claim every it: Measurement {
-    if matching.is_point(request, usable, it) { usable.has(it) }
+    if is_point(request, usable, it) { usable.has(it) }
   }
 }
 
