@@ -8,8 +8,9 @@ import server/http
 import ./campaigns { Campaign }
 import ./matching { Visit }
 import ./photometry { Measurement, star_key }
+import ./rejections
 import ./requests { Request }
-import ./schedule { Run }
+import ./schedule { Run, Span }
 import ./access
 
 // For the routes that match, since one observer may have a million measurements of a star, and as
@@ -24,7 +25,7 @@ pub fn observers(edit tx: Tx, campaign: Campaign, windows: Run) -> List<Int> {
 // What `sets_of` is meant to match, of a star's measurements that are neither withdrawn nor
 // rejected. Proofs can't see into SQL, so only tests show that it reads them.
 spec fn is_candidate(request: Request, windows: Run, observer_id: Int, it: Measurement) -> Bool {
-  (from, until) = request.span(windows)
+  Span { from, until } = request.span(windows)
   it.observer_id == observer_id and request.filters.has(it.filter) and from <= it.taken_at < until
 }
 
@@ -64,21 +65,20 @@ fn read_candidates(
     """)
 }
 
-// This isn't joined to the candidates, since a join can take quadratic time while Postgres's
-// statistics are behind, as they are after a large upload or rejection.
 fn read_rejected(
   edit tx: Tx,
   campaign: Campaign,
   windows: Run,
   observer_id: Int,
 ) -> List<Measurement> {
-  (from, until) = campaign.request.span(windows)
-  tx.all<Measurement>("""
-    select distinct observer_id, taken_at, "filter", magnitude, uncertainty
-    from {access.everyones_rejections()}
-    where observer_id = {observer_id} and star_key = {star_key(campaign.star)}
-      and taken_at >= {from} and taken_at < {until}
-    """)
+  of_star = access.everyones_rejections().where("star_key = {star_key(campaign.star)}")
+  rejections.read_rejected(
+    edit tx,
+    of_star,
+    observer_id,
+    campaign.request.span(windows),
+    :unordered,
+  )
 }
 
 // Two measurements of a star are equal just if they're copies, so this drops every copy of what's
@@ -242,7 +242,7 @@ pub fn filled(completed: Map<Int, Set<Int>>) -> Set<Int> {
 
 fn candidates(campaign: Campaign, windows: Run) -> sql.Rows<access.Measurements> {
   request = campaign.request
-  (from, until) = request.span(windows)
+  Span { from, until } = request.span(windows)
   access.everyones_measurements().where("""
     star_key = {star_key(campaign.star)} and "filter" = any({request.filters}::text[])
     and taken_at >= {from} and taken_at < {until}

@@ -7,8 +7,9 @@ import server/http
 import ./access { Measurements, MemberOrCoordinator, Observations }
 import ./campaigns { Campaign }
 import ./photometry { Filter, Magnitudes, Measurement, star_key }
+import ./rejections
 import ./requests { Request, is_in_window }
-import ./schedule { Run, Time }
+import ./schedule { Run, Span, Time }
 import ./verdicts { Reason, Upload }
 
 pub type Kind = points | unused
@@ -53,38 +54,28 @@ pub fn first_entries(
     }
   }
 
-  request = campaign.request
   source = source_of(user, campaign, search.kind)
-  rows = narrowed(source.measurements, search.narrowing)
-  end = search.narrowing.until else schedule.end_of_time
-  var from = search.narrowing.from else schedule.start_of_time
-  if search.after is some(last) { from = max(from, last.taken_at) }
+  reader = Reader { request: campaign.request, search, source }
+  prefer_index_on_time(edit tx)
 
-  // While its statistics are behind, as after a large upload, Postgres would read all of the star's
-  // rows for each page. Asked for them in order of time, it now has to use an index that has that.
-  _ = tx.one<Text>("select set_config('enable_sort', 'off', true)")
-
-  var found = List<Judged>(), size = min(count, max_stretch)
-  while from < end and found.size < count {
+  // If most rows turn out to be entries, one short stretch is enough. Each later one is twice as
+  // long, so that passing over many rows takes few statements.
+  var found = List<Judged>(), left = search.span(), size = min(count, max_stretch)
+  while not left.is_empty() and found.size < count {
     invariant every it in found { search.shows(it) }
 
-    var until = end
-    if nth_time(edit tx, during(rows, from, end), size) is some(time) {
-      until = min(context(request, search.kind, time).1, end)
-    }
-
-    needed = (context(request, search.kind, from).0, context(request, search.kind, until - 1us).1)
-    for observer_id in observers(edit tx, during(rows, from, until)) {
+    stretch = reader.first_stretch(edit tx, left, size)
+    for observer_id in reader.observers(edit tx, stretch) {
       invariant every it in found { search.shows(it) }
 
-      theirs = judge(edit tx, request, source, observer_id, needed.0, needed.1)
-      found.append(
-        theirs.filter(it => from <= it.measurement.taken_at < until and search.shows(it))
-      )
+      found.append(reader.entries(edit tx, observer_id, stretch))
+
+      // Trimming bounds the memory. It sorts, so it waits until it can drop over half of the
+      // entries, or else each of a stretch's observers could cause a sort.
       if found.size > 2 * count { keep_first(edit found, count) }
     }
 
-    from = until
+    left.from = stretch.until
     size = min(2 * size, max_stretch)
   }
 
@@ -106,6 +97,13 @@ fn keep_first(edit entries: List<Judged>, count: Int) {
   entries.truncate(count)
 }
 
+// Returns the time in which its entries can have been taken.
+fn Search.span(self) -> Span {
+  var from = @narrowing.from else schedule.start_of_time
+  if @after is some(last) { from = max(from, last.taken_at) }
+  Span { from, until: @narrowing.until else schedule.end_of_time }
+}
+
 // Its observer and its time are already among those that are asked for.
 fn Search.shows(self, entry: Judged) -> Bool {
   it = entry.measurement
@@ -114,10 +112,9 @@ fn Search.shows(self, entry: Judged) -> Bool {
   (entry.reason is none) == (@kind is :points)
 }
 
-// Returns the start and the end of the time whose measurements bear on one that's taken at `time`.
-// Whether it's a point depends on those within the spread, but why it's unused depends on its whole
-// window.
-fn context(request: Request, kind: Kind, time: Moment) -> (Moment, Moment) {
+// Returns the time whose measurements bear on one that's taken at `time`. Whether it's a point
+// depends on those within the spread, but why it's unused depends on its whole window.
+fn context(request: Request, kind: Kind, time: Moment) -> Span {
   claim every window: Int {
     every other: Moment {
       if is_in_window(request, window, time)
@@ -125,22 +122,34 @@ fn context(request: Request, kind: Kind, time: Moment) -> (Moment, Moment) {
           and request.filters.size > 1
           and (kind is :unused
             or (other.micros() - time.micros()).abs() <= request.max_spread_seconds * 1_000_000) {
-        result.0 <= other < result.1
+        result.from <= other < result.until
       }
     }
   }
 
   // With one filter, a measurement is a set by itself, so nothing else need be read. That's
   // proved by `verdicts.one_filter_needs_no_others`.
-  claim if request.filters.size == 1 { result == (time, time + 1us) }
+  claim if request.filters.size == 1 { result == Span { from: time, until: time + 1us } }
 
-  if request.filters.size == 1 { return (time, time + 1us) }
-  window = request.window_at(time) else return (time, time + 1us)
-  (from, until) = request.span(Run { first: window, last: window })
+  own_moment = Span { from: time, until: time + 1us }
+  if request.filters.size == 1 { return own_moment }
+  window = request.window_at(time) else return own_moment
+  whole = request.span(Run { first: window, last: window })
   spread = 1s * request.max_spread_seconds
   match kind {
-    :points => (max(from, time - spread), min(until, time + spread + 1us))
-    :unused => (from, until)
+    :points => Span {
+      from: max(whole.from, time - spread),
+      until: min(whole.until, time + spread + 1us),
+    }
+    :unused => whole
+  }
+}
+
+// Returns the time whose measurements bear on any that's taken in this stretch.
+fn widened(request: Request, kind: Kind, stretch: Span) -> Span {
+  Span {
+    from: context(request, kind, stretch.from).from,
+    until: context(request, kind, stretch.until - 1us).until,
   }
 }
 
@@ -158,55 +167,69 @@ fn source_of(user: MemberOrCoordinator, campaign: Campaign, kind: Kind) -> Obser
   source.rejections = source.rejections.where("star_key = {key}")
   if kind is :points {
     request = campaign.request
-    (from, until) = request.span(Run { first: 1, last: request.schedule.window_count })
+    all_windows = request.span(Run { first: 1, last: request.schedule.window_count })
     source.measurements =
-      during(source.measurements, from, until).where("\"filter\" = any({request.filters}::text[])")
+      during(source.measurements, all_windows).where("\"filter\" = any({request.filters}::text[])")
   }
 
   source
 }
 
-fn narrowed(rows: sql.Rows<Measurements>, narrowing: Narrowing) -> sql.Rows<Measurements> {
-  var left = rows
-  if narrowing.filter is some(filter) { left = left.where("\"filter\" = {filter}") }
-  if narrowing.observer_id is some(id) { left = left.where("observer_id = {id}") }
-  left
+fn during(rows: sql.Rows<Measurements>, span: Span) -> sql.Rows<Measurements> {
+  rows.where("taken_at >= {span.from} and taken_at < {span.until}")
 }
 
-fn during(rows: sql.Rows<Measurements>, from: Moment, until: Moment) -> sql.Rows<Measurements> {
-  rows.where("taken_at >= {from} and taken_at < {until}")
+// While its statistics are behind, as after a large upload, Postgres would read all of the star's
+// rows for each page. This discourages it from sorting for the rest of the transaction, so a
+// statement that asks for them in order of time has to use an index that has that order.
+fn prefer_index_on_time(edit tx: Tx) {
+  _ = tx.one<Text>("select set_config('enable_sort', 'off', true)")
 }
 
-fn nth_time(edit tx: Tx, rows: sql.Rows<Measurements>, n: Int) -> Moment? {
-  tx.one<Moment>("select taken_at from {rows} order by taken_at offset {n - 1} limit 1")
+// Reads the entries that one search asks for.
+type Reader { request: Request, search: Search, source: Observations }
+
+// Returns the rows from this span that might be entries. Others can still bear on their verdicts.
+fn Reader.candidates(self, span: Span) -> sql.Rows<Measurements> {
+  var rows = @source.measurements
+  if @search.narrowing.filter is some(filter) { rows = rows.where("\"filter\" = {filter}") }
+  if @search.narrowing.observer_id is some(id) { rows = rows.where("observer_id = {id}") }
+  during(rows, span)
 }
 
-fn observers(edit tx: Tx, rows: sql.Rows<Measurements>) -> List<Int> {
-  tx.all<Int>(
-    "select distinct observer_id from (select observer_id from {rows} order by taken_at) in_order"
-  )
+// Returns the start of `left` that has `size` candidates, or all of it if it has fewer. The stretch
+// goes on to the end of the last one's context, since that has to be read anyway.
+fn Reader.first_stretch(self, edit tx: Tx, left: Span, size: Int) -> Span {
+  last = tx.one<Moment>(
+    "select taken_at from {@candidates(left)} order by taken_at offset {size - 1} limit 1"
+  ) else return left
+  Span { from: left.from, until: min(context(@request, @search.kind, last).until, left.until) }
 }
 
-// As in coverage.stet, the rejections aren't joined, since that can take quadratic time.
-fn judge(
-  edit tx: Tx,
-  request: Request,
-  source: Observations,
-  observer_id: Int,
-  from: Moment,
-  until: Moment,
-) -> List<Judged> {
-  rejected = Set.of(tx.all<Measurement>("""
-    select distinct observer_id, taken_at, "filter", magnitude, uncertainty from {source.rejections}
-    where observer_id = {observer_id} and taken_at >= {from} and taken_at < {until}
-    order by taken_at
-    """))
-  uploads = tx.all<Upload>("""
+// Returns everyone who has a candidate in the stretch.
+fn Reader.observers(self, edit tx: Tx, stretch: Span) -> List<Int> {
+  // The inner order isn't for the answer. It makes Postgres use the index on time, and not the one
+  // by observer, which suits `distinct` but would pass over all of the star's rows.
+  tx.all<Int>("""
+    select distinct observer_id
+    from (select observer_id from {@candidates(stretch)} order by taken_at) in_order
+    """)
+}
+
+// Returns the observer's entries in the stretch, in no particular order.
+fn Reader.entries(self, edit tx: Tx, observer_id: Int, stretch: Span) -> List<Judged> {
+  needed = widened(@request, @search.kind, stretch)
+  rejected = rejections.read_rejected(edit tx, @source.rejections, observer_id, needed, :by_time)
+  judged = verdicts.judge(@request, @uploads(edit tx, observer_id, needed), Set.of(rejected))
+    .map((measurement, reason) => Judged { measurement, reason })
+  judged.filter(it => stretch.has(it.measurement.taken_at) and @search.shows(it))
+}
+
+fn Reader.uploads(self, edit tx: Tx, observer_id: Int, span: Span) -> List<Upload> {
+  tx.all<Upload>("""
     select observer_id, "filter", taken_at, magnitude, uncertainty,
       withdrawn_at is not null as is_withdrawn
-    from {during(source.measurements, from, until)} where observer_id = {observer_id}
+    from {during(@source.measurements, span)} where observer_id = {observer_id}
     order by taken_at
     """)
-  verdicts.judge(request, uploads, rejected)
-    .map((measurement, reason) => Judged { measurement, reason })
 }

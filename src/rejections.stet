@@ -6,6 +6,8 @@ import server/db { Tx }
 import server/verbs { Verbs }
 import ./access { Coordinator, Measurements, Rejections }
 import ./copies
+import ./photometry { Measurement }
+import ./schedule { Span }
 
 // There's no route that only rejects. A coordinator does that by deleting another member's data.
 pub fn add_routes(edit router: access.Router) {
@@ -77,5 +79,26 @@ fn restore(
       select unnest(array(
         select rejection.id from {rejections.where(lifted)} {copies.of_measurement}))
       from {measurements}))
+    """)
+}
+
+// Asking for an order steers Postgres to an index, but otherwise it can cost a sort.
+pub type Order = unordered | by_time
+
+// Returns each of the observer's measurements in this span that these rejections cover, once. They
+// have to be of one star. Callers match them to its measurements themselves, since a join can take
+// quadratic time while Postgres's statistics are behind, as after a large upload or rejection.
+pub fn read_rejected(
+  edit tx: Tx,
+  rejections: sql.Rows<Rejections>,
+  observer_id: Int,
+  span: Span,
+  order: Order,
+) -> List<Measurement> {
+  order_by: sql.Fragment<Order> = if order is :by_time { "order by taken_at" } else { "" }
+  tx.all<Measurement>("""
+    select distinct observer_id, taken_at, "filter", magnitude, uncertainty from {rejections}
+    where observer_id = {observer_id} and taken_at >= {span.from} and taken_at < {span.until}
+    {order_by}
     """)
 }

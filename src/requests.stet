@@ -2,7 +2,7 @@
 import json { Json }
 import sql { Row }
 import ./photometry { Filter, Uncertainty }
-import ./schedule { Run, Schedule, closing, opening }
+import ./schedule { Run, Schedule, Span, closing, opening }
 
 pub type Filters = List<Filter> where not it.is_empty(), "can't be empty"
 pub type Spread = Int where 0 <= it <= schedule.max_minutes * 60
@@ -41,23 +41,23 @@ pub fn Request.window_at(self, time: Moment) -> Int? {
 }
 
 // Returns the time from when the first of these windows opens until the last one's grace ends.
-pub fn Request.span(self, windows: Run) -> (Moment, Moment) {
+pub fn Request.span(self, windows: Run) -> Span {
   // It has all of each of these windows, and nothing of any other.
   claim if windows.first >= 1 and windows.last <= @schedule.window_count {
     every window: Int {
       every time: Moment {
         if is_in_window(self, window, time) {
-          (result.0 <= time < result.1) == (windows.first <= window <= windows.last)
+          (result.from <= time < result.until) == (windows.first <= window <= windows.last)
         }
       }
     }
   }
 
   from = @schedule.opens_at(windows.first)
-  if windows.last < windows.first { return (from, from) }
+  if windows.last < windows.first { return Span { from, until: from } }
   until = @schedule.closes_at(windows.last) + 1s * @grace_seconds
-  if windows.last == @schedule.window_count { return (from, until) }
-  (from, min(until, @schedule.opens_at(windows.last + 1)))
+  if windows.last == @schedule.window_count { return Span { from, until } }
+  Span { from, until: min(until, @schedule.opens_at(windows.last + 1)) }
 }
 
 // No grace takes a measurement from a window that was open at the time, and a grace of 0 adds none.

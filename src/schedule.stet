@@ -33,6 +33,12 @@ pub data Run is Json { first: Int, last: Int }
 
 pub fn Run.size(self) -> Int { max(@last - @first + 1, 0) }
 
+// The time from `from` until just before `until`.
+pub data Span { from: Moment, until: Moment }
+
+pub fn Span.has(self, time: Moment) -> Bool { @from <= time < @until }
+pub fn Span.is_empty(self) -> Bool { @until <= @from }
+
 // The claims' own definitions, in exact microseconds.
 pub spec fn opening(schedule: Schedule, window: Int) -> Int {
   schedule.starts_at.micros() + (window - 1) * schedule.interval_minutes * 60_000_000
