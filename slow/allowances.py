@@ -8,40 +8,29 @@ from datetime import datetime, timedelta, timezone
 from pathlib import Path
 
 sys.path.append(str(Path(__file__).resolve().parent.parent / "test"))
-from service import ADMIN, add_volunteer, call, start
+from service import ADMIN, add_campaign, add_volunteer, call, server, upload, written
 
 START = datetime(2024, 1, 1, tzinfo=timezone.utc)
 
 
-def add_campaign(minutes, count):
-    schedule = {"starts_at": START.isoformat(), "interval_minutes": minutes,
-                "window_minutes": minutes, "window_count": count}
-    request = {"schedule": schedule, "filters": ["B", "V"], "max_uncertainty": 0.02,
-               "max_spread_seconds": 60 * minutes}
-    body = {"title": "Largest", "star": "SS Cyg", "request": request}
-    return f"/campaigns/{call(ADMIN, 'POST', '/campaigns', body, 201)['id']}"
-
-
-def upload(token, minutes, status=201):
-    measurements = [
-        {"star": "SS Cyg", "filter": "BV"[minute % 2], "magnitude": 11.123456,
-         "uncertainty": 0.012345, "taken_at": (START + timedelta(minutes=minute)).isoformat()}
-        for minute in minutes]
-    return call(token, "POST", "/batches", {"measurements": measurements}, status, status == 201)
+def upload_minutes(token, minutes, status=201):
+    """Uploads a B from each even one of these minutes, and a V from each odd one."""
+    taken = [("BV"[minute % 2], START + timedelta(minutes=minute)) for minute in minutes]
+    return upload(token, taken, status=status, quiet=status == 201)
 
 
 def use_both(ann):
     for _ in range(101):
-        upload(ann, range(10_000))
-    assert upload(ann, [0, 10_000], 409)["code"] == "too_many_copies"
+        upload_minutes(ann, range(10_000))
+    assert upload_minutes(ann, [0, 10_000], 409)["code"] == "too_many_copies"
     call(ann, "DELETE", "/batches/1", status=204)
-    assert upload(ann, [0, 10_000], 409)["code"] == "too_many_copies"
+    assert upload_minutes(ann, [0, 10_000], 409)["code"] == "too_many_copies"
 
     for first in range(10_000, 1_000_000, 10_000):
-        last = upload(ann, range(first, first + 10_000))
+        last = upload_minutes(ann, range(first, first + 10_000))
     assert last["id"] == 200
     for minutes in [[1_000_000], [0, 1_000_000]]:
-        assert upload(ann, minutes, 409)["code"] == "quota"
+        assert upload_minutes(ann, minutes, 409)["code"] == "quota"
 
 
 def read_all(campaign, count, is_rejected):
@@ -52,16 +41,19 @@ def read_all(campaign, count, is_rejected):
              for name in ["light-curve", "unused"]]
     assert sizes == ([0, 1_000] if is_rejected else [1_000, 0])
 
-    until = f"{START + timedelta(minutes=250_000):%Y-%m-%dT%H:%M:%SZ}"
+    until = written(START + timedelta(minutes=250_000))
     file = call(ADMIN, "GET", f"{campaign}/light-curve.csv?until={until}")
     assert len(file.splitlines()) == (1 if is_rejected else 250_001)
     listed = call(ADMIN, "GET", "/measurements?limit=1000")["items"]
     assert [it["rejected_at"] is not None for it in listed] == [is_rejected] * 1_000
 
 
-server = start()
-try:
-    campaigns = [(add_campaign(1_000_000 // count, count), count) for count in [100, 1]]
+with server():
+    # Each campaign's windows cover the million minutes, and a set may take a whole window.
+    campaigns = [
+        (add_campaign(START, interval_minutes=minutes, window_count=count,
+                      max_spread_seconds=60 * minutes), count)
+        for minutes, count in [(10_000, 100), (1_000_000, 1)]]
     use_both(add_volunteer("Ann"))
     for campaign, count in campaigns:
         read_all(campaign, count, is_rejected=False)
@@ -71,6 +63,3 @@ try:
     call(ADMIN, "POST", "/batches/2/restore", status=204)  # A hundred others still cover it.
     for campaign, count in campaigns:
         read_all(campaign, count, is_rejected=True)
-finally:
-    server.kill()
-    server.wait()

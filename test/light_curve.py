@@ -1,36 +1,20 @@
 #!/usr/bin/env python3
 # Runs the built server's light curves on an observer who has a million measurements of one star,
-# and the longest name. It needs the same settings as largest.py.
+# and the longest name.
 import time
 from datetime import datetime, timedelta, timezone
 from itertools import islice
 
-from service import ADMIN, add_volunteer, call, start
+from service import (ADMIN, add_campaign, add_volunteer, alternating, call, server,
+                     upload_in_batches, written)
 
 START = datetime(2024, 1, 1, 18, tzinfo=timezone.utc)
 NAME = "\N{GLOWING STAR}" * 100
 
 # A thousand on each of a thousand nights, 20 seconds apart.
-TIMES = [(START + timedelta(days=night, seconds=20 * turn)).isoformat()[:19] + ".000Z"
-         for night in range(1_000) for turn in range(1_000)]
-
-
-def add_campaign(filters="BV", spread=600, **changes):
-    schedule = {"starts_at": START.isoformat(), "interval_minutes": 1_440, "window_minutes": 720,
-                "window_count": 1_000, **changes}
-    request = {"schedule": schedule, "filters": list(filters), "max_uncertainty": 0.02,
-               "max_spread_seconds": spread}
-    body = {"title": "Largest", "star": "SS Cyg", "request": request}
-    return f"/campaigns/{call(ADMIN, 'POST', '/campaigns', body, 201)['id']}"
-
-
-def upload_all(token):
-    for first in range(0, len(TIMES), 10_000):
-        measurements = [
-            {"star": "SS Cyg", "filter": "BV"[at % 2], "taken_at": TIMES[at], "magnitude": 12,
-             "uncertainty": 0.01}
-            for at in range(first, first + 10_000)]
-        call(token, "POST", "/batches", {"measurements": measurements}, 201, quiet=True)
+MOMENTS = [START + timedelta(days=night, seconds=20 * turn)
+           for night in range(1_000) for turn in range(1_000)]
+TIMES = [written(moment) for moment in MOMENTS]
 
 
 def entries(path):
@@ -63,24 +47,20 @@ def download_at_the_limit(campaign):
 
 def judge_all_at_once():
     """The million are in one window and within the spread, so each verdict needs all of them."""
-    one_window = {"spread": 10**9, "interval_minutes": 10**7, "window_minutes": 10**7,
-                  "window_count": 1}
-    download_at_the_limit(add_campaign(**one_window))
+    one_window = {"interval_minutes": 10**7, "window_count": 1, "max_spread_seconds": 10**9}
+    download_at_the_limit(add_campaign(START, **one_window))
 
-    lacking = add_campaign("BVR", **one_window)
+    lacking = add_campaign(START, filters="BVR", **one_window)
     assert list(entries(f"{lacking}/light-curve")) == []
     unused = islice(entries(f"{lacking}/unused"), 2_000)
     assert [(it["taken_at"], it["reason"]) for it in unused] == [
         (taken_at, "missing_filter") for taken_at in TIMES[:2_000]]
 
 
-server = start()
-try:
-    nightly = add_campaign()
-    upload_all(add_volunteer(NAME))
+with server():
+    nightly = add_campaign(START, interval_minutes=1_440, window_minutes=720, window_count=1_000,
+                           max_spread_seconds=600)
+    upload_in_batches(add_volunteer(NAME), alternating(MOMENTS))
     page_through(nightly)
     download_at_the_limit(nightly)
     judge_all_at_once()
-finally:
-    server.kill()
-    server.wait()

@@ -1,32 +1,13 @@
 #!/usr/bin/env python3
 # Pages through the same 300,000 points in two campaigns that want one filter, and differ only in
-# their spreads. It needs the same settings as largest.py.
+# their spreads.
 import time
 from datetime import datetime, timedelta, timezone
 
-from service import ADMIN, add_volunteer, call, start
+from service import ADMIN, add_campaign, add_volunteer, call, server, upload
 
 START = datetime(2025, 1, 1, 18, tzinfo=timezone.utc)
 LONG = 2_592_000
-
-
-def add_campaign(spread):
-    schedule = {"starts_at": START.isoformat(), "interval_minutes": 43_200,
-                "window_minutes": 43_200, "window_count": 1}
-    request = {"schedule": schedule, "filters": ["V"], "max_uncertainty": 0.02,
-               "max_spread_seconds": spread}
-    body = {"title": "A month", "star": "SS Cyg", "request": request}
-    return f"/campaigns/{call(ADMIN, 'POST', '/campaigns', body, 201)['id']}"
-
-
-def upload_all():
-    measurements = [
-        {"star": "SS Cyg", "filter": "V", "magnitude": 12, "uncertainty": 0.01,
-         "taken_at": (START + timedelta(seconds=250 * turn)).isoformat()}
-        for turn in range(10_000)]
-    for number in range(30):
-        token = add_volunteer(f"observer {number}")
-        call(token, "POST", "/batches", {"measurements": measurements}, 201, quiet=True)
 
 
 def page_through(campaigns):
@@ -45,10 +26,12 @@ def page_through(campaigns):
     assert count == 300_000 and seconds[LONG] <= 2 * seconds[0]
 
 
-server = start()
-try:
-    upload_all()
-    page_through({spread: add_campaign(spread) for spread in [0, LONG]})
-finally:
-    server.kill()
-    server.wait()
+with server():
+    taken = [("V", START + timedelta(seconds=250 * turn)) for turn in range(10_000)]
+    for number in range(30):
+        upload(add_volunteer(f"observer {number}"), taken)
+
+    page_through({
+        spread: add_campaign(START, interval_minutes=43_200, window_count=1, filters="V",
+                             max_spread_seconds=spread)
+        for spread in [0, LONG]})
