@@ -115,12 +115,14 @@ test "what an older build stored counts toward the right allowance, under any sp
 
 test "an upgrade withdraws nothing, but deleting again then takes copies under other spellings" {
   withdrawn_earlier: Sql = """
-    insert into account (name, role, uploaded) values ('rae', 'researcher', 0), ('ann', 'volunteer', 4);
+    insert into account (name, role, uploaded)
+    values ('rae', 'researcher', 0), ('ann', 'volunteer', 4);
     insert into campaign (
       researcher_id, title, star, star_key, starts_at, interval_minutes, window_minutes,
       window_count, filters, max_uncertainty, max_spread_seconds)
     values (
-      2, 'Nova', 'V339 Del', 'v339del', '2027-01-01T18:00Z', 1440, 720, 3, array['B', 'V'], 0.02, 600);
+      2, 'Nova', 'V339 Del', 'v339del', '2027-01-01T18:00Z', 1440, 720,
+      3, array['B', 'V'], 0.02, 600);
     insert into batch (observer_id, size) values (3, 2), (3, 2);
     insert into measurement (
       batch_id, observer_id, star, star_key, "filter", taken_at, magnitude, uncertainty)
