@@ -19,21 +19,18 @@
 16. A light curve's file shows its points as they stood at one moment, and is never cut short.
 
 ## Other rules
-- A campaign's windows don't overlap, so one that's longer than its interval is refused.
 - All of a campaign's windows ask for the same filters. For V nightly and BVRI weekly, ask for two campaigns.
 - A window that was dropped when its campaign was ended never opens, so the last one that's kept has its whole grace.
-- No pledge is needed to fill a window or be credited, and a pledge doesn't stop a window from being wanted.
 - Measurements count whenever they're uploaded, whether before the campaign was asked for or after it's over. One that's dated in the future is refused.
 - Times are RFC 3339, in the years 1800 to 2999. Magnitudes run from -30 to 40 and uncertainties from above 0 to 10, with at most six decimal places.
 - In a star's name, the number 0 keeps one zero, so V00 Del is V0 Del and not V Del. An ignored character parts a letter from a combining accent, as a space does.
-- A search takes any name that an older build could store, even one that a new campaign or measurement can't have. A NUL in a search, a title or an account's name gets 400, with its `field`.
-- An unfilled window is wanted in all of its filters, even if someone has part of a set.
+- A NUL in a search, a title or an account's name gets 400, with its `field`.
+- An unfilled window is wanted in all of its filters, even if someone has pledged it or has part of a set.
 - A night runs from noon to noon on the caller's clock, which is UTC unless they say otherwise, and goes by its evening's date. Nothing checks that the star is up or the sky is dark.
-- An upload that's saved while a withdrawal is under way, and that the withdrawal didn't see, counts as uploaded since. If an older build made the withdrawal, this goes by `uploaded_at` and `withdrawn_at` instead.
-- An upgrade withdraws nothing. If a measurement was withdrawn before spellings were matched, its copies under other spellings count until it's deleted again.
+- An upload that's saved while a withdrawal is under way, and that the withdrawal didn't see, counts as uploaded since.
 - A coordinator can reject another coordinator's data, and can restore their own. A rejection that's repeated after a restore takes effect again, unless it repeats an `Idempotency-Key`. So rejecting a batch again covers any of it that was restored singly, from that time on.
 - A pledge is unmet once one of its windows has closed without that volunteer's set, even if someone else filled it. A late upload mends it.
-- A volunteer may cancel a window until it closes, since clouds come without warning. Coordinators then see no trace of that part of the pledge.
+- Coordinators see no trace of the part of a pledge that was canceled, however late that was, since clouds come without warning.
 - A pledge can't include a window that has closed, or one that the same volunteer has already pledged.
 - Canceling or ending is refused with 409, and can be tried again, if by the database's clock it would drop the pledge of a window that has closed, or a window that has opened. That takes a server whose clock is behind.
 - A page of `GET /nights/:date` starts on no more campaigns after two seconds, so where it ends can differ from one request to the next.
@@ -41,4 +38,4 @@
 - An empty `filter`, `observer_id`, `from` or `until` narrows nothing. A `from` that isn't before `until` matches nothing, and either is refused outside the years 1800 to 2999.
 - Of equally long gaps, the earliest comes first.
 - A campaign has at most 10,000 windows, and lasts at most a hundred years.
-- A batch has at most 10,000 measurements and 4 MiB.
+- A batch has at most 10,000 measurements and 4 MiB. No route raises an account's allowances. Campaigns, pledges and idempotency keys have no quota.
